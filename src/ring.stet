@@ -1,0 +1,47 @@
+// Addresses and blocks in a circular memory, where the byte after the last is byte 0.
+
+// The free tree keeps addresses and sizes in 32 bits.
+pub const max_size = 1 << 30
+
+pub type Address = Int where 0 <= it < max_size
+pub type Length = Int where 1 <= it <= max_size
+
+// A run of bytes, which may go past the last address and on from 0.
+pub data Block { start: Address, size: Length }
+
+pub data Ring { size: Length }
+
+// Returns the address that's `steps` bytes ahead of `from`.
+pub fn Ring.ahead(self, from: Address, steps: Int) -> Address {
+  require from < @size, 0 <= steps <= @size
+  claim result == (from + steps) % @size
+
+  sum = from + steps
+  if sum >= @size { sum - @size } else { sum }
+}
+
+// Returns the address that's `steps` bytes behind `from`.
+pub fn Ring.behind(self, from: Address, steps: Int) -> Address {
+  require from < @size, 0 <= steps <= @size
+  claim result < @size and (result + steps) % @size == from
+
+  if from >= steps { from - steps } else { from - steps + @size }
+}
+
+// Returns how many steps ahead it takes to get from one address to another.
+pub fn Ring.distance(self, from: Address, to: Address) -> Address {
+  require from < @size, to < @size
+  claim result < @size and (from + result) % @size == to
+
+  @behind(to, from)
+}
+
+// Returns the first address after the block.
+pub fn Ring.end(self, block: Block) -> Address { @ahead(block.start, block.size) }
+
+pub fn Ring.is_inside(self, address: Address, block: Block) -> Bool {
+  @distance(block.start, address) < block.size
+}
+
+// Returns how many of the block's bytes lie past the last address, and so begin at address 0.
+pub fn Ring.overhang(self, block: Block) -> Size { max(block.start + block.size - @size, 0) }
