@@ -1,0 +1,111 @@
+import random
+import ./plain_allocator { PlainAllocator }
+
+// Builds a memory from a picture, in which a dot is a free byte.
+fn pictured(picture: Str) -> Allocator {
+  var memory = Allocator(Ring { size: picture.size }, Block { start: 0, size: picture.size })
+  for start, byte in picture.bytes {
+    if byte == '.' { memory.release(Block { start, size: 1 }) }
+  }
+
+  memory
+}
+
+// Returns where a child goes, if its parent is the P in the picture.
+fn placed(picture: Str, policy: Policy, size: Length) -> Int? {
+  parent = Block { start: picture.find('P') else panic("a picture has a parent"), size: 1 }
+  var memory = pictured(picture)
+  memory.allocate(policy, size, parent)?.start
+}
+
+test placed {
+  "#...#..#.....P##...", :nearest, 2  => 11
+  "#...#..#.....P##...", :lowest, 2   => 1
+  "#...#..#.....P##...", :tightest, 2 => 5
+  "#...#..#.....P##...", :tightest, 3 => 1
+  "#...#..#.....P##...", :nearest, 6  => none
+  "#...#..#.....P##...", :lowest, 6   => none
+  "#...#..#.....P##...", :tightest, 6 => none
+
+  // A tie goes ahead, and distances are measured round the circle.
+  "#..#P#..#", :nearest, 2            => 6
+  "P##..#..#", :nearest, 2            => 6
+  "#..#..##P", :nearest, 2            => 1
+
+  // The free bytes at the two ends are one block.
+  "..P#...#..", :lowest, 2            => 0
+  "..P#...#..", :lowest, 3            => 4
+  "..P#...#..", :lowest, 4            => 8
+  "..P#...#..", :nearest, 3           => 9
+  "..P#...#..", :tightest, 2          => 4
+}
+
+// Makes one placement in both allocators, and expects the same block.
+fn allocate_in_both(
+  edit memory: Allocator,
+  edit plain: PlainAllocator,
+  policy: Policy,
+  size: Length,
+  parent: Block,
+) -> Block? {
+  expected = plain.choose(policy, size, parent)
+  expect memory.has_room_for(size) == (expected is not none)
+  expect memory.allocate(policy, size, parent) == expected
+  if expected is some(block) { plain.set(block, true) }
+  expected
+}
+
+fn expect_same_space(memory: Allocator, plain: PlainAllocator) {
+  expect memory.free_blocks() == plain.free_blocks() and memory.occupied == plain.occupied()
+  expect memory.free_blocks().sum(block => block.size) + memory.occupied == memory.ring.size
+}
+
+test "every request in every memory of up to 7 bytes matches a plain scan" {
+  total = each(1..=7)
+  policy = each(Policy.all)
+  for taken_bits in 1..1 << total {
+    is_taken = List.filled_by(total, address => ((taken_bits >> address) & 1) == 1)
+    picture = is_taken.map(taken => if taken { "#" } else { "." }).join("")
+    for start in 0..total {
+      if not is_taken[start] { continue }
+      for size in 1..=total {
+        var memory = pictured(picture), plain = PlainAllocator { is_taken }
+        _ = allocate_in_both(edit memory, edit plain, policy, size, Block { start, size: 1 })
+        expect_same_space(memory, plain)
+      }
+    }
+  }
+}
+
+test "a long run of births and deaths matches a plain scan" (seed: u32, extra_size: u8) {
+  var rng = random.new(seed)
+  total = 1 + Int(extra_size)
+  first = Block { start: rng.below(total), size: rng.between(1, min(total, 9)) }
+  var memory = Allocator(Ring { size: total }, first), plain = PlainAllocator(total)
+  var blocks: List<Block> = [first]
+  plain.set(first, true)
+
+  for _ in 0..200 {
+    chosen = rng.below(blocks.size)
+    if blocks.size > 1 and rng.below(5) < 2 {
+      block = blocks.swap_remove(chosen)
+      memory.release(block)
+      plain.set(block, false)
+    } else {
+      policy = Policy.all[rng.below(Policy.all.size)]
+      child = allocate_in_both(edit memory, edit plain, policy, rng.between(1, 9), blocks[chosen])
+      if child is some(block) { blocks.push(block) }
+    }
+
+    expect_same_space(memory, plain)
+  }
+}
+
+test "the largest memory works at its last address" {
+  parent = Block { start: ring.max_size - 3, size: 2 }
+  var memory = Allocator(Ring { size: ring.max_size }, parent)
+  child = Block { start: ring.max_size - 1, size: ring.max_size - 2 }
+  expect memory.allocate(each(Policy.all), child.size, parent) == child
+  memory.release(parent)
+  expect memory.free_blocks() == [parent]
+}
