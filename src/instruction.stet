@@ -1,0 +1,59 @@
+// The instruction set. Every byte is an instruction, so no mutation makes one that's invalid.
+//
+// A byte's first hex digit is its operation. The second is a label, or two registers of two bits
+// each, which are called the target and the source.
+import codec
+
+type Operands = nothing | label | one_register | two_registers
+
+pub table Op | operands: Operands {
+  rest       | :nothing        // Does nothing. Free memory is full of these.
+  mark       | :label          // Does nothing, but can be searched for.
+  behind     | :label          // a = the address of the closest such mark behind
+  ahead      | :label          // b = the address after the closest such mark ahead
+  jump       | :label          // Goes on after the closest such mark, in either direction.
+  call       | :label          // Jumps, and remembers where from.
+  resume     | :nothing        // Goes on after the last call.
+  move       | :two_registers  // target = source
+  add        | :two_registers  // target += source
+  subtract   | :two_registers  // target -= source
+  increment  | :one_register   // target += 1
+  decrement  | :one_register   // target -= 1
+  unless_0   | :one_register   // Skips the next instruction if the target is 0.
+  ask        | :two_registers  // target = the address of a new child of `source` bytes
+  write      | :two_registers  // Copies the byte at `source` to `target`, if that's in the child.
+  divide     | :nothing        // Gives birth to the child, if it has been written.
+}
+
+pub type Register = a | b | c | d
+
+pub fn op(byte: u8) -> Op { Op.all[byte >> 4] }
+pub fn target(byte: u8) -> Register { Register.all[(byte >> 2) & 3] }
+pub fn source(byte: u8) -> Register { Register.all[byte & 3] }
+
+// Returns the mark that has the same label as this instruction.
+pub fn mark_for(byte: u8) -> u8 {
+  claim op(result) == :mark and result % 16 == byte % 16
+
+  0x10 + byte % 16
+}
+
+fn describe(byte: u8) -> Text {
+  name = op(byte).name
+  match op(byte).operands {
+    :nothing => name
+    :label => "{name} {byte % 16}"
+    :one_register => "{name} {target(byte).name}"
+    :two_registers => "{name} {target(byte).name}, {source(byte).name}"
+  }
+}
+
+// Returns a line for each byte of a genome, with its offset, its value and its meaning.
+pub fn listing(genome: [u8]) -> Text {
+  var text = ""
+  for offset, byte in genome {
+    text.add("{"{offset}".pad_start(4)}  {codec.hex([byte])}  {describe(byte)}\n")
+  }
+
+  text
+}
