@@ -1,0 +1,82 @@
+import codec
+
+// A creature of 8 bytes at address 0 of a memory of 32, which never mutates.
+data Bench { creature: Creature, memory: Memory }
+
+fn Bench.new(code: Str, registers: [Address; 4] = [0; 4]) -> Bench {
+  var memory = Memory(Ring { size: 32 }), creature = Creature(Block { start: 0, size: 8 })
+  bytes = codec.from_hex(code.replace(" ", "")) else panic("a test's code is in hex")
+  for address, byte in bytes { memory.set(address, byte) }
+  creature.processor.registers = registers
+  Bench { creature, memory }
+}
+
+fn Bench.run(edit self, budget: Size, reach: Size = 12) -> Progress {
+  var mutator = Mutator(0, 0)
+  @creature.run(edit @memory, edit mutator, reach, budget)
+}
+
+// Returns the next address and the registers after a few instructions.
+fn after(code: Str, registers: [Address; 4], budget: Size) -> (Int, [Address; 4]) {
+  var bench = Bench(code, registers)
+  _ = bench.run(budget)
+  (bench.creature.processor.next, bench.creature.processor.registers)
+}
+
+test after {
+  "00 13", [1, 2, 3, 4], 2             => (2, [1, 2, 3, 4])
+
+  // Arithmetic goes round the circle.
+  "79", [1, 2, 3, 4], 1                => (1, [1, 2, 2, 4])
+  "81", [30, 5, 0, 0], 1               => (1, [3, 5, 0, 0])
+  "91", [3, 5, 0, 0], 1                => (1, [30, 5, 0, 0])
+  "a0 bc", [31, 0, 0, 0], 2            => (2, [0, 0, 0, 31])
+  "c8", [1, 1, 0, 1], 1                => (2, [1, 1, 0, 1])
+  "c8", [0, 0, 1, 0], 1                => (1, [0, 0, 1, 0])
+
+  // A search finds the closest mark that has its label, or changes nothing.
+  "15 15 16 25", [9, 9, 9, 9], 4       => (4, [1, 9, 9, 9])
+  "35 16 15 15", [9, 9, 9, 9], 1       => (1, [9, 3, 9, 9])
+  "25 35 45 55", [9, 9, 9, 9], 4       => (4, [9, 9, 9, 9])
+  "15 00 45 00 00 15", [0, 0, 0, 0], 3 => (1, [0, 0, 0, 0])
+  "15 00 45 15", [0, 0, 0, 0], 3       => (4, [0, 0, 0, 0])
+  "55 00 00 15 a0 60", [0, 0, 0, 0], 3 => (1, [1, 0, 0, 0])
+}
+
+test "a creature runs a neighbour's code, if that's within reach" {
+  code = "55 00 00 00 00 00 00 00  00 00 15 a0 60"
+  var near = Bench(code), far = Bench(code)
+  expect near.run(4, reach: 10) == Progress { executed: 4, borrowed: 2, request: none }
+  expect near.creature.processor.registers[0] == 1
+  expect far.run(4, reach: 9).borrowed == 0
+}
+
+test "it may ask for one child at a time, from 8 bytes to twice its own size" {
+  size = each(0..32)
+  var bench = Bench("d6 d6", [0, 0, size, 0])
+  request = bench.run(1).request
+  expect if 8 <= size <= 16 { request == :room(size, :b) } else { request is none }
+
+  bench.creature.conceive(Block { start: 20, size: 8 }, :b)
+  expect bench.creature.processor.registers[1] == 20 and bench.run(1).request is none
+}
+
+test "it writes only to its own child" {
+  address = each(0..32)
+  has_child = each(true, false)
+  var bench = Bench("e4 00 00 00 00 00 00 00 77", [8, address, 0, 0])
+  if has_child { bench.creature.conceive(Block { start: 24, size: 8 }, :d) }
+
+  everything = Block { start: 0, size: 32 }
+  var expected = bench.memory.read(everything)
+  if has_child and address >= 24 { expected[address] = 0x77 }
+  _ = bench.run(1)
+  expect bench.memory.read(everything) == expected
+}
+
+test "a child is born only after as many writes as it has bytes" {
+  child = Block { start: 20, size: 8 }
+  var bench = Bench("10 e4 f0 40")
+  bench.creature.conceive(child, :b)
+  expect bench.run(99) == Progress { executed: 1 + 7 * 3 + 2, borrowed: 0, request: :birth(child) }
+}
