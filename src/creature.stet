@@ -67,7 +67,7 @@ pub fn Creature.run(
       :ahead => if memory.find_ahead(here, mark, reach) is some(found) {
         registers[Int(Register.b)] = ring.ahead(found, 1)
       }
-      :jump => if memory.find_closest(here, mark, reach) is some(found) {
+      :jump => if memory.find_behind(here, mark, reach) is some(found) {
         next = ring.ahead(found, 1)
       }
       :call => if memory.find_closest(here, mark, reach) is some(found) {

@@ -38,8 +38,9 @@ test after {
   "15 15 16 25", [9, 9, 9, 9], 4       => (4, [1, 9, 9, 9])
   "35 16 15 15", [9, 9, 9, 9], 1       => (1, [9, 3, 9, 9])
   "25 35 45 55", [9, 9, 9, 9], 4       => (4, [9, 9, 9, 9])
-  "15 00 45 00 00 15", [0, 0, 0, 0], 3 => (1, [0, 0, 0, 0])
-  "15 00 45 15", [0, 0, 0, 0], 3       => (4, [0, 0, 0, 0])
+  "15 00 55 00 00 15", [0, 0, 0, 0], 3 => (1, [0, 0, 0, 0])
+  "15 00 45 15", [0, 0, 0, 0], 3       => (1, [0, 0, 0, 0])
+  "15 00 55 15", [0, 0, 0, 0], 3       => (4, [0, 0, 0, 0])
   "55 00 00 15 a0 60", [0, 0, 0, 0], 3 => (1, [1, 0, 0, 0])
 }
 

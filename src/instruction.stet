@@ -11,8 +11,8 @@ pub table Op | operands: Operands {
   mark       | :label          // Does nothing, but can be searched for.
   behind     | :label          // a = the address of the closest such mark behind
   ahead      | :label          // b = the address after the closest such mark ahead
-  jump       | :label          // Goes on after the closest such mark, in either direction.
-  call       | :label          // Jumps, and remembers where from.
+  jump       | :label          // Goes on after the closest such mark behind.
+  call       | :label          // Goes on after the closest such mark in either direction.
   resume     | :nothing        // Goes on after the last call.
   move       | :two_registers  // target = source
   add        | :two_registers  // target += source

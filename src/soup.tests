@@ -1,0 +1,78 @@
+import ./ancestor
+
+fn seeded(genome: [u8], size: Length, mutation: Size = 0, seed: u64 = 1) -> Settings {
+  Settings { size, ancestor: genome, seed, mutation, reach: 100 }
+}
+
+fn ran(settings: Settings, policy: Policy, instructions: Size) -> Soup {
+  var soup = Soup(settings, policy)
+  soup.run_until(instructions)
+  soup
+}
+
+fn Soup.genomes(self) -> List<List<u8>> {
+  @residents.map(resident => @memory.read(resident.creature.body))
+}
+
+test "without mutation, the ancestor fills the soup with exact copies" {
+  soup = ran(seeded(ancestor.genome, 1000), each(Policy.all), 30_000)
+  expect soup.totals.executed == 30_000 and soup.totals.borrowed == 0
+  expect soup.totals.deaths > 50 and soup.residents.size >= 14
+  expect soup.genomes().all(genome => genome == ancestor.genome)
+  expect soup.allocator.occupied <= 800
+}
+
+test "those born before the first death found lineages, and the rest inherit theirs" {
+  var soup = Soup(seeded(ancestor.genome, 1000), :nearest)
+  while soup.totals.deaths == 0 { soup.run_until(soup.totals.executed + 1) }
+  founders = soup.totals.births + 1
+
+  soup.run_until(30_000)
+  expect soup.totals.founders == founders
+  expect soup.residents.all(resident => resident.lineage < founders and resident.generation > 4)
+}
+
+test "a creature with no copy loop breeds only beside one that has it" {
+  parasite = ancestor.genome[..5] + ancestor.genome[7..11] + [0x10]
+  expect ran(seeded(parasite, 1000), :nearest, 1000).totals.births == 0
+
+  var soup = Soup(seeded(parasite, 1000), :nearest)
+  for offset, byte in ancestor.genome { soup.memory.set(950 + offset, byte) }
+  soup.run_until(100)
+  expect soup.genomes() == [parasite, parasite] and soup.totals.borrowed > 50
+}
+
+test "a child that could never fit is refused, and nobody dies for it" {
+  policy = each(Policy.all)
+  expect ran(seeded(ancestor.genome, 69), policy, 2000).totals.placements == 0
+  expect ran(seeded(ancestor.genome, 69), policy, 2000).totals.deaths == 0
+  expect ran(seeded(ancestor.genome, 70), policy, 2000).totals.births > 0
+}
+
+test "the same seed and policy give the same history, wherever the run pauses" (
+  seed: u64,
+  policy: Policy,
+  pauses: List<u8>,
+) {
+  settings = seeded(ancestor.genome, 600, 30, seed)
+  var paused = Soup(settings, policy)
+  for steps in pauses { paused.run_until(paused.totals.executed + steps) }
+  paused.run_until(paused.totals.executed + 5000)
+
+  straight = ran(settings, policy, paused.totals.executed)
+  expect paused.totals == straight.totals and paused.residents == straight.residents
+  expect paused.memory == straight.memory
+}
+
+test "another seed or policy gives another history" {
+  var fingerprints = Set<u64>()
+  for seed in [u64(1), 2] {
+    for policy in Policy.all {
+      fingerprints.add(
+        ran(seeded(ancestor.genome, 1000, 50, seed), policy, 30_000).totals.fingerprint
+      )
+    }
+  }
+
+  expect fingerprints.size == 6
+}
