@@ -1,4 +1,9 @@
+import arrays
+import random
 import ./ancestor
+import ./creature { Processor }
+import ./plain_soup { PlainSoup }
+import ./ring { Address }
 
 fn seeded(genome: [u8], size: Length, mutation: Size = 0, seed: u64 = 1) -> Settings {
   Settings { size, ancestor: genome, seed, mutation, reach: 100 }
@@ -75,4 +80,63 @@ test "another seed or policy gives another history" {
   }
 
   expect fingerprints.size == 6
+}
+
+// Runs the real soup beside the plain one, compares all of their state as they go, and returns the
+// real one's totals.
+fn compare_with_plain(settings: Settings, policy: Policy, instructions: Int) -> Totals {
+  var soup = Soup(settings, policy), plain = PlainSoup(settings, policy)
+  while soup.totals.executed < instructions {
+    soup.run_until(soup.totals.executed + 250)
+    for _ in 0..250 { plain.step() }
+
+    expect soup.memory.read(Block { start: 0, size: settings.size }) == plain.bytes
+    expect soup.allocator.free_blocks() == plain.space.free_blocks()
+    expect soup.allocator.occupied == plain.space.occupied()
+    expect soup.residents.map(resident => resident) == plain.living.map(one => Resident {
+      creature: Creature {
+        body: one.body,
+        processor: Processor {
+          next: one.next,
+          resume_at: one.resume_at,
+          registers: arrays.map(one.registers, value => Address(value)),
+        },
+        child: one.child,
+        writes: one.writes,
+      },
+      lineage: one.lineage,
+      generation: one.generation,
+    })
+
+    // Nobody has written to a living creature, or to free memory.
+    expect soup.genomes() == plain.living.map(one => one.genome)
+    expect soup.allocator.free_blocks().all(gap => soup.memory.read(gap).all(byte => byte == 0))
+  }
+
+  totals = soup.totals
+  expect totals.births == plain.births and totals.deaths == plain.deaths
+  expect totals.borrowed == plain.borrowed and totals.placements == plain.distances.size
+  expect totals.placement_distance == plain.distances.sum()
+  totals
+}
+
+test "an evolving soup matches the plain one" {
+  set_time_limit(120s)
+  totals = compare_with_plain(seeded(ancestor.genome, 901, 60), each(Policy.all), 60_000)
+  expect totals.deaths > 100 and totals.borrowed > 1000
+}
+
+test "a soup of damaged ancestors matches the plain one" (seed: u64, policy: Policy, reach: u8) {
+  var rng = random.new(seed), genome = copy ancestor.genome
+  for _ in 0..rng.below(4) { genome[rng.below(genome.size)] = u8(rng.below(256)) }
+  size = rng.between(35, 300)
+  settings = Settings { size, ancestor: genome, seed, mutation: rng.below(60), reach }
+  _ = compare_with_plain(settings, policy, 3000)
+}
+
+test "a soup of random bytes matches the plain one" (seed: u64, policy: Policy, reach: u8) {
+  var rng = random.new(seed)
+  genome = rng.bytes(rng.between(1, 100))
+  size = (genome.size * 5).ceil_div(4) + rng.below(2 * genome.size)
+  _ = compare_with_plain(Settings { size, ancestor: genome, seed, mutation: 3, reach }, policy, 500)
 }
