@@ -1,0 +1,70 @@
+import ./allocator { Policy }
+import ./ancestor
+import ./soup { Settings }
+
+fn tiles_ten(blocks: [(Address, Int)]) -> Bool {
+  tiles(Ring { size: 10 }, blocks.map(((start, size)) => Block { start, size }))
+}
+
+test tiles_ten {
+  [(0, 10)]          => true
+  [(2, 3), (5, 7)]   => true
+  []                 => false
+  [(2, 3), (5, 6)]   => false
+  [(2, 3), (5, 8)]   => false
+  [(0, 4), (3, 6)]   => false
+  [(0, 4), (5, 6)]   => false
+  [(0, 10), (0, 10)] => false
+}
+
+test "a new soup holds only its ancestor" {
+  settings = Settings { size: 640, ancestor: ancestor.genome, seed: 1, mutation: 0, reach: 100 }
+  census = Census.of(Soup(settings, :nearest))
+  expect census.lineages == [Lineage { founder: 0, creatures: 1, bytes: 28 }]
+  expect census.commonest_genomes == [Genome { bytes: ancestor.genome, creatures: 1 }]
+  expect census.beside_kin == 0 and census.free_blocks == 1 and census.free_bytes == 612
+  expect census.map[..4] == [0, 0, 0, none]
+}
+
+test "a census agrees with a count of one byte at a time" (seed: u64, policy: Policy) {
+  settings = Settings { size: 1280, ancestor: ancestor.genome, seed, mutation: 80, reach: 100 }
+  var soup = Soup(settings, policy)
+  soup.run_until(30_000)
+  census = Census.of(soup)
+
+  var holders = List<Int?>(), in_order = List<Int>()
+  for address in 0..1280 {
+    var holder: Int? = none
+    for one in soup.residents {
+      if one.creature.body.start == address { in_order.push(one.lineage) }
+      blocks = [one.creature.body, one.creature.child else one.creature.body]
+      if blocks.any(block => soup.memory.ring.is_inside(address, block)) { holder = one.lineage }
+    }
+
+    holders.push(holder)
+  }
+
+  expect census.map == List.filled_by(64, cell => holders[cell * 20])
+  expect census.free_bytes == holders.count(holder => holder is none)
+  expect census.occupied_bytes == 1280 - census.free_bytes
+
+  next_ones = in_order[1..] + in_order[..1]
+  expect census.beside_kin
+    == List.filled_by(in_order.size, at => Int(in_order[at] == next_ones[at])).sum()
+
+  expect census.lineages.sum(lineage => lineage.creatures) == in_order.size
+  expect census.lineages.all(
+    lineage => lineage.creatures == in_order.count(id => id == lineage.founder)
+  )
+  expect census.lineages.map(lineage => -lineage.creatures).is_sorted()
+
+  genomes = soup.residents.map(one => soup.memory.read(one.creature.body))
+  counts = Set.of(genomes).keys().map(bytes => genomes.count(other => other == bytes))
+  expect census.distinct_genomes == counts.size
+  expect census.commonest_genomes.map(genome => genome.creatures)
+    == counts.sorted().reversed().first_items(5)
+  expect census.genome_bytes() == genomes.sum(genome => genome.size)
+  expect census.creatures_by_size.all(
+    (size, count) => count == genomes.count(genome => genome.size == size)
+  )
+}
