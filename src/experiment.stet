@@ -1,0 +1,29 @@
+// Runs one seed under several policies.
+import parallel
+import ./allocator { Policy }
+import ./census { Census }
+import ./soup { Settings, Soup }
+
+pub const census_count = 10
+
+// The censuses are evenly spaced, and the last is at the end of the run.
+pub data Run { policy: Policy, censuses: List<Census> } where censuses.size == census_count
+
+pub fn Run.last(self) -> read Census { @censuses[census_count - 1] }
+
+// The runs share nothing, so each gets a core of its own. `uses nothing` keeps the clock and the
+// system's random numbers out of them.
+pub fn compare(settings: Settings, policies: [Policy], instructions: Size) -> List<Run>
+    uses nothing {
+  parallel.map(policies, policy => run(settings, policy, instructions))
+}
+
+fn run(settings: Settings, policy: Policy, instructions: Size) -> Run {
+  var soup = Soup(settings, policy), censuses = List<Census>()
+  for number in 1..=census_count {
+    soup.run_until(instructions * number / census_count)
+    censuses.push(Census.of(soup))
+  }
+
+  Run { policy, censuses }
+}
