@@ -1,0 +1,82 @@
+import ./census { Genome, Lineage }
+
+// A made-up run, whose numbers all differ so that one in the wrong row shows.
+fn sample_run() -> Run {
+  censuses = List.filled_by(experiment.census_count, at => Census {
+    totals: Totals {
+      executed: 1000 * (at + 1),
+      borrowed: 10 * (at + 1) * (at + 1),
+      births: 1299,
+      deaths: 1100,
+      founders: 150,
+      placements: 4,
+      placement_distance: 50,
+      fingerprint: 0xabc,
+    },
+    creatures: 200,
+    generations: 1500,
+    creatures_by_size: Map.of_pairs([(20, 49), (10, 148), (9, 1), (11, 2)]),
+    lineages: [
+      Lineage { founder: 7, creatures: 150, bytes: 1500 },
+      Lineage { founder: 3, creatures: 50, bytes: 991 },
+    ],
+    distinct_genomes: 17,
+    commonest_genomes: [Genome { bytes: [0x11, 0x0f], creatures: 120 }],
+    beside_kin: 180,
+    occupied_bytes: 3000,
+    free_bytes: 1001,
+    free_blocks: 33,
+    map: [3, none, 7, 4],
+  })
+
+  Run { policy: :lowest, censuses }
+}
+
+// Returns a table's lines, with one space between cells.
+fn squeezed(table: Str) -> List<Text> { table.lines().map(line => line.words().list().join(" ")) }
+
+test "the summary has each number in its row" {
+  expect squeezed(summary([sample_run()])) == [
+    "At the end lowest",
+    "Creatures 200",
+    "Mean genome size 12.5",
+    "Distinct genomes 17",
+    "Mean generation 7.5",
+    "Lineages founded 150",
+    "Lineages surviving 2",
+    "Living next to kin 90%",
+    "if they were shuffled 62%",
+    "Births 1,299",
+    "Deaths 1,100",
+    "Mean bytes from parent 12",
+    "Borrowed instructions 10%",
+    "Occupied bytes 3,000",
+    "Free bytes 1,001",
+    "Free blocks 33",
+    "History 0000000000000abc",
+  ]
+}
+
+test "the timeline gives the borrowing in each period" {
+  lines = squeezed(timeline([sample_run()]))
+  expect lines.size == 12 and lines[2] == "1,000 12.5 2 1%" and lines[11] == "10,000 12.5 2 19%"
+}
+
+test "rare sizes share a row" {
+  expect squeezed(sizes([sample_run()]))
+    == ["Genome size lowest", "10 74% ###############", "11 1%", "20 25% #####", "other 1%"]
+}
+
+test "the map letters the lineages as their table does" {
+  run = sample_run()
+  expect squeezed(lineages(run.last()))[1..] == ["A 150 75% 10.0 7", "B 50 25% 19.8 3"]
+  expect squeezed(genomes(run.last()))[1..] == ["120 2 110f"]
+  expect map(run).lines()[0] == "|B A.| 1,000"
+}
+
+test "survivors past the 26th have no letter" {
+  var run = sample_run()
+  run.censuses[9].lineages = List.filled_by(27, founder => Lineage { founder })
+  run.censuses[9].map = [0, 25, 26, 27]
+  expect map(run).lines()[9] == "|AZ+.| 10,000"
+}
