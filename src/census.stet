@@ -84,10 +84,30 @@ fn plots_in_order(soup: Soup, free: [Block]) -> List<Plot> {
 // Whether each block begins where the one before it ends, and they go round the circle exactly
 // once.
 fn tiles(ring: Ring, blocks: [Block]) -> Bool {
+  claim if result { blocks.sum(block => block.size) == ring.size }
+  claim if result {
+    every address in 0..ring.size {
+      every i in 0..blocks.size {
+        every j in 0..i {
+          not (ring.covers(blocks[i], address) and ring.covers(blocks[j], address))
+        }
+      }
+    }
+  }
+
   first = blocks.first() else return false
   var end: Int = first.start
-  for block in blocks {
-    if block.start != end { return false }
+  for at, block in blocks {
+    invariant end == first.start + blocks[..at].sum(done => done.size)
+    invariant every i in 0..at {
+      first.start <= blocks[i].start and blocks[i].start + blocks[i].size <= end
+    }
+
+    invariant every i in 0..at {
+      every j in 0..i { blocks[j].start + blocks[j].size <= blocks[i].start }
+    }
+
+    if block.start != end or block.start >= ring.size { return false }
     end += block.size
   }
 

@@ -15,6 +15,7 @@ test tiles_ten {
   [(0, 4), (3, 6)]   => false
   [(0, 4), (5, 6)]   => false
   [(0, 10), (0, 10)] => false
+  [(9, 4), (13, 6)]  => false
 }
 
 test "a new soup holds only its ancestor" {

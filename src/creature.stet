@@ -46,10 +46,20 @@ pub fn Creature.run(
   reach: Size,
   budget: Size,
 ) -> Progress {
+  // It changes no byte outside its own unborn child.
+  claim memory.differs_only_in(@child, old memory)
+  claim @body == old @body and @child == old @child
+
+  // It always gets somewhere, and never runs past its turn.
+  claim terminates
+  claim min(budget, 1) <= result.executed <= budget
+
   ring = memory.ring
   var next = @processor.next, executed = 0, borrowed = 0, request: Request? = none
   edit registers = @processor.registers
   while executed < budget {
+    invariant memory.differs_only_in(@child, old memory)
+
     here = next
     byte = memory.get(here)
     next = ring.ahead(here, 1)

@@ -8,6 +8,14 @@ pub fn Memory.new(ring: Ring) -> Memory { Memory { ring, bytes: List.filled(ring
 pub fn Memory.get(self, address: Address) -> u8 { @bytes[address] }
 pub fn Memory.set(edit self, address: Address, byte: u8) { @bytes[address] = byte }
 
+// Whether every byte outside the block, or every byte if there's no block, is as it was before.
+pub spec fn Memory.differs_only_in(self, block: Block?, before: Memory) -> Bool {
+  @ring == before.ring and every address in 0..@ring.size {
+    @bytes[address] == before.bytes[address]
+      or (block is some(changed) and @ring.covers(changed, address))
+  }
+}
+
 // Returns a block's bytes up to the last address, and the rest of them, from address 0.
 fn Memory.pieces(self, block: Block) -> ([u8], [u8]) {
   overhang = @ring.overhang(block)

@@ -40,7 +40,15 @@ pub fn Ring.distance(self, from: Address, to: Address) -> Address {
 pub fn Ring.end(self, block: Block) -> Address { @ahead(block.start, block.size) }
 
 pub fn Ring.is_inside(self, address: Address, block: Block) -> Bool {
+  claim result == @covers(block, address)
+
   @distance(block.start, address) < block.size
+}
+
+// A block covers the addresses from its start, and any that it reaches on a second lap.
+pub spec fn Ring.covers(self, block: Block, address: Int) -> Bool {
+  end = block.start + block.size
+  block.start <= address < end or address + @size < end
 }
 
 // Returns how many of the block's bytes lie past the last address, and so begin at address 0.
