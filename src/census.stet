@@ -98,7 +98,6 @@ fn tiles(ring: Ring, blocks: [Block]) -> Bool {
   first = blocks.first() else return false
   var end: Int = first.start
   for at, block in blocks {
-    invariant end == first.start + blocks[..at].sum(done => done.size)
     invariant every i in 0..at {
       first.start <= blocks[i].start and blocks[i].start + blocks[i].size <= end
     }

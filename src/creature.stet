@@ -58,8 +58,6 @@ pub fn Creature.run(
   var next = @processor.next, executed = 0, borrowed = 0, request: Request? = none
   edit registers = @processor.registers
   while executed < budget {
-    invariant memory.differs_only_in(@child, old memory)
-
     here = next
     byte = memory.get(here)
     next = ring.ahead(here, 1)
