@@ -3,8 +3,9 @@
 // No block is larger than its parent, so a search for room stops at the first node that's too
 // small, and skips all that's below it. The tree knows nothing of the circle or of merging blocks,
 // which are the allocator's business.
+import sorted { SortedSet }
 import splitmix
-import ./ring { Block, Length }
+import ./ring { Address, Block, Length }
 
 // A position in `FreeTree.nodes`.
 type NodeId = u32
@@ -24,7 +25,15 @@ data Link { owner: NodeId, side: Side }
 
 const root_link = Link { owner: empty, side: higher }
 
-pub type FreeTree { nodes: List<Node>, unused: List<NodeId> }
+// A search for the tightest fit may visit every block that's large enough. With more blocks than
+// this, it's cheaper to keep an index by size as well.
+const most_blocks_to_walk = 4096
+
+pub type FreeTree {
+  nodes: List<Node>,
+  unused: List<NodeId>,
+  by_size: SortedSet<(Length, Address)>? = none,
+}
 
 pub fn FreeTree.new() -> FreeTree {
   FreeTree { nodes: [Node { start: 0, size: 0, tie_break: 0, children: [empty; 2] }], unused: [] }
@@ -56,6 +65,7 @@ fn FreeTree.block_at(self, id: NodeId) -> Block? {
 pub fn FreeTree.insert(edit self, block: Block) {
   node = Node.of(block)
   id = @store(node)
+  if edit @by_size is some(index) { _ = index.add((block.size, block.start)) }
 
   var link = root_link, below = @follow(link)
   while @nodes[below].rank() > node.rank() {
@@ -98,6 +108,7 @@ pub fn FreeTree.remove(edit self, block: Block) {
   }
 
   if @nodes[id].size != block.size { panic("only a free block can leave the free tree") }
+  if edit @by_size is some(index) { _ = index.remove((block.size, block.start)) }
 
   // Its two subtrees are zipped together along their facing edges, larger blocks first.
   var heads = copy @nodes[id].children
@@ -135,7 +146,20 @@ pub fn FreeTree.first(self, size: Length) -> Block? { @around(0, size).1 }
 pub fn FreeTree.last(self, size: Length) -> Block? { @around(ring.max_size, size).0 }
 
 // Returns the smallest block of at least `size` bytes, and of several, the first.
-pub fn FreeTree.tightest(self, size: Length) -> Block? {
+pub fn FreeTree.tightest(edit self, size: Length) -> Block? {
+  if @by_size is none and @block_count() > most_blocks_to_walk { @index_by_size() }
+  index = @by_size else return @walk_to_tightest(size)
+  (found_size, start) = try index.iter().at_least((size, 0)).first()
+  Block { start, size: found_size }
+}
+
+fn FreeTree.block_count(self) -> Int { @nodes.size - 1 - @unused.size }
+
+fn FreeTree.index_by_size(edit self) {
+  @by_size = SortedSet.of(@blocks().map(block => (block.size, block.start)))
+}
+
+fn FreeTree.walk_to_tightest(self, size: Length) -> Block? {
   var best: Block? = none
   @visit(size, block => {
     if best is some(so_far) and so_far.size <= block.size { return true }

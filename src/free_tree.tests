@@ -11,14 +11,15 @@ fn FreeTree.checked_height(self, id: NodeId) -> Int {
 fn FreeTree.height(self) -> Int { @checked_height(@follow(root_link)) }
 
 test "an empty tree finds nothing" {
-  tree = FreeTree()
+  var tree = FreeTree()
   expect tree.largest_size() == 0 and tree.blocks().is_empty()
   expect tree.first(1) is none and tree.last(1) is none and tree.tightest(1) is none
 }
 
-test "every search agrees with a scan of a sorted list" (seed: u32) {
+test "every search agrees with a scan of a sorted list" (seed: u32, index_at: u8) {
   var rng = random.new(seed), tree = FreeTree(), sorted = List<Block>()
-  for _ in 0..150 {
+  for step in 0..150 {
+    if step == index_at { tree.index_by_size() }
     start = rng.below(40)
     if sorted.find_where(block => block.start == start) is some(at) {
       tree.remove(sorted.remove(at))
@@ -47,6 +48,18 @@ test "evenly spaced blocks of one size don't form a chain" {
   var tree = FreeTree()
   for index in 0..4096 { tree.insert(Block { start: index * stride, size: 1 }) }
   expect tree.height() < 40
+}
+
+test "a crowded tree gets an index by size, and gives the same answer" {
+  var tree = FreeTree()
+  for index in 0..most_blocks_to_walk {
+    tree.insert(Block { start: index * 10, size: 9 - index % 3 })
+  }
+
+  expect tree.tightest(5) == Block { start: 20, size: 7 } and tree.by_size is none
+
+  tree.insert(Block { start: 99_999, size: 4 })
+  expect tree.tightest(5) == Block { start: 20, size: 7 } and tree.by_size is not none
 }
 
 test "a removed block's node is used again" {

@@ -24,11 +24,10 @@ pub fn describe(settings: Settings, instructions: Size, runs: [Run]) -> Text {
 
 fn heading(settings: Settings, instructions: Size) -> Text {
   mutation = if settings.mutation == 0 { "off" } else { "1 in {settings.mutation.with_commas()}" }
-  """
-    Seed {settings.seed}, {instructions.with_commas()} instructions, {settings.size.with_commas()} bytes of soup, mutation {mutation}, reach {settings.reach.with_commas()}
-    Ancestor of size {settings.ancestor.size}: {codec.hex(settings.ancestor)}
-
-    """
+  "Seed {settings.seed}, {instructions.with_commas()} instructions, "
+    + "{settings.size.with_commas()} bytes of soup, mutation {mutation}, "
+    + "reach {settings.reach.with_commas()}\n"
+    + "Ancestor of size {settings.ancestor.size}: {codec.hex(settings.ancestor)}\n"
 }
 
 fn summary(runs: [Run]) -> Text {
