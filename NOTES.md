@@ -16,3 +16,13 @@
 4. The same seed and policy give the same history.
 5. A creature may read and run its neighbours' code, but writes only to its own unborn child.
 6. No genome, however mangled, can crash or stall a run.
+
+## Other rules that a user would notice
+- The ancestor starts at address 0, and is refused if it would fill more than 80% of the soup.
+- A soup has at most 2^30 bytes, because the free tree keeps addresses in 32 bits.
+- A request is refused, and nobody dies, if parent and child alone would fill more than 80%. So the
+  last creature never dies, and a sterile soup runs on to the end and reports as usual.
+- A child belongs to its parent's lineage even if it was copied from a neighbour.
+- `resume` before any `call` goes to the creature's own start. Only the latest call is remembered.
+- Policies are reported in a fixed order, and once each, however `--policy` lists them.
+- A bad option exits with 2, and lost output with 1.
