@@ -1,5 +1,4 @@
 // Mistakes in copying, which are the only use of chance in a run.
-import hint
 import random
 
 const longest_slip = 4
@@ -18,7 +17,6 @@ pub inline fn Mutator.next(edit self) -> Mutation? {
 }
 
 fn Mutator.choose(edit self) -> Mutation {
-  hint.no_inline()
   match @rng.below(4) {
     0 => :flip(u8(1) << @rng.below(8))
     1 => :flip(u8(@rng.between(1, 255)))

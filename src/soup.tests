@@ -1,9 +1,7 @@
-import arrays
 import random
 import ./ancestor
 import ./creature { Processor }
 import ./plain_soup { PlainSoup }
-import ./ring { Address }
 
 fn seeded(genome: [u8], size: Length, mutation: Size = 0, seed: u64 = 1) -> Settings {
   Settings { size, ancestor: genome, seed, mutation, reach: 100 }
@@ -99,7 +97,7 @@ fn compare_with_plain(settings: Settings, policy: Policy, instructions: Int) -> 
         processor: Processor {
           next: one.next,
           resume_at: one.resume_at,
-          registers: arrays.map(one.registers, value => Address(value)),
+          registers: [one.registers[0], one.registers[1], one.registers[2], one.registers[3]],
         },
         child: one.child,
         writes: one.writes,
