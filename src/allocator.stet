@@ -1,5 +1,5 @@
 // Hands out blocks of a circular memory, and takes them back.
-import ./free_tree { FreeTree }
+import ./free_tree { FreeTree, Gap, edge }
 import ./ring { Address, Block, Length, Ring }
 
 pub type Policy =
@@ -8,18 +8,19 @@ pub type Policy =
   | tightest  // at the start of the smallest free block that fits, and on a tie, the lowest
 
 // Free blocks never touch, since they're merged as they're released, even across address 0.
-pub type Allocator { ring: Ring, free: FreeTree, pub readonly occupied: Size }
+pub type Allocator { ring: Ring, free: FreeTree, smallest: Length, pub readonly occupied: Size }
 
-// Returns a memory in which only one block is occupied.
-pub fn Allocator.new(ring: Ring, first: Block) -> Allocator {
-  require first.start < ring.size, first.size <= ring.size
+// Returns a memory in which only one block is occupied. No occupied block, now or later, may have
+// fewer than `smallest` bytes. The larger that is, the less memory the allocator needs.
+pub fn Allocator.new(ring: Ring, first: Block, smallest: Length = 1) -> Allocator {
+  require first.start < ring.size, smallest <= first.size <= ring.size
 
-  var free = FreeTree()
+  var free = FreeTree(ring.size, smallest)
   if first.size < ring.size {
-    free.insert(Block { start: ring.end(first), size: ring.size - first.size })
+    free.insert(Block { start: ring.end(first), size: ring.size - first.size }, edge)
   }
 
-  Allocator { ring, free, occupied: first.size }
+  Allocator { ring, free, smallest, occupied: first.size }
 }
 
 pub fn Allocator.has_room_for(self, size: Length) -> Bool { @free.largest_size() >= size }
@@ -29,11 +30,17 @@ pub fn Allocator.free_blocks(self) -> List<Block> { @free.blocks() }
 
 // Occupies a block for a child of `parent`, which has to be occupied itself. Returns none if no
 // free block is large enough.
-pub fn Allocator.allocate(edit self, policy: Policy, size: Length, parent: Block) -> Block? {
-  place = try match policy {
+pub simd fn Allocator.allocate(edit self, policy: Policy, size: Length, parent: Block) -> Block? {
+  require size >= @smallest
+
+  if not @has_room_for(size) { return none }
+  place = match policy {
     :nearest => @nearest_place(size, parent)
     :lowest => @lowest_place(size)
-    :tightest => @free.tightest(size).map(Place.at_start)
+    :tightest => {
+      gap = @free.tightest(size)
+      @start_of(gap)
+    }
   }
 
   block = Block { start: place.start, size }
@@ -42,60 +49,94 @@ pub fn Allocator.allocate(edit self, policy: Policy, size: Length, parent: Block
 }
 
 // Where a new block will start, and the free block that it's cut from.
-data Place { gap: Block, start: Address }
+data Place { gap: Gap, start: Address }
 
-fn Place.at_start(gap: Block) -> Place { Place { gap, start: gap.start } }
+inline fn Allocator.start_of(self, gap: Gap) -> Place { Place { gap, start: @free.start(gap) } }
 
-fn Allocator.nearest_place(self, size: Length, parent: Block) -> Place? {
-  (behind, ahead) = try @gaps_around(parent, size)
-  distance_ahead = @ring.distance(@ring.end(parent), ahead.start)
-  distance_behind = @ring.distance(@ring.end(behind), parent.start)
-  if distance_ahead <= distance_behind { return Place.at_start(ahead) }
+inline fn Allocator.nearest_place(self, size: Length, parent: Block) -> Place {
+  (below, above) = @free.around(@free.after(parent.start), size)
+  behind = if below == edge { @free.last(size) } else { below }
+  ahead = @start_of(if above == edge { @free.first(size) } else { above })
+  end_behind = @ring.end(@free.block(behind))
+  if @ring.distance(@ring.end(parent), ahead.start) <= @ring.distance(end_behind, parent.start) {
+    return ahead
+  }
 
-  Place { gap: behind, start: @ring.behind(@ring.end(behind), size) }
+  Place { gap: behind, start: @ring.behind(end_behind, size) }
 }
 
-fn Allocator.lowest_place(self, size: Length) -> Place? {
-  last = try @free.last(size)
-  if @ring.overhang(last) >= size { return Place { gap: last, start: 0 } }
+inline fn Allocator.lowest_place(self, size: Length) -> Place {
+  last = @free.previous(edge)
+  if @ring.overhang(@free.block(last)) >= size { return Place { gap: last, start: 0 } }
 
-  @free.first(size).map(Place.at_start)
-}
-
-// Going round the circle from an occupied block, returns the first free block of at least `size`
-// bytes behind it, and the first ahead of it. They may be the same.
-fn Allocator.gaps_around(self, block: Block, size: Length) -> (Block, Block)? {
-  (below, above) = @free.around(block.start, size)
-  (try (below else @free.last(size)), try (above else @free.first(size)))
+  @start_of(@free.first(size))
 }
 
 // Occupies a part of a free block, and keeps what's left on each side of it free.
-fn Allocator.carve(edit self, gap: Block, block: Block) {
-  before = @ring.distance(gap.start, block.start)
-  after = gap.size - before - block.size
-  @free.remove(gap)
-  if before > 0 { @free.insert(Block { start: gap.start, size: before }) }
-  if after > 0 { @free.insert(Block { start: @ring.end(block), size: after }) }
+inline fn Allocator.carve(edit self, gap: Gap, block: Block) {
   @occupied += block.size
+  whole = @free.block(gap)
+  if whole.size == block.size { return @free.remove(gap) }
+
+  before = @ring.distance(whole.start, block.start)
+  after = whole.size - before - block.size
+  end = @ring.end(block)
+  if after > 0 and end <= whole.start { return @carve_across_zero(gap, before, block) }
+
+  start = if before > 0 { whole.start } else { end }
+  @free.shrink(gap, Block { start, size: before + after })
+}
+
+// Leaves a free block past address 0, which is the first, though it's cut from the last.
+fn Allocator.carve_across_zero(edit self, gap: Gap, before: Size, block: Block) {
+  whole = @free.block(gap)
+  if before > 0 {
+    @free.shrink(gap, Block { start: whole.start, size: before })
+  } else {
+    @free.remove(gap)
+  }
+
+  after = Block { start: @ring.end(block), size: whole.size - before - block.size }
+  @free.insert(after, @free.next(edge))
 }
 
 // Frees an occupied block. It can't be the last one, since every new block needs a parent.
-pub fn Allocator.release(edit self, block: Block) {
-  require block.size < @occupied
+pub simd fn Allocator.release(edit self, block: Block) {
+  require @smallest <= block.size < @occupied
 
+  @occupied -= block.size
+  next = @free.after(block.start)
+  previous = @free.previous(next)
+  if previous == edge or next == edge { return @release_outermost(block) }
+
+  touches_behind = @free.start(previous) + @free.size(previous) == block.start
+  touches_ahead = block.start + block.size == @free.start(next)
+  if not (touches_behind | touches_ahead) { return @free.insert(block, next) }
+
+  before = Int(touches_behind) * @free.size(previous)
+  after = Int(touches_ahead) * @free.size(next)
+  if touches_behind & touches_ahead { @free.remove(next) }
+  merged = Block { start: block.start - before, size: before + block.size + after }
+  @free.grow(if touches_behind { previous } else { next }, merged)
+}
+
+// Frees a block that's above or below every free one, and so may touch one across address 0.
+fn Allocator.release_outermost(edit self, block: Block) {
   var merged = copy block
-  if @gaps_around(block, 1) is some((behind, ahead)) {
+  if @free.largest_size() > 0 {
+    (last, first) = (@free.previous(edge), @free.next(edge))
+    (behind, ahead) = (@free.block(last), @free.block(first))
     if @ring.end(behind) == block.start {
-      @free.remove(behind)
+      @free.remove(last)
       merged = Block { start: behind.start, size: behind.size + merged.size }
     }
 
     if ahead.start == @ring.end(block) {
-      @free.remove(ahead)
+      @free.remove(first)
       merged.size += ahead.size
     }
   }
 
-  @free.insert(merged)
-  @occupied -= block.size
+  is_first = @free.largest_size() > 0 and merged.start < @free.block(@free.next(edge)).start
+  @free.insert(merged, if is_first { @free.next(edge) } else { edge })
 }

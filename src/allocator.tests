@@ -79,9 +79,10 @@ test "every request in every memory of up to 7 bytes matches a plain scan" {
 
 test "a long run of births and deaths matches a plain scan" (seed: u32, extra_size: u8) {
   var rng = random.new(seed)
-  total = 1 + Int(extra_size)
-  first = Block { start: rng.below(total), size: rng.between(1, min(total, 9)) }
-  var memory = Allocator(Ring { size: total }, first), plain = PlainAllocator(total)
+  smallest = [1, 1, 2, 5, 8][rng.below(5)]
+  total = smallest + Int(extra_size)
+  first = Block { start: rng.below(total), size: rng.between(smallest, min(total, smallest + 8)) }
+  var memory = Allocator(Ring { size: total }, first, smallest), plain = PlainAllocator(total)
   var blocks: List<Block> = [first]
   plain.set(first, true)
 
@@ -93,7 +94,8 @@ test "a long run of births and deaths matches a plain scan" (seed: u32, extra_si
       plain.set(block, false)
     } else {
       policy = Policy.all[rng.below(Policy.all.size)]
-      child = allocate_in_both(edit memory, edit plain, policy, rng.between(1, 9), blocks[chosen])
+      size = smallest + rng.below(9)
+      child = allocate_in_both(edit memory, edit plain, policy, size, blocks[chosen])
       if child is some(block) { blocks.push(block) }
     }
 

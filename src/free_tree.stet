@@ -3,195 +3,318 @@
 // No block is larger than its parent, so a search for room stops at the first node that's too
 // small, and skips all that's below it. The tree knows nothing of the circle or of merging blocks,
 // which are the allocator's business.
+//
+// Most blocks are crumbs, far from the root. So changes and searches near an address start at the
+// blocks beside it, which an index by address finds, and climb only as far as they have to.
 import sorted { SortedSet }
 import splitmix
 import ./ring { Address, Block, Length }
 
-// A position in `FreeTree.nodes`.
-type NodeId = u32
+// Names a block for as long as it's in the tree. It's a position in `FreeTree.nodes`.
+pub type Gap = u32
 
-// Node 0 stands for every empty subtree. Its size and rank are 0, so it ends each descent with no
-// separate test. It also holds the link to the root, which makes that link like any other.
-const empty: NodeId = 0
+// Node 0 stands for every empty subtree. Its rank is 0, so it ends each descent with no separate
+// test. Its links are written like any other's, and never read.
+const empty: Gap = 0
+
+// Node 1 is the root's parent, and outranks every block, so it ends each climb. In order of address
+// it comes before the first block and after the last, and a search that finds nothing returns it.
+pub const edge: Gap = 1
 
 const lower = 0
 const higher = 1
 
 type Side = Int where lower <= it <= higher
-data Node { start: u32, size: u32, tie_break: u32, children: [NodeId; 2] }
 
-// The place in a node where one of its subtrees hangs.
-data Link { owner: NodeId, side: Side }
+// A soup of clones leaves thousands of blocks of one size, which could form a chain. Breaking their
+// ties by a hash of the node's number keeps them about as shallow as a random search tree.
+data Node {
+  rank: u64,  // the size, and in the low 32 bits that hash
+  start: u32 where it < ring.max_size = 0,
+  parent: Gap = edge,
+  children: [Gap; 2] = [empty; 2],
+  neighbours: [Gap; 2] = [edge; 2],  // in order of address. An unused node has the next unused one.
+}
 
-const root_link = Link { owner: empty, side: higher }
+inline fn Node.size(self) -> Size { Int(@rank >> 32) }
+
+inline fn Node.hold(edit self, block: Block) {
+  @start = u32(block.start)
+  @rank = (u64(block.size) << 32) | (@rank & 0xffff_ffff)
+}
 
 // A search for the tightest fit may visit every block that's large enough. With more blocks than
 // this, it's cheaper to keep an index by size as well.
 const most_blocks_to_walk = 4096
 
+// The index by address divides the memory into cells of 2^cell_bits bytes, which are so short that
+// no two blocks start in one.
 pub type FreeTree {
   nodes: List<Node>,
-  unused: List<NodeId>,
+  first_unused: Gap = empty,
+  count: Size = 0,
+  cell_bits: Int where 0 <= it <= 30,
+  used_cells: List<u64>,  // a bit for each cell in which a block starts
+  by_cell: List<Gap>,
   by_size: SortedSet<(Length, Address)>? = none,
 }
 
-pub fn FreeTree.new() -> FreeTree {
-  FreeTree { nodes: [Node { start: 0, size: 0, tie_break: 0, children: [empty; 2] }], unused: [] }
-}
-
-// A soup of clones leaves thousands of blocks of one size, which could form a chain. Breaking their
-// ties by a hash of the address keeps them about as shallow as a random search tree.
-fn Node.of(block: Block) -> Node {
-  Node {
-    start: u32(block.start),
-    size: u32(block.size),
-    tie_break: u32.wrap(splitmix.mix(u64(block.start))),
-    children: [empty; 2],
+// Returns an empty tree for blocks that start below `limit`, and at least `spacing` bytes apart.
+pub fn FreeTree.new(limit: Length, spacing: Length) -> FreeTree {
+  cell_bits = spacing.bit_width() - 1
+  cells = limit.ceil_div(1 << cell_bits)
+  FreeTree {
+    nodes: [Node { rank: 0 }, Node { rank: u64.max_value() }],
+    cell_bits,
+    used_cells: List.filled(cells / 64 + 2, u64(0)),
+    by_cell: List.filled(cells, empty),
   }
 }
 
-fn Node.rank(self) -> u64 { (u64(@size) << 32) | u64(@tie_break) }
-fn Node.block(self) -> Block { Block { start: Int(@start), size: Int(@size) } }
-fn Node.side_of(self, address: Int) -> Side { Int(address > @start) }
+pub inline fn FreeTree.start(self, gap: Gap) -> Address { Int(@nodes[gap].start) }
+pub inline fn FreeTree.size(self, gap: Gap) -> Size { @nodes[gap].size() }
 
-fn FreeTree.follow(self, link: Link) -> NodeId { @nodes[link.owner].children[link.side] }
-fn FreeTree.hang(edit self, link: Link, id: NodeId) { @nodes[link.owner].children[link.side] = id }
-
-fn FreeTree.block_at(self, id: NodeId) -> Block? {
-  if id == empty { none } else { @nodes[id].block() }
+pub inline fn FreeTree.block(self, gap: Gap) -> Block {
+  Block { start: @start(gap), size: @size(gap) }
 }
 
-// Adds a block. None in the tree may have the same start.
-pub fn FreeTree.insert(edit self, block: Block) {
-  node = Node.of(block)
-  id = @store(node)
-  if edit @by_size is some(index) { _ = index.add((block.size, block.start)) }
+// These go in order of address, and through `edge` from the last block to the first.
+pub inline fn FreeTree.previous(self, gap: Gap) -> Gap { @nodes[gap].neighbours[lower] }
+pub inline fn FreeTree.next(self, gap: Gap) -> Gap { @nodes[gap].neighbours[higher] }
 
-  var link = root_link, below = @follow(link)
-  while @nodes[below].rank() > node.rank() {
-    link = Link { owner: below, side: @nodes[below].side_of(block.start) }
-    below = @follow(link)
-  }
+// Returns the first block that starts above `address`. None may start less than `spacing` above it.
+pub inline fn FreeTree.after(self, address: Address) -> Gap {
+  cell = (address >> @cell_bits) + 1
+  word = cell >> 6
+  later = (@used_cells[word] >> (cell & 63)) | ((@used_cells[word + 1] <<% 1) <<% (~cell & 63))
+  if later == 0 { @descend_after(address) } else { @by_cell[cell + later.trailing_zeros()] }
+}
 
-  @hang(link, id)
-
-  // The subtree that hung here is split by address, and its halves become the node's children.
-  var open = [Link { owner: id, side: lower }, Link { owner: id, side: higher }]
+// This is for when none of the next 64 cells has a block.
+fn FreeTree.descend_after(self, address: Address) -> Gap {
+  var found = edge, below = @root()
   while below != empty {
-    side = @nodes[below].side_of(block.start)
-    half = 1 - side
-    @hang(open[half], below)
-    open[half] = Link { owner: below, side }
-    below = @follow(open[half])
+    is_above = @nodes[below].start > address
+    found = if is_above { below } else { found }
+    below = @nodes[below].children[Int(not is_above)]
   }
 
-  @hang(open[lower], empty)
-  @hang(open[higher], empty)
+  found
 }
 
-fn FreeTree.store(edit self, node: Node) -> NodeId {
-  if @unused.pop() is some(id) {
-    @nodes[id] = node
-    return id
-  }
+inline fn FreeTree.root(self) -> Gap { @nodes[edge].children[higher] }
 
-  @nodes.push(node)
-  u32(@nodes.size - 1)
+inline fn FreeTree.side_of(self, parent: Gap, child: Gap) -> Side {
+  Int(@nodes[parent].children[higher] == child)
 }
 
-// Removes a block, which has to be in the tree.
-pub fn FreeTree.remove(edit self, block: Block) {
-  var link = root_link, id = @follow(link)
-  while id != empty and @nodes[id].start != block.start {
-    link = Link { owner: id, side: @nodes[id].side_of(block.start) }
-    id = @follow(link)
+inline fn FreeTree.hang(edit self, parent: Gap, side: Side, child: Gap) {
+  @nodes[parent].children[side] = child
+  @nodes[child].parent = parent
+}
+
+// Returns the empty subtree that lies between a block and the one before it, by where it hangs.
+inline fn FreeTree.space_before(self, next: Gap) -> (Gap, Side) {
+  previous = @previous(next)
+  is_open = @nodes[previous].children[higher] == empty
+  (if is_open { previous } else { next }, Int(is_open))
+}
+
+inline fn FreeTree.index(edit self, gap: Gap, block: Block) {
+  cell = block.start >> @cell_bits
+  @used_cells[cell >> 6] |= u64(1) << (cell & 63)
+  @by_cell[cell] = gap
+  if edit @by_size is some(index) { _ = index.add((block.size, block.start)) }
+}
+
+inline fn FreeTree.unindex(edit self, gap: Gap) {
+  cell = @start(gap) >> @cell_bits
+  @used_cells[cell >> 6] &= ~(u64(1) << (cell & 63))
+  if edit @by_size is some(index) {
+    _ = index.remove((@nodes[gap].size(), Int(@nodes[gap].start)))
+  }
+}
+
+// Adds a block. `next` has to be the first that starts above it.
+pub inline fn FreeTree.insert(edit self, block: Block, next: Gap) {
+  if @first_unused == empty { @add_unused_node() }
+  gap = @first_unused
+  @count += 1
+  @index(gap, block)
+  previous = @previous(next)
+  (parent, side) = @space_before(next)
+  @nodes[previous].neighbours[higher] = gap
+  @nodes[next].neighbours[lower] = gap
+
+  edit node = @nodes[gap]
+  @first_unused = node.neighbours[higher]
+  node.hold(block)
+  node.neighbours[lower] = previous
+  node.neighbours[higher] = next
+  @rise(gap, parent, side, empty, empty)
+}
+
+fn FreeTree.add_unused_node(edit self) {
+  @first_unused = u32(@nodes.size)
+  @nodes.push(Node { rank: splitmix.mix(u64(@nodes.size)) >> 32, neighbours: [empty; 2] })
+}
+
+// Replaces a block with a larger one that has the same place in the order of addresses.
+pub inline fn FreeTree.grow(edit self, gap: Gap, block: Block) {
+  @replace(gap, block)
+  node = @nodes[gap]
+  parent = node.parent
+  @rise(gap, parent, @side_of(parent, gap), node.children[lower], node.children[higher])
+}
+
+// Replaces a block with a smaller one that has the same place in the order of addresses.
+pub inline fn FreeTree.shrink(edit self, gap: Gap, block: Block) {
+  @replace(gap, block)
+  rank = @nodes[gap].rank
+  var zipper = @open_zipper(gap)
+  while max(@nodes[zipper.low].rank, @nodes[zipper.high].rank) > rank { @zip(edit zipper) }
+  @settle(gap, zipper.parent, zipper.side, zipper.low, zipper.high)
+}
+
+inline fn FreeTree.replace(edit self, gap: Gap, block: Block) {
+  @unindex(gap)
+  @index(gap, block)
+  @nodes[gap].hold(block)
+}
+
+// Moves a node with two subtrees up from a place, past all the ancestors that it outranks. Each of
+// them goes to the top of the node's subtree on its own side.
+inline fn FreeTree.rise(edit self, gap: Gap, parent: Gap, side: Side, low: Gap, high: Gap) {
+  rank = @nodes[gap].rank
+  var above = parent, facing = side, low_half = low, high_half = high
+  while @nodes[above].rank < rank {
+    passed = above
+    above = @nodes[passed].parent
+    @hang(passed, facing, if facing == higher { low_half } else { high_half })
+    low_half = if facing == higher { passed } else { low_half }
+    high_half = if facing == higher { high_half } else { passed }
+    facing = @side_of(above, passed)
   }
 
-  if @nodes[id].size != block.size { panic("only a free block can leave the free tree") }
-  if edit @by_size is some(index) { _ = index.remove((block.size, block.start)) }
+  @settle(gap, above, facing, low_half, high_half)
+}
 
-  // Its two subtrees are zipped together along their facing edges, larger blocks first.
-  var heads = copy @nodes[id].children
-  while heads[lower] != empty and heads[higher] != empty {
-    half = Int(@nodes[heads[higher]].rank() > @nodes[heads[lower]].rank())
-    @hang(link, heads[half])
-    link = Link { owner: heads[half], side: 1 - half }
-    heads[half] = @follow(link)
+inline fn FreeTree.settle(edit self, gap: Gap, parent: Gap, side: Side, low: Gap, high: Gap) {
+  @hang(parent, side, gap)
+  @hang(gap, lower, low)
+  @hang(gap, higher, high)
+}
+
+pub inline fn FreeTree.remove(edit self, gap: Gap) {
+  @unindex(gap)
+  @count -= 1
+  (previous, next) = (@previous(gap), @next(gap))
+  @nodes[previous].neighbours[higher] = next
+  @nodes[next].neighbours[lower] = previous
+  @nodes[gap].neighbours[higher] = @first_unused
+  @first_unused = gap
+
+  var zipper = @open_zipper(gap)
+  while min(zipper.low, zipper.high) != empty { @zip(edit zipper) }
+  @hang(zipper.parent, zipper.side, zipper.low | zipper.high)
+}
+
+// Two subtrees that are being joined along their facing edges, and the place where they'll hang.
+data Zipper { parent: Gap, side: Side, low: Gap, high: Gap }
+
+inline fn FreeTree.open_zipper(self, gap: Gap) -> Zipper {
+  node = @nodes[gap]
+  Zipper {
+    parent: node.parent,
+    side: @side_of(node.parent, gap),
+    low: node.children[lower],
+    high: node.children[higher],
   }
+}
 
-  @hang(link, if heads[lower] == empty { heads[higher] } else { heads[lower] })
-  @unused.push(id)
+// Hangs the subtree whose top ranks higher, and goes on with its inner subtree.
+inline fn FreeTree.zip(edit self, edit zipper: Zipper) {
+  (low, high) = (zipper.low, zipper.high)
+  is_low = @nodes[low].rank > @nodes[high].rank
+  taken = if is_low { low } else { high }
+  inner = @nodes[taken].children[Int(is_low)]
+  @hang(zipper.parent, zipper.side, taken)
+  zipper = Zipper {
+    parent: taken,
+    side: Int(is_low),
+    low: if is_low { inner } else { low },
+    high: if is_low { high } else { inner },
+  }
 }
 
 // Returns the size of the largest block, or 0 if there's none.
-pub fn FreeTree.largest_size(self) -> Size { Int(@nodes[@follow(root_link)].size) }
+pub inline fn FreeTree.largest_size(self) -> Size { @nodes[@root()].size() }
 
-// Among blocks of at least `size` bytes, returns the last that starts below `address` and the first
-// that starts at or above it. The address may lie outside the memory.
-pub fn FreeTree.around(self, address: Int, size: Length) -> (Block?, Block?) {
-  var closest = [empty; 2], id = @follow(root_link)
-  while @nodes[id].size >= size {
-    side = @nodes[id].side_of(address)
-    closest[1 - side] = id
-    id = @nodes[id].children[side]
+// Among blocks of at least `size` bytes, returns the last that comes before `next`, and the first
+// of `next` and those after it.
+pub inline fn FreeTree.around(self, next: Gap, size: Length) -> (Gap, Gap) {
+  // A descent towards the space before `next` would end at one of the two blocks beside it, and
+  // the answers are the last two that fit on that path, one on each side. So this climbs the path.
+  var (above, side) = @space_before(next)
+  while @nodes[above].size() < size {
+    parent = @nodes[above].parent
+    (above, side) = (parent, @side_of(parent, above))
   }
 
-  (@block_at(closest[lower]), @block_at(closest[higher]))
+  var below = above, other = @nodes[above].parent
+  while other != edge and @side_of(other, below) == side {
+    (below, other) = (other, @nodes[other].parent)
+  }
+
+  if side == higher { (above, other) } else { (other, above) }
 }
 
 // Returns the block of at least `size` bytes that has the lowest start.
-pub fn FreeTree.first(self, size: Length) -> Block? { @around(0, size).1 }
+pub inline fn FreeTree.first(self, size: Length) -> Gap { @outermost(lower, size) }
 
 // Returns the block of at least `size` bytes that has the highest start.
-pub fn FreeTree.last(self, size: Length) -> Block? { @around(ring.max_size, size).0 }
+pub inline fn FreeTree.last(self, size: Length) -> Gap { @outermost(higher, size) }
 
-// Returns the smallest block of at least `size` bytes, and of several, the first.
-pub fn FreeTree.tightest(edit self, size: Length) -> Block? {
-  if @by_size is none and @block_count() > most_blocks_to_walk { @index_by_size() }
-  index = @by_size else return @walk_to_tightest(size)
-  (found_size, start) = try index.iter().at_least((size, 0)).first()
-  Block { start, size: found_size }
+inline fn FreeTree.outermost(self, side: Side, size: Length) -> Gap {
+  var found = edge, below = @root()
+  while @nodes[below].size() >= size { (found, below) = (below, @nodes[below].children[side]) }
+  found
 }
 
-fn FreeTree.block_count(self) -> Int { @nodes.size - 1 - @unused.size }
+// Returns the smallest block of at least `size` bytes, and of several, the first.
+pub fn FreeTree.tightest(edit self, size: Length) -> Gap {
+  if @by_size is none and @count > most_blocks_to_walk { @index_by_size() }
+  index = @by_size else return @walk_to_tightest(size)
+  (_, start) = index.iter().at_least((size, 0)).first() else return edge
+  @by_cell[start >> @cell_bits]
+}
 
 fn FreeTree.index_by_size(edit self) {
   @by_size = SortedSet.of(@blocks().map(block => (block.size, block.start)))
 }
 
-fn FreeTree.walk_to_tightest(self, size: Length) -> Block? {
-  var best: Block? = none
-  @visit(size, block => {
-    if best is some(so_far) and so_far.size <= block.size { return true }
-    best = block
-    block.size > size  // Nothing beats an exact fit.
-  })
+fn FreeTree.walk_to_tightest(self, size: Length) -> Gap {
+  var best = edge, waiting = List<Gap>(), below = @root()
+  loop {
+    while @nodes[below].size() >= size {
+      waiting.push(below)
+      below = @nodes[below].children[lower]
+    }
 
-  best
+    gap = waiting.pop() else return best
+    if @nodes[gap].size() == size { return gap }  // Nothing beats an exact fit.
+    if @nodes[gap].size() < @nodes[best].size() { best = gap }
+    below = @nodes[gap].children[higher]
+  }
 }
 
 // Returns every block, in order of address.
 pub fn FreeTree.blocks(self) -> List<Block> {
-  var blocks = List<Block>()
-  @visit(1, block => {
-    blocks.push(block)
-    true
-  })
+  var blocks = List<Block>(), gap = @next(edge)
+  while gap != edge {
+    blocks.push(@block(gap))
+    gap = @next(gap)
+  }
 
   blocks
-}
-
-// Passes on the blocks of at least `size` bytes in order of address, while `wants_more` says so.
-fn FreeTree.visit(self, size: Length, wants_more: fn(Block) -> Bool) {
-  var waiting = List<NodeId>(), id = @follow(root_link)
-  loop {
-    while @nodes[id].size >= size {
-      waiting.push(id)
-      id = @nodes[id].children[lower]
-    }
-
-    next = waiting.pop() else return
-    if not wants_more(@nodes[next].block()) { return }
-    id = @nodes[next].children[higher]
-  }
 }

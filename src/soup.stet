@@ -57,7 +57,7 @@ pub fn Soup.new(settings: Settings, policy: Policy) -> Soup {
 
   Soup {
     memory,
-    allocator: Allocator(ring, body),
+    allocator: Allocator(ring, body, min(body.size, creature.smallest_genome)),
     residents: Deque.of([Resident { creature: Creature(body), lineage: 0, generation: 0 }]),
     totals: Totals {},
     policy,
