@@ -6,9 +6,9 @@
 //
 // Most blocks are crumbs, far from the root. So changes and searches near an address start at the
 // blocks beside it, which an index by address finds, and climb only as far as they have to.
-import sorted { SortedSet }
 import splitmix
 import ./ring { Address, Block, Length }
+import ./size_index { SizeIndex }
 
 // Names a block for as long as it's in the tree. It's a position in `FreeTree.nodes`.
 pub type Gap = u32
@@ -43,20 +43,15 @@ inline fn Node.hold(edit self, block: Block) {
   @rank = (u64(block.size) << 32) | (@rank & 0xffff_ffff)
 }
 
-// A search for the tightest fit may visit every block that's large enough. With more blocks than
-// this, it's cheaper to keep an index by size as well.
-const most_blocks_to_walk = 4096
-
 // The index by address divides the memory into cells of 2^cell_bits bytes, which are so short that
 // no two blocks start in one.
 pub type FreeTree {
   nodes: List<Node>,
   first_unused: Gap = empty,
-  count: Size = 0,
   cell_bits: Int where 0 <= it <= 30,
   used_cells: List<u64>,  // a bit for each cell in which a block starts
   by_cell: List<Gap>,
-  by_size: SortedSet<(Length, Address)>? = none,
+  by_size: SizeIndex? = none,
 }
 
 // Returns an empty tree for blocks that start below `limit`, and at least `spacing` bytes apart.
@@ -124,22 +119,19 @@ inline fn FreeTree.index(edit self, gap: Gap, block: Block) {
   cell = block.start >> @cell_bits
   @used_cells[cell >> 6] |= u64(1) << (cell & 63)
   @by_cell[cell] = gap
-  if edit @by_size is some(index) { _ = index.add((block.size, block.start)) }
+  if edit @by_size is some(index) { index.add(block.size, cell) }
 }
 
 inline fn FreeTree.unindex(edit self, gap: Gap) {
   cell = @start(gap) >> @cell_bits
   @used_cells[cell >> 6] &= ~(u64(1) << (cell & 63))
-  if edit @by_size is some(index) {
-    _ = index.remove((@nodes[gap].size(), Int(@nodes[gap].start)))
-  }
+  if edit @by_size is some(index) { index.remove(@nodes[gap].size(), cell) }
 }
 
 // Adds a block. `next` has to be the first that starts above it.
 pub inline fn FreeTree.insert(edit self, block: Block, next: Gap) {
   if @first_unused == empty { @add_unused_node() }
   gap = @first_unused
-  @count += 1
   @index(gap, block)
   previous = @previous(next)
   (parent, side) = @space_before(next)
@@ -207,7 +199,6 @@ inline fn FreeTree.settle(edit self, gap: Gap, parent: Gap, side: Side, low: Gap
 
 pub inline fn FreeTree.remove(edit self, gap: Gap) {
   @unindex(gap)
-  @count -= 1
   (previous, next) = (@previous(gap), @next(gap))
   @nodes[previous].neighbours[higher] = next
   @nodes[next].neighbours[lower] = previous
@@ -281,31 +272,19 @@ inline fn FreeTree.outermost(self, side: Side, size: Length) -> Gap {
   found
 }
 
-// Returns the smallest block of at least `size` bytes, and of several, the first.
-pub fn FreeTree.tightest(edit self, size: Length) -> Gap {
-  if @by_size is none and @count > most_blocks_to_walk { @index_by_size() }
-  index = @by_size else return @walk_to_tightest(size)
-  (_, start) = index.iter().at_least((size, 0)).first() else return edge
-  @by_cell[start >> @cell_bits]
+// Returns the smallest block of at least `size` bytes, and of several, the first. The tree would
+// have to visit every block that's large enough, so the first call adds an index by size.
+pub inline fn FreeTree.tightest(edit self, size: Length) -> Gap {
+  if @by_size is none { @index_by_size() }
+  index = @by_size else panic("the index has been made")
+  cell = index.tightest(size) else return edge
+  @by_cell[cell]
 }
 
 fn FreeTree.index_by_size(edit self) {
-  @by_size = SortedSet.of(@blocks().map(block => (block.size, block.start)))
-}
-
-fn FreeTree.walk_to_tightest(self, size: Length) -> Gap {
-  var best = edge, waiting = List<Gap>(), below = @root()
-  loop {
-    while @nodes[below].size() >= size {
-      waiting.push(below)
-      below = @nodes[below].children[lower]
-    }
-
-    gap = waiting.pop() else return best
-    if @nodes[gap].size() == size { return gap }  // Nothing beats an exact fit.
-    if @nodes[gap].size() < @nodes[best].size() { best = gap }
-    below = @nodes[gap].children[higher]
-  }
+  var index = SizeIndex(@by_cell.size)
+  for block in @blocks() { index.add(block.size, block.start >> @cell_bits) }
+  @by_size = index
 }
 
 // Returns every block, in order of address.

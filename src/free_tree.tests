@@ -41,7 +41,6 @@ test "every search agrees with a scan of a sorted list" (seed: u32, index_at: u8
   stride = [1, 2, 30, 70][rng.below(4)]
   var tree = FreeTree(40 * stride, 1)
   for step in 0..150 {
-    if step == index_at { tree.index_by_size() }
     block = Block { start: rng.below(40) * stride, size: rng.between(1, 8) }
     if sorted.find_where(other => other.start / stride == block.start / stride) is some(at) {
       gap = tree.at_or_after(block.start)
@@ -70,6 +69,7 @@ test "every search agrees with a scan of a sorted list" (seed: u32, index_at: u8
     expect tree.found(tree.first(size)) == fitting.first()
     expect tree.found(tree.last(size)) == fitting.last()
 
+    if step < index_at % 150 { continue }  // The first search by size builds the index.
     tightest = tree.tightest(size)
     expect tree.found(tightest) == fitting.min_by(other => (other.size, other.start))
   }
@@ -82,14 +82,16 @@ test "evenly spaced blocks of one size don't form a chain" {
   expect tree.height() < 40
 }
 
-test "a crowded tree gets an index by size, and gives the same answer" {
+test "a crowded tree gets an index by size when it's first asked for the tightest fit" {
   var tree = FreeTree(100_000, 1)
-  for index in 0..most_blocks_to_walk { tree.add(Block { start: index * 10, size: 9 - index % 3 }) }
-  walked = tree.tightest(5)
-  expect tree.block(walked) == Block { start: 20, size: 7 } and tree.by_size is none
+  for index in 0..4096 { tree.add(Block { start: index * 10, size: 9 - index % 3 }) }
+  expect tree.by_size is none
+
+  tightest = tree.tightest(5)
+  expect tree.block(tightest) == Block { start: 20, size: 7 } and tree.by_size is not none
 
   tree.add(Block { start: 99_999, size: 4 })
-  expect tree.tightest(5) == walked and tree.by_size is not none
+  expect tree.tightest(5) == tightest
 }
 
 test "a removed block's node is used again" {

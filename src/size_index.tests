@@ -1,0 +1,25 @@
+import random
+
+test "the tightest fit is the one that a scan finds" (seed: u32) {
+  var rng = random.new(seed), blocks = List<(Int, Int)>()
+  cell_count = [1, 64, 65, 4096, 4097, 300_000][rng.below(6)]
+  (smallest, largest) = [(1, 3), (61, 66), (1, 200)][rng.below(3)]
+  var index = SizeIndex(cell_count)
+  for _ in 0..100 {
+    if blocks.size > 0 and rng.below(5) < 2 {
+      (size, cell) = blocks.swap_remove(rng.below(blocks.size))
+      index.remove(size, cell)
+    } else {
+      // Cells come in clusters at both ends, so that they share words at every level.
+      offset = rng.below(min(cell_count, [10, 200, 10_000, cell_count][rng.below(4)]))
+      cell = if rng.below(2) == 0 { offset } else { cell_count - 1 - offset }
+      if blocks.any(block => block.1 == cell) { continue }
+      size = rng.between(smallest, largest)
+      index.add(size, cell)
+      blocks.push((size, cell))
+    }
+
+    wanted = rng.between(smallest - 1, largest + 1)
+    expect index.tightest(wanted) == blocks.filter(block => block.0 >= wanted).min()?.1
+  }
+}
