@@ -39,7 +39,7 @@ pub fn Creature.conceive(edit self, child: Block, answer_in: Register) {
 
 // Runs `budget` instructions, or up to the first that makes a request. A search looks at `reach`
 // bytes each way. An instruction that can't be carried out does nothing.
-pub fn Creature.run(
+pub simd fn Creature.run(
   edit self,
   edit memory: Memory,
   edit mutator: Mutator,

@@ -1,4 +1,5 @@
 // The soup's bytes.
+import masks
 import ./ring { Address, Block, Ring }
 
 pub type Memory { pub readonly ring: Ring, bytes: List<u8> } where bytes.size == ring.size
@@ -33,16 +34,82 @@ pub fn Memory.clear(edit self, block: Block) {
   @bytes[..overhang].fill(0)
 }
 
+// Searches compare this many bytes at once. Most end in their first window, so that part is inline.
+const window = 32
+
+// Returns how far ahead of `from` the first `byte` is, or `window + 1` if it's further than that.
+inline fn Memory.steps_ahead(self, from: Int, byte: u8) -> Int {
+  seen = @bytes[from + 1..from + 1 + window]
+  masks.bitmask_x32(k => seen[k] == byte).trailing_zeros() + 1
+}
+
+// Returns how far behind `from` the last `byte` is, or `window + 1` if it's further than that.
+inline fn Memory.steps_behind(self, from: Int, byte: u8) -> Int {
+  seen = @bytes[from - window..from]
+  masks.bitmask_x32(k => seen[k] == byte).leading_zeros() + 1
+}
+
 // Returns the first address that holds `byte`, of the `reach` addresses after `from`.
-pub fn Memory.find_ahead(self, from: Address, byte: u8, reach: Size) -> Address? {
+pub inline fn Memory.find_ahead(self, from: Address, byte: u8, reach: Size) -> Address? {
+  if from + window < @bytes.size {
+    steps = @steps_ahead(from, byte)
+    if steps <= min(reach, window) { return from + steps }
+  }
+
+  @find_far_ahead(from, byte, reach)
+}
+
+// Returns the last address that holds `byte`, of the `reach` addresses before `from`.
+pub inline fn Memory.find_behind(self, from: Address, byte: u8, reach: Size) -> Address? {
+  if from >= window {
+    steps = @steps_behind(from, byte)
+    if steps <= min(reach, window) { return from - steps }
+  }
+
+  @find_far_behind(from, byte, reach)
+}
+
+// Returns the closest address within reach that holds `byte`, and on a tie, the one behind.
+pub inline fn Memory.find_closest(self, from: Address, byte: u8, reach: Size) -> Address? {
+  var searched = 0
+  while window <= from - searched and from + searched + window < @bytes.size {
+    behind = @steps_behind(from - searched, byte)
+    ahead = @steps_ahead(from + searched, byte)
+    steps = searched + min(behind, ahead)
+    if steps > reach { return none }
+    searched += window
+    if steps <= searched {
+      return if behind <= ahead { from - steps } else { from + steps }
+    }
+  }
+
+  @find_closest_round(from, byte, reach)
+}
+
+simd fn Memory.find_far_ahead(self, from: Address, byte: u8, reach: Size) -> Address? {
+  var searched = 0
+  while from + searched + window < @bytes.size {
+    steps = searched + @steps_ahead(from + searched, byte)
+    if steps > reach { return none }
+    searched += window
+    if steps <= searched { return from + steps }
+  }
+
   if reach == 0 { return none }
   start = @ring.ahead(from, 1)
   (head, tail) = @pieces(Block { start, size: min(reach, @ring.size) })
   if head.find(byte) is some(offset) { start + offset } else { try tail.find(byte) }
 }
 
-// Returns the last address that holds `byte`, of the `reach` addresses before `from`.
-pub fn Memory.find_behind(self, from: Address, byte: u8, reach: Size) -> Address? {
+simd fn Memory.find_far_behind(self, from: Address, byte: u8, reach: Size) -> Address? {
+  var searched = 0
+  while window <= from - searched {
+    steps = searched + @steps_behind(from - searched, byte)
+    if steps > reach { return none }
+    searched += window
+    if steps <= searched { return from - steps }
+  }
+
   if reach == 0 { return none }
   size = min(reach, @ring.size)
   start = @ring.behind(from, size)
@@ -50,9 +117,9 @@ pub fn Memory.find_behind(self, from: Address, byte: u8, reach: Size) -> Address
   if tail.find_last(byte) is some(address) { address } else { start + try head.find_last(byte) }
 }
 
-// Returns the closest address within reach that holds `byte`, and on a tie, the one behind.
-pub fn Memory.find_closest(self, from: Address, byte: u8, reach: Size) -> Address? {
-  behind = @find_behind(from, byte, reach) else return @find_ahead(from, byte, reach)
+// This is for a search that may cross address 0.
+fn Memory.find_closest_round(self, from: Address, byte: u8, reach: Size) -> Address? {
+  behind = @find_far_behind(from, byte, reach) else return @find_far_ahead(from, byte, reach)
   closer = @ring.distance(@ring.ahead(behind, 1), from)
-  @find_ahead(from, byte, closer) else behind
+  @find_far_ahead(from, byte, closer) else behind
 }

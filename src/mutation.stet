@@ -6,14 +6,50 @@ const longest_slip = 4
 // A slip moves the place that a creature reads from, so its child lacks or repeats a few bytes.
 pub type Mutation = flip(bits: u8) | skip(bytes: Size) | repeat(bytes: Size)
 
-pub type Mutator { rng: random.Rng, one_in: Size }
+// Mistakes may be so rare that the next one is never reached.
+const most_writes_ahead = 4096
+
+// The fate of each write is drawn ahead of time, as far as the next mistake.
+pub type Mutator {
+  rng: random.Rng,
+  one_in: Size,
+  clean_writes: Size = 0,
+  then: Mutation? = none,  // what goes wrong with the write after those
+}
 
 // One write in `one_in` goes wrong, or none if that's 0.
-pub fn Mutator.new(seed: u64, one_in: Size) -> Mutator { Mutator { rng: random.new(seed), one_in } }
+pub fn Mutator.new(seed: u64, one_in: Size) -> Mutator {
+  var mutator = Mutator { rng: random.new(seed), one_in }
+  _ = mutator.draw_ahead()
+  mutator
+}
 
 // Returns what goes wrong with the next write, if anything does.
 pub inline fn Mutator.next(edit self) -> Mutation? {
-  if @one_in == 0 or @rng.below(@one_in) != 0 { none } else { @choose() }
+  if @clean_writes == 0 { return @draw_ahead() }
+  @clean_writes -= 1
+  none
+}
+
+// Returns the mutation that's due, and finds the next.
+simd fn Mutator.draw_ahead(edit self) -> Mutation? {
+  due = @then.take()
+  @clean_writes = most_writes_ahead
+  if @one_in == 0 { return due }
+
+  var rng = copy @rng
+  one_in = @one_in
+  for clean_writes in 0..=most_writes_ahead {
+    if rng.below(one_in) == 0 {
+      @rng = rng
+      @clean_writes = clean_writes
+      @then = @choose()
+      return due
+    }
+  }
+
+  @rng = rng
+  due
 }
 
 fn Mutator.choose(edit self) -> Mutation {
@@ -30,4 +66,13 @@ test "mutations come at the rate that's asked for" {
   var mutator = Mutator(7, one_in), count = 0
   for _ in 0..10_000 { count += Int(mutator.next() is not none) }
   expect fewest <= count <= most
+}
+
+test "drawing ahead gives the mutations that a draw for each write does" (seed: u32) {
+  one_in = [1, 2, 200, most_writes_ahead][seed % 4]
+  var ahead = Mutator(seed, one_in), plain = Mutator { rng: random.new(seed), one_in }
+  for _ in 0..3 * most_writes_ahead {
+    expected: Mutation? = if plain.rng.below(one_in) == 0 { plain.choose() } else { none }
+    expect ahead.next() == expected
+  }
 }
