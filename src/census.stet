@@ -36,7 +36,7 @@ pub fn Census.of(soup: Soup) -> Census {
   var generations = 0, creatures_by_size = Map<Int, Int>()
   var lineages = Map<Int, Lineage>(), genomes = Map<List<u8>, Int>()
   for resident in soup.residents {
-    body = resident.creature.body
+    body = resident.creature.body()
     generations += resident.generation
     creatures_by_size.increment(body.size)
     genomes.increment(soup.memory.read(body))
@@ -73,8 +73,8 @@ fn plots_in_order(soup: Soup, free: [Block]) -> List<Plot> {
   var plots = free.map(block => Plot { block, lineage: none })
   for resident in soup.residents {
     lineage = resident.lineage
-    plots.push(Plot { block: resident.creature.body, lineage, is_body: true })
-    if resident.creature.child is some(block) { plots.push(Plot { block, lineage }) }
+    plots.push(Plot { block: resident.creature.body(), lineage, is_body: true })
+    if resident.creature.child() is some(block) { plots.push(Plot { block, lineage }) }
   }
 
   plots.sort_by_int(plot => plot.block.start)

@@ -3,7 +3,7 @@ import codec
 // A creature of 8 bytes at address 0 of a memory of 32, which never mutates.
 data Bench { creature: Creature, memory: Memory }
 
-fn Bench.new(code: Str, registers: [Address; 4] = [0; 4]) -> Bench {
+fn Bench.new(code: Str, registers: [Word; 4] = [0; 4]) -> Bench {
   var memory = Memory(Ring { size: 32 }), creature = Creature(Block { start: 0, size: 8 })
   bytes = codec.from_hex(code.replace(" ", "")) else panic("a test's code is in hex")
   for address, byte in bytes { memory.set(address, byte) }
@@ -11,13 +11,13 @@ fn Bench.new(code: Str, registers: [Address; 4] = [0; 4]) -> Bench {
   Bench { creature, memory }
 }
 
-fn Bench.run(edit self, budget: Size, reach: Size = 12) -> Progress {
+fn Bench.run(edit self, budget: Budget, reach: Size = 12) -> Progress {
   var mutator = Mutator(0, 0)
   @creature.run(edit @memory, edit mutator, reach, budget)
 }
 
 // Returns the next address and the registers after a few instructions.
-fn after(code: Str, registers: [Address; 4], budget: Size) -> (Int, [Address; 4]) {
+fn after(code: Str, registers: [Word; 4], budget: Budget) -> (Int, [Word; 4]) {
   var bench = Bench(code, registers)
   _ = bench.run(budget)
   (bench.creature.processor.next, bench.creature.processor.registers)
@@ -54,19 +54,19 @@ test "a creature runs a neighbour's code, if that's within reach" {
 
 test "it may ask for one child at a time, from 8 bytes to twice its own size" {
   size = each(0..32)
-  var bench = Bench("d6 d6", [0, 0, size, 0])
+  var bench = Bench("d6 d6", [0, 0, u32(size), 0])
   request = bench.run(1).request
-  expect if 8 <= size <= 16 { request == :room(size, :b) } else { request is none }
+  expect if 8 <= size <= 16 { request == :room(size, instruction.b) } else { request is none }
 
-  bench.creature.conceive(Block { start: 20, size: 8 }, :b)
+  bench.creature.conceive(Block { start: 20, size: 8 }, instruction.b)
   expect bench.creature.processor.registers[1] == 20 and bench.run(1).request is none
 }
 
 test "it writes only to its own child" {
   address = each(0..32)
   has_child = each(true, false)
-  var bench = Bench("e4 00 00 00 00 00 00 00 77", [8, address, 0, 0])
-  if has_child { bench.creature.conceive(Block { start: 24, size: 8 }, :d) }
+  var bench = Bench("e4 00 00 00 00 00 00 00 77", [8, u32(address), 0, 0])
+  if has_child { bench.creature.conceive(Block { start: 24, size: 8 }, 3) }
 
   everything = Block { start: 0, size: 32 }
   var expected = bench.memory.read(everything)
@@ -78,6 +78,7 @@ test "it writes only to its own child" {
 test "a child is born only after as many writes as it has bytes" {
   child = Block { start: 20, size: 8 }
   var bench = Bench("10 e4 f0 40")
-  bench.creature.conceive(child, :b)
-  expect bench.run(99) == Progress { executed: 1 + 7 * 3 + 2, borrowed: 0, request: :birth(child) }
+  bench.creature.conceive(child, instruction.b)
+  expect bench.run(99) == Progress { executed: 1 + 7 * 3 + 2, borrowed: 0, request: :birth }
+  expect bench.creature.deliver() == child and bench.creature.child() is none
 }

@@ -25,11 +25,40 @@ pub table Op | operands: Operands {
   divide     | :nothing        // Gives birth to the child, if it has been written.
 }
 
-pub type Register = a | b | c | d
+// In each byte of a word, the bits that are all 0 only in a rest or a mark.
+pub const active_bits: u64 = 0xe0e0_e0e0_e0e0_e0e0
 
-pub fn op(byte: u8) -> Op { Op.all[byte >> 4] }
-pub fn target(byte: u8) -> Register { Register.all[(byte >> 2) & 3] }
-pub fn source(byte: u8) -> Register { Register.all[byte & 3] }
+// A register's number. They're called a to d.
+pub type Register = Int where 0 <= it < 4
+
+pub const a = 0
+pub const b = 1
+
+// A lookup in `Op.all` would cost the processor a load for each instruction.
+pub inline fn op(byte: u8) -> Op {
+  match byte >> 4 {
+    0 => :rest
+    1 => :mark
+    2 => :behind
+    3 => :ahead
+    4 => :jump
+    5 => :call
+    6 => :resume
+    7 => :move
+    8 => :add
+    9 => :subtract
+    10 => :increment
+    11 => :decrement
+    12 => :unless_0
+    13 => :ask
+    14 => :write
+    15 => :divide
+    else => panic("a hex digit is below 16")
+  }
+}
+
+pub fn target(byte: u8) -> Register { (byte >> 2) & 3 }
+pub fn source(byte: u8) -> Register { byte & 3 }
 
 // Returns the mark that has the same label as this instruction.
 pub fn mark_for(byte: u8) -> u8 {
@@ -38,13 +67,15 @@ pub fn mark_for(byte: u8) -> u8 {
   0x10 + byte % 16
 }
 
+fn letter(register: Register) -> Char { Char("abcd"[register]) }
+
 fn describe(byte: u8) -> Text {
   name = op(byte).name
   match op(byte).operands {
     :nothing => name
     :label => "{name} {byte % 16}"
-    :one_register => "{name} {target(byte).name}"
-    :two_registers => "{name} {target(byte).name}, {source(byte).name}"
+    :one_register => "{name} {letter(target(byte))}"
+    :two_registers => "{name} {letter(target(byte))}, {letter(source(byte))}"
   }
 }
 

@@ -9,4 +9,10 @@ test describe {
   0xff => "divide"
 }
 
+test "an operation is known by its position in the table" {
+  byte = u8(each(0..256))
+  expect op(byte) == Op.all[byte / 16]
+  expect (op(byte) is :rest | :mark) == ((u64(byte) & active_bits) == 0)
+}
+
 expect listing([0x10, 0xd6]) == "   0  10  mark 0\n   1  d6  ask b, c\n"

@@ -1,5 +1,6 @@
 // The soup's bytes.
 import masks
+import ./instruction
 import ./ring { Address, Block, Ring }
 
 pub type Memory { pub readonly ring: Ring, bytes: List<u8> } where bytes.size == ring.size
@@ -32,6 +33,13 @@ pub fn Memory.clear(edit self, block: Block) {
   overhang = @ring.overhang(block)
   @bytes[block.start..block.start + block.size - overhang].fill(0)
   @bytes[..overhang].fill(0)
+}
+
+// Returns how many bytes from `from` on do nothing when they're run. It looks at eight at most, and
+// at none near the last address.
+pub inline fn Memory.rests_from(self, from: Size) -> Size {
+  if from + 8 > @bytes.size { return 0 }
+  (@bytes.load_le64(from) & instruction.active_bits).trailing_zeros() / 8
 }
 
 // Searches compare this many bytes at once. Most end in their first window, so that part is inline.

@@ -1,10 +1,13 @@
 // Addresses and blocks in a circular memory, where the byte after the last is byte 0.
 
-// The free tree keeps addresses and sizes in 32 bits.
+// Creatures and the free tree keep addresses and sizes in 32 bits.
 pub const max_size = 1 << 30
 
 pub type Address = Int where 0 <= it < max_size
 pub type Length = Int where 1 <= it <= max_size
+
+// An address as it's stored.
+pub type Word = u32 where it < max_size
 
 // A run of bytes, which may go past the last address and on from 0.
 pub data Block { start: Address, size: Length }

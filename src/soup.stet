@@ -69,7 +69,7 @@ pub fn Soup.new(settings: Settings, policy: Policy) -> Soup {
 
 // Runs until this many instructions have been executed in all. Stopping on the way, even in the
 // middle of a turn, doesn't change the history.
-pub fn Soup.run_until(edit self, executed: Size) uses nothing {
+pub simd fn Soup.run_until(edit self, executed: Size) uses nothing {
   while @totals.executed < executed {
     if @turn.steps_left == 0 or not @is_turn_holder_alive() { @start_next_turn() }
 
@@ -85,7 +85,7 @@ pub fn Soup.run_until(edit self, executed: Size) uses nothing {
       :room(size, answer_in) => if @find_room(size) is some(child) {
         @residents[@turn_holder()].creature.conceive(child, answer_in)
       }
-      :birth(child) => @give_birth(child)
+      :birth => @give_birth()
     }
   }
 }
@@ -108,7 +108,7 @@ fn Soup.start_next_turn(edit self) {
 // allowed.
 fn Soup.find_room(edit self, size: Length) -> Block? {
   ring = @memory.ring
-  parent = @residents[@turn_holder()].creature.body
+  parent = @residents[@turn_holder()].creature.body()
   if parent.size + size > capacity(ring.size) { return none }
 
   while @allocator.occupied + size > capacity(ring.size) or not @allocator.has_room_for(size) {
@@ -128,8 +128,8 @@ fn Soup.find_room(edit self, size: Length) -> Block? {
 
 fn Soup.kill_oldest(edit self) {
   oldest = @residents.pop_front() else panic("the soup is never empty")
-  @release(oldest.creature.body)
-  if oldest.creature.child is some(child) { @release(child) }
+  @release(oldest.creature.body())
+  if oldest.creature.child() is some(child) { @release(child) }
   @totals.deaths += 1
   @record(u64(@totals.executed).le_bytes())
 }
@@ -140,9 +140,9 @@ fn Soup.release(edit self, block: Block) {
   @allocator.release(block)
 }
 
-fn Soup.give_birth(edit self, body: Block) {
+fn Soup.give_birth(edit self) {
   edit parent = @residents[@turn_holder()]
-  parent.creature.child = none
+  body = parent.creature.deliver()
   @totals.births += 1
 
   is_founder = @totals.deaths == 0

@@ -1,7 +1,7 @@
 import random
 import ./ancestor
 import ./creature { Processor }
-import ./plain_soup { PlainSoup }
+import ./plain_soup { PlainCreature, PlainSoup }
 
 fn seeded(genome: [u8], size: Length, mutation: Size = 0, seed: u64 = 1) -> Settings {
   Settings { size, ancestor: genome, seed, mutation, reach: 100 }
@@ -14,7 +14,7 @@ fn ran(settings: Settings, policy: Policy, instructions: Size) -> Soup {
 }
 
 fn Soup.genomes(self) -> List<List<u8>> {
-  @residents.map(resident => @memory.read(resident.creature.body))
+  @residents.map(resident => @memory.read(resident.creature.body()))
 }
 
 test "without mutation, the ancestor fills the soup with exact copies" {
@@ -80,6 +80,43 @@ test "another seed or policy gives another history" {
   expect fingerprints.size == 6
 }
 
+// All that can be said of a creature, however it's stored.
+data Portrait {
+  body: Block,
+  processor: Processor,
+  child: Block?,
+  writes_owed: Int,
+  lineage: Int,
+  generation: Int,
+}
+
+fn Portrait.of(resident: Resident) -> Portrait {
+  Portrait {
+    body: resident.creature.body(),
+    processor: resident.creature.state(),
+    child: resident.creature.child(),
+    writes_owed: resident.creature.writes_owed,
+    lineage: resident.lineage,
+    generation: resident.generation,
+  }
+}
+
+fn Portrait.of_plain(one: PlainCreature) -> Portrait {
+  [a, b, c, d] = one.registers
+  Portrait {
+    body: one.body,
+    processor: Processor {
+      next: u32(one.next),
+      resume_at: u32(one.resume_at),
+      registers: [u32(a), u32(b), u32(c), u32(d)],
+    },
+    child: one.child,
+    writes_owed: if one.child is some(child) { max(child.size - one.writes, 0) } else { 0 },
+    lineage: one.lineage,
+    generation: one.generation,
+  }
+}
+
 // Runs the real soup beside the plain one, compares all of their state as they go, and returns the
 // real one's totals.
 fn compare_with_plain(settings: Settings, policy: Policy, instructions: Int) -> Totals {
@@ -91,20 +128,7 @@ fn compare_with_plain(settings: Settings, policy: Policy, instructions: Int) -> 
     expect soup.memory.read(Block { start: 0, size: settings.size }) == plain.bytes
     expect soup.allocator.free_blocks() == plain.space.free_blocks()
     expect soup.allocator.occupied == plain.space.occupied()
-    expect soup.residents.map(resident => resident) == plain.living.map(one => Resident {
-      creature: Creature {
-        body: one.body,
-        processor: Processor {
-          next: one.next,
-          resume_at: one.resume_at,
-          registers: [one.registers[0], one.registers[1], one.registers[2], one.registers[3]],
-        },
-        child: one.child,
-        writes: one.writes,
-      },
-      lineage: one.lineage,
-      generation: one.generation,
-    })
+    expect soup.residents.map(Portrait.of) == plain.living.map(Portrait.of_plain)
 
     // Nobody has written to a living creature, or to free memory.
     expect soup.genomes() == plain.living.map(one => one.genome)
