@@ -28,7 +28,7 @@ data Plot { block: Block, lineage: Int?, is_body: Bool = false }
 
 // Panics if any byte of the soup is lost or is in two blocks.
 pub fn Census.of(soup: Soup) -> Census {
-  ring = soup.memory.ring
+  ring = soup.world.memory.ring
   free = soup.allocator.free_blocks()
   plots = plots_in_order(soup, free)
   if not tiles(ring, plots.map(plot => plot.block)) { panic("the blocks don't tile the soup") }
@@ -39,7 +39,7 @@ pub fn Census.of(soup: Soup) -> Census {
     body = resident.creature.body()
     generations += resident.generation
     creatures_by_size.increment(body.size)
-    genomes.increment(soup.memory.read(body))
+    genomes.increment(soup.world.memory.read(body))
 
     edit lineage = lineages.get_or_insert(resident.lineage, Lineage { founder: resident.lineage })
     lineage.creatures += 1

@@ -39,7 +39,9 @@ test "a census agrees with a count of one byte at a time" (seed: u64, policy: Po
     for one in soup.residents {
       if one.creature.body().start == address { in_order.push(one.lineage) }
       blocks = [one.creature.body(), one.creature.child() else one.creature.body()]
-      if blocks.any(block => soup.memory.ring.is_inside(address, block)) { holder = one.lineage }
+      if blocks.any(block => soup.world.memory.ring.is_inside(address, block)) {
+        holder = one.lineage
+      }
     }
 
     holders.push(holder)
@@ -59,7 +61,7 @@ test "a census agrees with a count of one byte at a time" (seed: u64, policy: Po
   )
   expect census.lineages.map(lineage => -lineage.creatures).is_sorted()
 
-  genomes = soup.residents.map(one => soup.memory.read(one.creature.body()))
+  genomes = soup.residents.map(one => soup.world.memory.read(one.creature.body()))
   counts = Set.of(genomes).keys().map(bytes => genomes.count(other => other == bytes))
   expect census.distinct_genomes == counts.size
   expect census.commonest_genomes.map(genome => genome.creatures)

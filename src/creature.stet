@@ -1,4 +1,7 @@
 // A creature, and the processor that runs its instructions.
+part copying
+
+import ./copy_loop { CopyLoop, CopyLoops, LoopId }
 import ./instruction { Register, mark_for, source, target }
 import ./memory { Memory }
 import ./mutation { Mutator }
@@ -20,19 +23,21 @@ pub type Creature {
   size: u32 where 1 <= it <= ring.max_size,
   child_start: Word = 0,
   child_size: u32 where it <= ring.max_size = 0,  // 0 if there's no child
-  pub readonly writes_owed: u32 = 0,              // before the child can be born
+  writes_owed: i32 = 0,                           // The child can be born once this isn't above 0.
+  copying: Copying = Copying {},
 }
+
+// What all the creatures of a soup share as they run. A search looks at `reach` bytes each way.
+pub data World { memory: Memory, mutator: Mutator, reach: Size, loops: CopyLoops = CopyLoops() }
 
 // How many instructions may be run in one go, which is never more than a turn.
 pub type Budget = Int where 0 <= it <= 255
-
-type Count = Int where 0 <= it < 1 << 31
 
 // What a creature can't do without the soup's help.
 pub type Request = room(size: Length, answer_in: Register) | birth
 
 // `borrowed` counts the instructions that were outside the creature's own body.
-pub data Progress { executed: Int, borrowed: Int, request: Request? }
+pub data Progress { executed: Budget, borrowed: Budget, request: Request? }
 
 pub inline fn Creature.new(body: Block) -> Creature {
   start = u32(body.start)
@@ -45,13 +50,18 @@ pub inline fn Creature.child(self) -> Block? {
   if @child_size == 0 { none } else { Block { start: Int(@child_start), size: Int(@child_size) } }
 }
 
-pub fn Creature.state(self) -> Processor { @processor }
+// Returns the processor, and how many more writes the child needs.
+pub fn Creature.state(self, world: World) -> (Processor, Size) {
+  var stopped = copy self
+  if @copying.steps > 0 { stopped.stop_copying(world.loops.get(@copying.id)) }
+  (stopped.processor, max(stopped.writes_owed, 0))
+}
 
 // Answers a request for room.
 pub inline fn Creature.conceive(edit self, child: Block, answer_in: Register) {
   @child_start = u32(child.start)
   @child_size = u32(child.size)
-  @writes_owed = @child_size
+  @writes_owed = i32(child.size)
   @processor.registers[answer_in] = @child_start
 }
 
@@ -62,37 +72,43 @@ pub inline fn Creature.deliver(edit self) -> Block {
   child
 }
 
-// Runs `budget` instructions, or up to the first that makes a request. A search looks at `reach`
-// bytes each way. An instruction that can't be carried out does nothing.
-pub inline fn Creature.run(
-  edit self,
-  edit memory: Memory,
-  edit mutator: Mutator,
-  reach: Size,
-  budget: Budget,
-) -> Progress {
+// Runs `budget` instructions, or up to the first that makes a request. An instruction that can't be
+// carried out does nothing.
+pub inline fn Creature.run(edit self, edit world: World, budget: Budget) -> Progress {
   // It changes no byte outside its own unborn child.
-  tested claim memory.differs_only_in(@child(), old memory)
+  tested claim world.memory.differs_only_in(@child(), old world.memory)
   tested claim @body() == (old self).body() and @child() == (old self).child()
 
   // It always gets somewhere, and never runs past its turn.
   tested claim min(budget, 1) <= result.executed <= budget
 
-  var left: Budget = budget, borrowed = 0, request: Request? = none
-  while left > 0 and request is none {
-    zone = @zone(memory.ring)
+  var left: Budget = budget, borrowed: Budget = 0
+  while left > 0 {
+    if @copying.steps > 0 {
+      steps = @copy_on(edit world, left)
+      left -= steps
+      borrowed += Int(@copying.is_borrowed) * steps
+      if left == 0 { break }
+    }
+
+    zone = @zone(world.memory.ring)
     before = left
-    request = @run_in(zone, edit memory, edit mutator, reach, edit left)
+    request = @run_in(zone, edit world, edit left)
     borrowed += if zone.is_borrowed { before - left } else { 0 }
+    if request is not none {
+      return Progress { executed: budget - left, borrowed, request }
+    }
   }
 
-  Progress { executed: budget - left, borrowed, request }
+  Progress { executed: budget, borrowed, request: none }
 }
 
 // Addresses from `low` up to `high`, which don't cross address 0, and are either all in a
 // creature's body or all outside it. One test then tells that an instruction can be fetched, and
 // whose it is.
 data Zone { low: Count, high: Count, is_borrowed: Bool }
+
+type Count = Int where 0 <= it < 1 << 31
 
 // Returns the zone that has the next instruction.
 inline fn Creature.zone(self, ring: Ring) -> Zone {
@@ -108,62 +124,51 @@ inline fn Creature.zone(self, ring: Ring) -> Zone {
   Zone { low: overhang, high: start, is_borrowed: true }
 }
 
-// Runs instructions until none are `left`, one makes a request, or the next is outside the zone.
-inline fn Creature.run_in(
-  edit self,
-  zone: Zone,
-  edit memory: Memory,
-  edit mutator: Mutator,
-  reach: Size,
-  edit left: Budget,
-) -> Request? {
-  require zone.high <= memory.ring.size
-
-  ring = memory.ring
+// Runs instructions until none are `left`, one makes a request, a copy loop begins, or the next is
+// outside the zone.
+inline fn Creature.run_in(edit self, zone: Zone, edit world: World, edit left: Budget) -> Request? {
   var stretch = Stretch.from(@processor.next, left, zone), request: Request? = none
-  edit registers = @processor.registers
   while stretch.next < stretch.stop {
-    invariant stretch.stop <= zone.high
-
     here = stretch.next
-    byte = memory.get(here)
+    byte = world.memory.get(here)
     stretch.next += 1
     match instruction.op(byte) {
-      :rest => stretch.next = min(stretch.next + memory.rests_from(stretch.next), stretch.stop)
+      :rest => stretch.next = min(here + 1 + world.memory.rests_from(here + 1), stretch.stop)
       :mark => {}
-      :behind => if memory.find_behind(here, mark_for(byte), reach) is some(found) {
-        registers[instruction.a] = u32(found)
+      :behind => if world.memory.find_behind(here, mark_for(byte), world.reach) is some(found) {
+        @set(instruction.a, found)
       }
-      :ahead => if memory.find_ahead(here, mark_for(byte), reach) is some(found) {
-        registers[instruction.b] = u32(ring.ahead(found, 1))
+      :ahead => if world.memory.find_ahead(here, mark_for(byte), world.reach) is some(found) {
+        @set(instruction.b, world.memory.ring.ahead(found, 1))
       }
-      :jump => if memory.find_behind(here, mark_for(byte), reach) is some(found) {
-        stretch = Stretch.from(found + 1, stretch.left(), zone)
+      :jump => if world.memory.find_behind(here, mark_for(byte), world.reach) is some(found) {
+        stretch.go_to(found + 1, zone)
       }
-      :call => if memory.find_closest(here, mark_for(byte), reach) is some(found) {
-        @processor.resume_at = u32(ring.ahead(here, 1))
-        stretch = Stretch.from(found + 1, stretch.left(), zone)
+      :call => if world.memory.find_closest(here, mark_for(byte), world.reach) is some(found) {
+        @processor.resume_at = u32(world.memory.ring.ahead(here, 1))
+        stretch.go_to(found + 1, zone)
       }
-      :resume => stretch = Stretch.from(@processor.resume_at, stretch.left(), zone)
-      :move => registers[target(byte)] = registers[source(byte)]
-      :add =>
-        registers[target(byte)] = u32(ring.ahead(registers[target(byte)], registers[source(byte)]))
+      :resume => stretch.go_to(@processor.resume_at, zone)
+      :move => @set(target(byte), @get(source(byte)))
+      :add => @set(target(byte), world.memory.ring.ahead(@get(target(byte)), @get(source(byte))))
       :subtract =>
-        registers[target(byte)] = u32(ring.behind(registers[target(byte)], registers[source(byte)]))
-      :increment => registers[target(byte)] = u32(ring.ahead(registers[target(byte)], 1))
-      :decrement => registers[target(byte)] = u32(ring.behind(registers[target(byte)], 1))
-      :unless_0 => if registers[target(byte)] == 0 {
-        stretch = Stretch.from(here + 2, stretch.left(), zone)
-      }
-      :ask => if @child_size == 0 and may_bear(@size, registers[source(byte)]) {
-        request = :room(registers[source(byte)], target(byte))
+        @set(target(byte), world.memory.ring.behind(@get(target(byte)), @get(source(byte))))
+      :increment => @set(target(byte), world.memory.ring.ahead(@get(target(byte)), 1))
+      :decrement => @set(target(byte), world.memory.ring.behind(@get(target(byte)), 1))
+      :unless_0 => if @get(target(byte)) == 0 { stretch.go_to(here + 2, zone) }
+      :ask => if @child_size == 0 and may_bear(@size, @get(source(byte))) {
+        request = :room(@get(source(byte)), target(byte))
         break
       }
-      :write => if ring.distance(@child_start, registers[target(byte)]) < @child_size {
-        copy_byte(edit memory, edit mutator, registers[target(byte)], edit registers[source(byte)])
-        @writes_owed -= u32(@writes_owed > 0)
+      :write => {
+        if @start_copying(here, zone, edit world) {
+          left = stretch.end - here
+          return none
+        }
+
+        @write(target(byte), source(byte), edit world)
       }
-      :divide => if @child_size > 0 and @writes_owed == 0 {
+      :divide => if @child_size > 0 and @writes_owed <= 0 {
         request = :birth
         break
       }
@@ -171,36 +176,48 @@ inline fn Creature.run_in(
   }
 
   // A skip can leave it as much as two past the last address.
-  @processor.next =
-    u32(if stretch.next >= ring.size { stretch.next - ring.size } else { stretch.next })
-  left = stretch.left()
+  size = world.memory.ring.size
+  @processor.next = u32(if stretch.next >= size { stretch.next - size } else { stretch.next })
+  left = stretch.end - stretch.next
   request
+}
+
+inline fn Creature.get(self, register: Register) -> Address { @processor.registers[register] }
+
+inline fn Creature.set(edit self, register: Register, value: Address) {
+  @processor.registers[register] = u32(value)
 }
 
 // A straight run of instructions. The turn would be over at `end`, and `stop` is there or where the
 // zone ends, so an instruction that doesn't jump needs only one test and counts nothing.
-data Stretch { next: Count, end: Count, stop: Count }
+data Stretch { next: Size, end: Int, stop: Int }
 
-inline fn Stretch.from(next: Count, left: Budget, zone: Zone) -> Stretch {
+inline fn Stretch.from(next: Size, left: Int, zone: Zone) -> Stretch {
   end = next + left
   Stretch { next, end, stop: if next < zone.low { 0 } else { min(end, zone.high) } }
 }
 
-inline fn Stretch.left(self) -> Budget { @end - @next }
+inline fn Stretch.go_to(edit self, next: Size, zone: Zone) {
+  self = Stretch.from(next, @end - @next, zone)
+}
 
 fn may_bear(own_size: Length, size: Int) -> Bool {
   smallest_genome <= size <= most_growth * own_size
 }
 
-inline fn copy_byte(edit memory: Memory, edit mutator: Mutator, to: Address, edit from: Word) {
-  var byte = memory.get(from)
-  if mutator.next() is some(mutation) {
+fn Creature.write(edit self, to: Register, from: Register, edit world: World) {
+  (ring, address) = (world.memory.ring, @get(to))
+  if ring.distance(@child_start, address) >= @child_size { return }
+
+  var byte = world.memory.get(@get(from))
+  if world.mutator.next() is some(mutation) {
     match mutation {
       :flip(bits) => byte ^= bits
-      :skip(bytes) => from = u32(memory.ring.ahead(from, bytes))
-      :repeat(bytes) => from = u32(memory.ring.behind(from, bytes))
+      :skip(bytes) => @set(from, ring.ahead(@get(from), bytes))
+      :repeat(bytes) => @set(from, ring.behind(@get(from), bytes))
     }
   }
 
-  memory.set(to, byte)
+  world.memory.set(address, byte)
+  @writes_owed = max(@writes_owed, 1) - 1
 }

@@ -1,19 +1,20 @@
 import codec
+import random
 
 // A creature of 8 bytes at address 0 of a memory of 32, which never mutates.
-data Bench { creature: Creature, memory: Memory }
+data Bench { creature: Creature, world: World }
 
 fn Bench.new(code: Str, registers: [Word; 4] = [0; 4]) -> Bench {
   var memory = Memory(Ring { size: 32 }), creature = Creature(Block { start: 0, size: 8 })
   bytes = codec.from_hex(code.replace(" ", "")) else panic("a test's code is in hex")
   for address, byte in bytes { memory.set(address, byte) }
   creature.processor.registers = registers
-  Bench { creature, memory }
+  Bench { creature, world: World { memory, mutator: Mutator(0, 0), reach: 0 } }
 }
 
 fn Bench.run(edit self, budget: Budget, reach: Size = 12) -> Progress {
-  var mutator = Mutator(0, 0)
-  @creature.run(edit @memory, edit mutator, reach, budget)
+  @world.reach = reach
+  @creature.run(edit @world, budget)
 }
 
 // Returns the next address and the registers after a few instructions.
@@ -69,10 +70,10 @@ test "it writes only to its own child" {
   if has_child { bench.creature.conceive(Block { start: 24, size: 8 }, 3) }
 
   everything = Block { start: 0, size: 32 }
-  var expected = bench.memory.read(everything)
+  var expected = bench.world.memory.read(everything)
   if has_child and address >= 24 { expected[address] = 0x77 }
   _ = bench.run(1)
-  expect bench.memory.read(everything) == expected
+  expect bench.world.memory.read(everything) == expected
 }
 
 test "a child is born only after as many writes as it has bytes" {
@@ -81,4 +82,65 @@ test "a child is born only after as many writes as it has bytes" {
   bench.creature.conceive(child, instruction.b)
   expect bench.run(99) == Progress { executed: 1 + 7 * 3 + 2, borrowed: 0, request: :birth }
   expect bench.creature.deliver() == child and bench.creature.child() is none
+}
+
+// Returns a copy loop with any label, registers and order. A few have a byte spoiled.
+fn any_copy_loop(edit rng: random.Rng) -> List<u8> {
+  var registers: List<u8> = [0, 1, 2, 3]
+  rng.shuffle(edit registers)
+  (x, y, z, label) = (registers[0], registers[1], registers[2], u8(rng.below(16)))
+  var middle: List<u8> = [0xa0 + 4 * x, 0xa1 + 4 * y, 0xb2 + 4 * z]
+  if rng.below(2) == 0 { middle.push(u8(rng.below(32))) }
+  rng.shuffle(edit middle)
+
+  var code = concat([[0x10 + label, 0xe0 + 4 * x + y], middle, [0xc3 + 4 * z, 0x40 + label]])
+  if rng.below(8) == 0 { code[rng.below(code.size)] = u8(rng.below(256)) }
+  code
+}
+
+// The loop, the body, the child and the registers are all put close together, and often by address
+// 0, so that they overlap and cross each other's ends in every way.
+test "a copy loop does the same in large steps as an instruction at a time" (seed: u64) {
+  var rng = random.new(seed)
+  for _ in 0..20 {
+    size = rng.between(120, 200)
+    middle = if rng.below(3) == 0 { rng.below(size) } else { 30 }
+    places = List.filled_by(7, _ => (middle + rng.between(-25, 25)).floor_mod(size))
+
+    var memory = Memory(Ring { size })
+    for address, byte in rng.bytes(size) { memory.set(address, byte) }
+    for offset, byte in any_copy_loop(edit rng) { memory.set((places[0] + offset) % size, byte) }
+
+    var creature = Creature(Block { start: places[1], size: rng.between(1, 40) })
+    creature.conceive(Block { start: places[2], size: rng.between(8, 60) }, 0)
+    if rng.below(8) == 0 { _ = creature.deliver() }
+    creature.processor.next = u32(places[0])
+    for at in 0..4 { creature.processor.registers[at] = u32(places[3 + at]) }
+
+    reach = [5, 6, 7, 100, 100, 100][rng.below(6)]
+    var world = World { memory, mutator: Mutator(seed, [0, 3, 30][rng.below(3)]), reach }
+    var slow = copy creature, slow_world = copy world
+    for _ in 0..12 {
+      progress = creature.run(edit world, rng.below(70))
+      var borrowed = 0
+      for _ in 0..progress.executed {
+        borrowed += Int(not world.memory.ring.is_inside(slow.processor.next, slow.body()))
+
+        // No loop is within a reach of 0, and a write doesn't depend on the reach.
+        is_write = instruction.op(slow_world.memory.get(slow.processor.next)) is :write
+        slow_world.reach = if is_write { 0 } else { reach }
+        _ = slow.run(edit slow_world, 1)
+      }
+
+      expect creature.state(world) == slow.state(slow_world) and slow.copying.steps == 0
+      expect world.memory == slow_world.memory and progress.borrowed == borrowed
+
+      // Between turns, the loop's owner may die or write over it.
+      if rng.below(10) == 0 {
+        address = (places[0] + rng.below(8)) % size
+        world.memory.set(address, 0)
+        slow_world.memory.set(address, 0)
+      }
+    }
+  }
 }

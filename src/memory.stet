@@ -10,6 +10,18 @@ pub fn Memory.new(ring: Ring) -> Memory { Memory { ring, bytes: List.filled(ring
 pub fn Memory.get(self, address: Address) -> u8 { @bytes[address] }
 pub fn Memory.set(edit self, address: Address, byte: u8) { @bytes[address] = byte }
 
+// Returns the eight bytes from an address on, which mustn't go past the last.
+pub inline fn Memory.word_at(self, address: Int) -> u64 { @bytes.load_le64(address) }
+
+// Copies fewer than eight bytes, with no branch on how many. Both addresses have to be at least
+// eight bytes from the end.
+pub inline fn Memory.copy_few(edit self, from: Int, to: Int, count: Int) {
+  require 0 <= count < 8
+
+  kept = u64.max_value() <<% (8 * count)
+  @bytes.store_le64(to, (@word_at(to) & kept) | (@word_at(from) & ~kept))
+}
+
 // Whether every byte outside the block, or every byte if there's no block, is as it was before.
 pub spec fn Memory.differs_only_in(self, block: Block?, before: Memory) -> Bool {
   @ring == before.ring and every address in 0..@ring.size {

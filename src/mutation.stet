@@ -13,7 +13,7 @@ const most_writes_ahead = 4096
 pub type Mutator {
   rng: random.Rng,
   one_in: Size,
-  clean_writes: Size = 0,
+  pub readonly clean_writes: Size = 0,
   then: Mutation? = none,  // what goes wrong with the write after those
 }
 
@@ -30,6 +30,9 @@ pub inline fn Mutator.next(edit self) -> Mutation? {
   @clean_writes -= 1
   none
 }
+
+// Passes over writes that are known not to go wrong.
+pub inline fn Mutator.pass_clean(edit self, count: Int) { @clean_writes -= count }
 
 // Returns the mutation that's due, and finds the next.
 simd fn Mutator.draw_ahead(edit self) -> Mutation? {

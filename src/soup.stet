@@ -1,7 +1,7 @@
 // One run: creatures take turns, are given room for their children, and die as memory fills.
 import fnv
 import ./allocator { Allocator, Policy }
-import ./creature { Creature }
+import ./creature { Creature, World }
 import ./memory { Memory }
 import ./mutation { Mutator }
 import ./ring { Block, Length, Ring }
@@ -38,13 +38,11 @@ pub data Totals {
 data Turn { number: Int, steps_left: Size, round_end: Int }
 
 pub type Soup {
-  pub readonly memory: Memory,
+  pub readonly world: World,
   pub readonly allocator: Allocator,
   pub readonly residents: Deque<Resident>,  // oldest first
   pub readonly totals: Totals,
   policy: Policy,
-  reach: Size,
-  mutator: Mutator,
   turn: Turn,
 }
 
@@ -56,13 +54,15 @@ pub fn Soup.new(settings: Settings, policy: Policy) -> Soup {
   for address, byte in settings.ancestor { memory.set(address, byte) }
 
   Soup {
-    memory,
+    world: World {
+      memory,
+      mutator: Mutator(settings.seed, settings.mutation),
+      reach: settings.reach,
+    },
     allocator: Allocator(ring, body, min(body.size, creature.smallest_genome)),
     residents: Deque.of([Resident { creature: Creature(body), lineage: 0, generation: 0 }]),
     totals: Totals {},
     policy,
-    reach: settings.reach,
-    mutator: Mutator(settings.seed, settings.mutation),
     turn: Turn { number: 0, steps_left: turn_length, round_end: 1 },
   }
 }
@@ -75,7 +75,7 @@ pub simd fn Soup.run_until(edit self, executed: Size) uses nothing {
 
     budget = min(@turn.steps_left, executed - @totals.executed)
     edit creature = @residents[@turn_holder()].creature
-    progress = creature.run(edit @memory, edit @mutator, @reach, budget)
+    progress = creature.run(edit @world, budget)
     @turn.steps_left -= progress.executed
     @totals.executed += progress.executed
     @totals.borrowed += progress.borrowed
@@ -107,7 +107,7 @@ fn Soup.start_next_turn(edit self) {
 // include the one that asked. The last creature never dies, as it has room for any child it's
 // allowed.
 fn Soup.find_room(edit self, size: Length) -> Block? {
-  ring = @memory.ring
+  ring = @world.memory.ring
   parent = @residents[@turn_holder()].creature.body()
   if parent.size + size > capacity(ring.size) { return none }
 
@@ -136,7 +136,7 @@ fn Soup.kill_oldest(edit self) {
 
 // Dead code is wiped, so a creature that borrows code needs a living neighbour.
 fn Soup.release(edit self, block: Block) {
-  @memory.clear(block)
+  @world.memory.clear(block)
   @allocator.release(block)
 }
 
@@ -153,7 +153,7 @@ fn Soup.give_birth(edit self) {
 
   @record(u64(@totals.executed).le_bytes())
   @record(u64(body.start).le_bytes())
-  @record(@memory.read(body))
+  @record(@world.memory.read(body))
 }
 
 fn Soup.record(edit self, event: [u8]) {

@@ -14,7 +14,7 @@ fn ran(settings: Settings, policy: Policy, instructions: Size) -> Soup {
 }
 
 fn Soup.genomes(self) -> List<List<u8>> {
-  @residents.map(resident => @memory.read(resident.creature.body()))
+  @residents.map(resident => @world.memory.read(resident.creature.body()))
 }
 
 test "without mutation, the ancestor fills the soup with exact copies" {
@@ -40,7 +40,7 @@ test "a creature with no copy loop breeds only beside one that has it" {
   expect ran(seeded(parasite, 1000), :nearest, 1000).totals.births == 0
 
   var soup = Soup(seeded(parasite, 1000), :nearest)
-  for offset, byte in ancestor.genome { soup.memory.set(950 + offset, byte) }
+  for offset, byte in ancestor.genome { soup.world.memory.set(950 + offset, byte) }
   soup.run_until(100)
   expect soup.genomes() == [parasite, parasite] and soup.totals.borrowed > 50
 }
@@ -63,8 +63,8 @@ test "the same seed and policy give the same history, wherever the run pauses" (
   paused.run_until(paused.totals.executed + 5000)
 
   straight = ran(settings, policy, paused.totals.executed)
-  expect paused.totals == straight.totals and paused.residents == straight.residents
-  expect paused.memory == straight.memory
+  expect paused.totals == straight.totals and paused.portraits() == straight.portraits()
+  expect paused.world.memory == straight.world.memory
 }
 
 test "another seed or policy gives another history" {
@@ -90,16 +90,19 @@ data Portrait {
   generation: Int,
 }
 
-fn Portrait.of(resident: Resident) -> Portrait {
+fn Soup.portrait(self, resident: Resident) -> Portrait {
+  (processor, writes_owed) = resident.creature.state(@world)
   Portrait {
     body: resident.creature.body(),
-    processor: resident.creature.state(),
+    processor,
     child: resident.creature.child(),
-    writes_owed: resident.creature.writes_owed,
+    writes_owed,
     lineage: resident.lineage,
     generation: resident.generation,
   }
 }
+
+fn Soup.portraits(self) -> List<Portrait> { @residents.map(resident => @portrait(resident)) }
 
 fn Portrait.of_plain(one: PlainCreature) -> Portrait {
   [a, b, c, d] = one.registers
@@ -125,14 +128,15 @@ fn compare_with_plain(settings: Settings, policy: Policy, instructions: Int) -> 
     soup.run_until(soup.totals.executed + 250)
     for _ in 0..250 { plain.step() }
 
-    expect soup.memory.read(Block { start: 0, size: settings.size }) == plain.bytes
+    expect soup.world.memory.read(Block { start: 0, size: settings.size }) == plain.bytes
     expect soup.allocator.free_blocks() == plain.space.free_blocks()
     expect soup.allocator.occupied == plain.space.occupied()
-    expect soup.residents.map(Portrait.of) == plain.living.map(Portrait.of_plain)
+    expect soup.portraits() == plain.living.map(Portrait.of_plain)
 
     // Nobody has written to a living creature, or to free memory.
     expect soup.genomes() == plain.living.map(one => one.genome)
-    expect soup.allocator.free_blocks().all(gap => soup.memory.read(gap).all(byte => byte == 0))
+    expect soup.allocator.free_blocks()
+      .all(gap => soup.world.memory.read(gap).all(byte => byte == 0))
   }
 
   totals = soup.totals
