@@ -35,7 +35,7 @@ pub fn Census.of(soup: Soup) -> Census {
 
   var generations = 0, creatures_by_size = Map<Int, Int>()
   var lineages = Map<Int, Lineage>(), genomes = Map<List<u8>, Int>()
-  for resident in soup.residents {
+  for resident in soup.roster.residents() {
     body = resident.creature.body()
     generations += resident.generation
     creatures_by_size.increment(body.size)
@@ -52,7 +52,7 @@ pub fn Census.of(soup: Soup) -> Census {
 
   Census {
     totals: soup.totals,
-    creatures: soup.residents.size,
+    creatures: soup.roster.size(),
     generations,
     creatures_by_size,
     lineages: lineages.values().sorted_by(lineage => (-lineage.creatures, lineage.founder)),
@@ -71,8 +71,8 @@ pub fn Census.genome_bytes(self) -> Int { @lineages.sum(lineage => lineage.bytes
 
 fn plots_in_order(soup: Soup, free: [Block]) -> List<Plot> {
   var plots = free.map(block => Plot { block, lineage: none })
-  for resident in soup.residents {
-    lineage = resident.lineage
+  for resident in soup.roster.residents() {
+    lineage = Int(resident.lineage)
     plots.push(Plot { block: resident.creature.body(), lineage, is_body: true })
     if resident.creature.child() is some(block) { plots.push(Plot { block, lineage }) }
   }

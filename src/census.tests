@@ -33,10 +33,11 @@ test "a census agrees with a count of one byte at a time" (seed: u64, policy: Po
   soup.run_until(30_000)
   census = Census.of(soup)
 
+  residents = soup.roster.residents().map(one => copy one)
   var holders = List<Int?>(), in_order = List<Int>()
   for address in 0..1280 {
     var holder: Int? = none
-    for one in soup.residents {
+    for one in residents {
       if one.creature.body().start == address { in_order.push(one.lineage) }
       blocks = [one.creature.body(), one.creature.child() else one.creature.body()]
       if blocks.any(block => soup.world.memory.ring.is_inside(address, block)) {
@@ -61,7 +62,7 @@ test "a census agrees with a count of one byte at a time" (seed: u64, policy: Po
   )
   expect census.lineages.map(lineage => -lineage.creatures).is_sorted()
 
-  genomes = soup.residents.map(one => soup.world.memory.read(one.creature.body()))
+  genomes = residents.map(one => soup.world.memory.read(one.creature.body()))
   counts = Set.of(genomes).keys().map(bytes => genomes.count(other => other == bytes))
   expect census.distinct_genomes == counts.size
   expect census.commonest_genomes.map(genome => genome.creatures)

@@ -1,10 +1,12 @@
 // One run: creatures take turns, are given room for their children, and die as memory fills.
 import fnv
 import ./allocator { Allocator, Policy }
-import ./creature { Creature, World }
+import ./creature { Budget, Creature, World }
+import ./instruction { Register }
 import ./memory { Memory }
 import ./mutation { Mutator }
 import ./ring { Block, Length, Ring }
+import ./roster { Resident, Roster }
 
 // Every creature gets the same number of instructions in a turn, so a quick copier breeds sooner.
 const turn_length = 24
@@ -18,9 +20,6 @@ pub fn capacity(size: Length) -> Size { size * fullest_percent / 100 }
 pub data Settings { size: Length, ancestor: List<u8>, seed: u64, mutation: Size, reach: Size }
   where 1 <= ancestor.size <= capacity(size)
 
-// A lineage is known by its founder's birth number, which is 0 for the ancestor.
-pub data Resident { creature: Creature, lineage: Int, generation: Int }
-
 // What has happened since the run began.
 pub data Totals {
   executed: Int = 0,
@@ -33,17 +32,14 @@ pub data Totals {
   fingerprint: u64 = 0,  // a hash of each birth's time, place and genome, and each death's time
 }
 
-// Creatures go by birth number here, since deaths shift their places in the queue. A round ends
-// with the youngest that was alive when it began, so that a chain of newborns can't keep it going.
-data Turn { number: Int, steps_left: Size, round_end: Int }
-
 pub type Soup {
   pub readonly world: World,
   pub readonly allocator: Allocator,
-  pub readonly residents: Deque<Resident>,  // oldest first
+  pub readonly roster: Roster,
   pub readonly totals: Totals,
   policy: Policy,
-  turn: Turn,
+  capacity: Size,
+  steps_left: Budget,  // in this turn
 }
 
 // Returns a blank soup with the ancestor at address 0.
@@ -60,76 +56,68 @@ pub fn Soup.new(settings: Settings, policy: Policy) -> Soup {
       reach: settings.reach,
     },
     allocator: Allocator(ring, body, min(body.size, creature.smallest_genome)),
-    residents: Deque.of([Resident { creature: Creature(body), lineage: 0, generation: 0 }]),
+    roster: Roster(Resident { creature: Creature(body), lineage: 0, generation: 0 }),
     totals: Totals {},
     policy,
-    turn: Turn { number: 0, steps_left: turn_length, round_end: 1 },
+    capacity: capacity(ring.size),
+    steps_left: turn_length,
   }
 }
 
 // Runs until this many instructions have been executed in all. Stopping on the way, even in the
 // middle of a turn, doesn't change the history.
 pub simd fn Soup.run_until(edit self, executed: Size) uses nothing {
-  while @totals.executed < executed {
-    if @turn.steps_left == 0 or not @is_turn_holder_alive() { @start_next_turn() }
+  var steps_left = @steps_left, later = executed - @totals.executed
+  while later > 0 {
+    if steps_left == 0 {
+      @roster.pass_turn()
+      steps_left = turn_length
+    }
 
-    budget = min(@turn.steps_left, executed - @totals.executed)
-    edit creature = @residents[@turn_holder()].creature
-    progress = creature.run(edit @world, budget)
-    @turn.steps_left -= progress.executed
-    @totals.executed += progress.executed
+    progress = @roster.turn_holder().creature.run(edit @world, min(steps_left, later))
+    steps_left -= progress.executed
+    later -= progress.executed
     @totals.borrowed += progress.borrowed
 
     request = progress.request else continue
+    @totals.executed = executed - later
     match request {
-      :room(size, answer_in) => if @find_room(size) is some(child) {
-        @residents[@turn_holder()].creature.conceive(child, answer_in)
-      }
+      :room(size, answer_in) => if not @find_room(size, answer_in) { steps_left = 0 }
       :birth => @give_birth()
     }
   }
+
+  @steps_left = steps_left
+  @totals.executed = executed - later
 }
 
-// Creatures die in the order of their births, so the oldest one's number is the count of deaths.
-fn Soup.turn_holder(self) -> Int { @turn.number - @totals.deaths }
-fn Soup.is_turn_holder_alive(self) -> Bool { @turn_holder() >= 0 }
-
-fn Soup.start_next_turn(edit self) {
-  @turn.number = max(@turn.number + 1, @totals.deaths)
-  @turn.steps_left = turn_length
-  if @turn.number >= @turn.round_end {
-    @turn.number = @totals.deaths
-    @turn.round_end = @totals.births + 1
-  }
-}
-
-// Places a child for the creature whose turn it is. The oldest die until there's room, and that may
-// include the one that asked. The last creature never dies, as it has room for any child it's
-// allowed.
-fn Soup.find_room(edit self, size: Length) -> Block? {
+// Places a child for the creature whose turn it is, and returns whether that's still alive. The
+// oldest die until there's room, and that may include the one that asked. The last creature never
+// dies, as it has room for any child it's allowed.
+simd fn Soup.find_room(edit self, size: Length, answer_in: Register) -> Bool {
   ring = @world.memory.ring
-  parent = @residents[@turn_holder()].creature.body()
-  if parent.size + size > capacity(ring.size) { return none }
+  parent = @roster.turn_holder().creature.body()
+  if parent.size + size > @capacity { return true }
 
-  while @allocator.occupied + size > capacity(ring.size) or not @allocator.has_room_for(size) {
-    @kill_oldest()
-    if not @is_turn_holder_alive() { return none }
+  while @allocator.occupied + size > @capacity or not @allocator.has_room_for(size) {
+    @bury(copy @roster.oldest_resident().creature)
+    if @roster.remove_oldest() { return false }
   }
 
   child = @allocator.allocate(@policy, size, parent) else panic("a free block is large enough")
+  @roster.turn_holder().creature.conceive(child, answer_in)
   @totals.placements += 1
   @totals.placement_distance += min(
     ring.distance(ring.end(parent), child.start),
     ring.distance(ring.end(child), parent.start),
   )
 
-  child
+  true
 }
 
-fn Soup.kill_oldest(edit self) {
-  oldest = @residents.pop_front() else panic("the soup is never empty")
-  @release(oldest.creature.body())
-  if oldest.creature.child() is some(child) { @release(child) }
+inline fn Soup.bury(edit self, dead: Creature) {
+  @release(dead.body())
+  if dead.child() is some(child) { @release(child) }
   @totals.deaths += 1
   @record(u64(@totals.executed).le_bytes())
 }
@@ -141,15 +129,15 @@ fn Soup.release(edit self, block: Block) {
 }
 
 fn Soup.give_birth(edit self) {
-  edit parent = @residents[@turn_holder()]
+  edit parent = @roster.turn_holder()
   body = parent.creature.deliver()
   @totals.births += 1
 
   is_founder = @totals.deaths == 0
   @totals.founders += Int(is_founder)
-  lineage = if is_founder { @totals.births } else { parent.lineage }
+  lineage = if is_founder { u32(@totals.births) } else { parent.lineage }
   generation = parent.generation + 1
-  @residents.push_back(Resident { creature: Creature(body), lineage, generation })
+  @roster.add(Resident { creature: Creature(body), lineage, generation })
 
   @record(u64(@totals.executed).le_bytes())
   @record(u64(body.start).le_bytes())

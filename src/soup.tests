@@ -14,13 +14,13 @@ fn ran(settings: Settings, policy: Policy, instructions: Size) -> Soup {
 }
 
 fn Soup.genomes(self) -> List<List<u8>> {
-  @residents.map(resident => @world.memory.read(resident.creature.body()))
+  @roster.residents().map(resident => @world.memory.read(resident.creature.body()))
 }
 
 test "without mutation, the ancestor fills the soup with exact copies" {
   soup = ran(seeded(ancestor.genome, 1000), each(Policy.all), 30_000)
   expect soup.totals.executed == 30_000 and soup.totals.borrowed == 0
-  expect soup.totals.deaths > 50 and soup.residents.size >= 14
+  expect soup.totals.deaths > 50 and soup.roster.size() >= 14
   expect soup.genomes().all(genome => genome == ancestor.genome)
   expect soup.allocator.occupied <= 800
 }
@@ -32,7 +32,7 @@ test "those born before the first death found lineages, and the rest inherit the
 
   soup.run_until(30_000)
   expect soup.totals.founders == founders
-  expect soup.residents.all(resident => resident.lineage < founders and resident.generation > 4)
+  expect soup.portraits().all(one => one.lineage < founders and one.generation > 4)
 }
 
 test "a creature with no copy loop breeds only beside one that has it" {
@@ -102,7 +102,9 @@ fn Soup.portrait(self, resident: Resident) -> Portrait {
   }
 }
 
-fn Soup.portraits(self) -> List<Portrait> { @residents.map(resident => @portrait(resident)) }
+fn Soup.portraits(self) -> List<Portrait> {
+  @roster.residents().map(resident => @portrait(resident))
+}
 
 fn Portrait.of_plain(one: PlainCreature) -> Portrait {
   [a, b, c, d] = one.registers
