@@ -31,7 +31,7 @@ pub spec fn Memory.differs_only_in(self, block: Block?, before: Memory) -> Bool 
 }
 
 // Returns a block's bytes up to the last address, and the rest of them, from address 0.
-fn Memory.pieces(self, block: Block) -> ([u8], [u8]) {
+pub inline fn Memory.pieces(self, block: Block) -> ([u8], [u8]) {
   overhang = @ring.overhang(block)
   (@bytes[block.start..block.start + block.size - overhang], @bytes[..overhang])
 }
@@ -41,7 +41,18 @@ pub fn Memory.read(self, block: Block) -> List<u8> {
   concat([head, tail])
 }
 
-pub fn Memory.clear(edit self, block: Block) {
+// Most blocks fit in one window, which is cleared with no branch on their size.
+pub inline fn Memory.clear(edit self, block: Block) {
+  if block.size > window or block.start + window > @bytes.size { return @clear_long(block) }
+
+  edit seen = @bytes[block.start..block.start + window]
+  size = u8(block.size)
+  for k in 0..window {
+    seen[k] = if u8(k) < size { 0 } else { seen[k] }
+  }
+}
+
+fn Memory.clear_long(edit self, block: Block) {
   overhang = @ring.overhang(block)
   @bytes[block.start..block.start + block.size - overhang].fill(0)
   @bytes[..overhang].fill(0)

@@ -38,3 +38,16 @@ test "searches agree with a walk of one byte at a time" (seed: u32, extra_size: 
       == outward.first_where(at => memory.get(at) == byte)
   }
 }
+
+test "clearing a block of any size, anywhere, clears just that" {
+  ring = Ring { size: 50 }
+  for start in 0..50 {
+    for size in 1..=50 {
+      block = Block { start, size }
+      var memory = holding(List.filled(50, u8(7)))
+      memory.clear(block)
+      expect memory.bytes
+        == List.filled_by(50, at => u8(if ring.is_inside(at, block) { 0 } else { 7 }))
+    }
+  }
+}

@@ -1,7 +1,7 @@
 // One run: creatures take turns, are given room for their children, and die as memory fills.
-import fnv
 import ./allocator { Allocator, Policy }
 import ./creature { Budget, Creature, World }
+import ./fingerprint
 import ./instruction { Register }
 import ./memory { Memory }
 import ./mutation { Mutator }
@@ -119,11 +119,11 @@ inline fn Soup.bury(edit self, dead: Creature) {
   @release(dead.body())
   if dead.child() is some(child) { @release(child) }
   @totals.deaths += 1
-  @record(u64(@totals.executed).le_bytes())
+  @record(@totals.executed)
 }
 
 // Dead code is wiped, so a creature that borrows code needs a living neighbour.
-fn Soup.release(edit self, block: Block) {
+inline fn Soup.release(edit self, block: Block) {
   @world.memory.clear(block)
   @allocator.release(block)
 }
@@ -139,11 +139,11 @@ fn Soup.give_birth(edit self) {
   generation = parent.generation + 1
   @roster.add(Resident { creature: Creature(body), lineage, generation })
 
-  @record(u64(@totals.executed).le_bytes())
-  @record(u64(body.start).le_bytes())
-  @record(@world.memory.read(body))
+  @record(@totals.executed)
+  @record(body.start)
+  @totals.fingerprint = fingerprint.with_block(@totals.fingerprint, @world.memory, body)
 }
 
-fn Soup.record(edit self, event: [u8]) {
-  @totals.fingerprint = fnv.hash_64(event, @totals.fingerprint)
+inline fn Soup.record(edit self, number: Size) {
+  @totals.fingerprint = fingerprint.with_number(@totals.fingerprint, number)
 }
