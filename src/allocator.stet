@@ -1,5 +1,5 @@
 // Hands out blocks of a circular memory, and takes them back.
-import ./free_tree { FreeTree, Gap, edge }
+import ./free_tree { FreeTree, Gap, Scouts, edge }
 import ./ring { Address, Block, Length, Ring }
 
 pub type Policy =
@@ -24,6 +24,11 @@ pub fn Allocator.new(ring: Ring, first: Block, smallest: Length = 1) -> Allocato
 }
 
 pub fn Allocator.has_room_for(self, size: Length) -> Bool { @free.largest_size() >= size }
+
+// Prepares for a release or a placement near an address, some six calls from now.
+pub inline fn Allocator.scout(self, edit scouts: Scouts, address: Address) {
+  @free.scout(edit scouts, address)
+}
 
 // Returns the free blocks, in order of address.
 pub fn Allocator.free_blocks(self) -> List<Block> { @free.blocks() }

@@ -57,6 +57,25 @@ pub fn Creature.state(self, world: World) -> (Processor, Size) {
   (stopped.processor, max(stopped.writes_owed, 0))
 }
 
+// Whether a turn of this length will probably be spent wholly in a copy loop.
+pub inline fn Creature.copies_for(self, budget: Budget) -> Bool { @copying.steps > budget }
+
+// Prefetches the bytes that a turn will probably need. Creatures mostly copy from a to b.
+pub inline fn Creature.prefetch(self, memory: Memory, budget: Budget) {
+  memory.prefetch(@processor.next)
+  memory.prefetch(@get(instruction.b) - @copying.writes)
+  if @copies_for(budget) {
+    return memory.prefetch(@get(instruction.a) - @copying.writes)
+  }
+
+  memory.prefetch(Int(@start) - 31)
+  memory.prefetch(Int(@start) + 33)
+  memory.prefetch(@child_start)
+}
+
+// Returns the starts of its body and of its child, or of its last child if it has none.
+pub inline fn Creature.starts(self) -> [Word; 2] { [@start, @child_start] }
+
 // Answers a request for room.
 pub inline fn Creature.conceive(edit self, child: Block, answer_in: Register) {
   @child_start = u32(child.start)

@@ -6,6 +6,8 @@
 //
 // Most blocks are crumbs, far from the root. So changes and searches near an address start at the
 // blocks beside it, which an index by address finds, and climb only as far as they have to.
+part scouts
+
 import splitmix
 import ./ring { Address, Block, Length }
 import ./size_index { SizeIndex }
@@ -80,9 +82,14 @@ pub inline fn FreeTree.next(self, gap: Gap) -> Gap { @nodes[gap].neighbours[high
 // Returns the first block that starts above `address`. None may start less than `spacing` above it.
 pub inline fn FreeTree.after(self, address: Address) -> Gap {
   cell = (address >> @cell_bits) + 1
-  word = cell >> 6
-  later = (@used_cells[word] >> (cell & 63)) | ((@used_cells[word + 1] <<% 1) <<% (~cell & 63))
+  later = @cells_from(cell)
   if later == 0 { @descend_after(address) } else { @by_cell[cell + later.trailing_zeros()] }
+}
+
+// Returns a bit for each of the 64 cells from this one on, which is set if a block starts there.
+inline fn FreeTree.cells_from(self, cell: Size) -> u64 {
+  word = cell >> 6
+  (@used_cells[word] >> (cell & 63)) | ((@used_cells[word + 1] <<% 1) <<% (~cell & 63))
 }
 
 // This is for when none of the next 64 cells has a block.

@@ -39,7 +39,7 @@ test "an empty tree finds nothing" {
 test "every search agrees with a scan of a sorted list" (seed: u32, index_at: u8) {
   var rng = random.new(seed), sorted = List<Block>()
   stride = [1, 2, 30, 70][rng.below(4)]
-  var tree = FreeTree(40 * stride, 1)
+  var tree = FreeTree(40 * stride, 1), scouts = Scouts()
   for step in 0..150 {
     block = Block { start: rng.below(40) * stride, size: rng.between(1, 8) }
     if sorted.find_where(other => other.start / stride == block.start / stride) is some(at) {
@@ -57,6 +57,7 @@ test "every search agrees with a scan of a sorted list" (seed: u32, index_at: u8
       sorted.insert(sorted.count(other => other.start < block.start), block)
     }
 
+    tree.scout(edit scouts, rng.below(40 * stride))
     expect tree.blocks() == sorted and tree.height() <= sorted.size
     expect tree.largest_size() == (sorted.map(other => other.size).max() else 0)
 

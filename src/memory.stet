@@ -10,6 +10,8 @@ pub fn Memory.new(ring: Ring) -> Memory { Memory { ring, bytes: List.filled(ring
 pub fn Memory.get(self, address: Address) -> u8 { @bytes[address] }
 pub fn Memory.set(edit self, address: Address, byte: u8) { @bytes[address] = byte }
 
+pub inline fn Memory.prefetch(self, address: Int) { @bytes.prefetch(address) }
+
 // Returns the eight bytes from an address on, which mustn't go past the last.
 pub inline fn Memory.word_at(self, address: Int) -> u64 { @bytes.load_le64(address) }
 

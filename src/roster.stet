@@ -43,6 +43,17 @@ pub Residents is Iterator {
 pub inline fn Roster.turn_holder(self) -> edit Resident { @slots[@turn] }
 pub inline fn Roster.oldest_resident(self) -> read Resident { @slots[@oldest] }
 
+// These look down the line, so that memory can be fetched before it's needed. Near the end of the
+// line they may return a dead creature.
+pub inline fn Roster.soon_to_run(self, turns: Size) -> read Creature? { @ahead(@turn + turns) }
+pub inline fn Roster.soon_to_die(self, deaths: Size) -> read Creature? { @ahead(@oldest + deaths) }
+
+// The slots are read in order, but too slowly for the processor to fetch them by itself.
+inline fn Roster.ahead(self, slot: Size) -> read Creature? {
+  @slots.prefetch(slot + 12)
+  (try @slots.get(slot)).creature
+}
+
 pub inline fn Roster.pass_turn(edit self) {
   @turn = @after(@turn)
   if @turn == @round_end { (@turn, @round_end) = (@oldest, @spare) }

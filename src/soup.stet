@@ -2,6 +2,7 @@
 import ./allocator { Allocator, Policy }
 import ./creature { Budget, Creature, World }
 import ./fingerprint
+import ./free_tree { Scouts }
 import ./instruction { Register }
 import ./memory { Memory }
 import ./mutation { Mutator }
@@ -13,6 +14,12 @@ const turn_length = 24
 
 // A full soup would offer each child a single gap, and leave the policies nothing to choose from.
 const fullest_percent = 80
+
+// Scouting the free tree costs more than it saves in a soup of up to this many bytes.
+const largest_cached = 200_000
+
+// How many turns or deaths ahead to prefetch.
+const lookahead = 7
 
 // Returns how many of a soup's bytes may be occupied.
 pub fn capacity(size: Length) -> Size { size * fullest_percent / 100 }
@@ -39,7 +46,10 @@ pub type Soup {
   pub readonly totals: Totals,
   policy: Policy,
   capacity: Size,
-  steps_left: Budget,  // in this turn
+  scouts_births: Bool,  // Only `nearest` looks for room beside the parent.
+  birth_scouts: Scouts = Scouts(),
+  death_scouts: [Scouts; 2] = [Scouts(); 2],  // for bodies, and for unborn children
+  steps_left: Budget,                         // in this turn
 }
 
 // Returns a blank soup with the ancestor at address 0.
@@ -59,6 +69,7 @@ pub fn Soup.new(settings: Settings, policy: Policy) -> Soup {
     roster: Roster(Resident { creature: Creature(body), lineage: 0, generation: 0 }),
     totals: Totals {},
     policy,
+    scouts_births: policy is :nearest and ring.size > largest_cached,
     capacity: capacity(ring.size),
     steps_left: turn_length,
   }
@@ -72,6 +83,7 @@ pub simd fn Soup.run_until(edit self, executed: Size) uses nothing {
     if steps_left == 0 {
       @roster.pass_turn()
       steps_left = turn_length
+      @prepare_turn()
     }
 
     progress = @roster.turn_holder().creature.run(edit @world, min(steps_left, later))
@@ -89,6 +101,24 @@ pub simd fn Soup.run_until(edit self, executed: Size) uses nothing {
 
   @steps_left = steps_left
   @totals.executed = executed - later
+}
+
+// A large soup doesn't fit in the processor's cache, so these fetch what's needed a little later.
+inline fn Soup.prepare_turn(edit self) {
+  coming = @roster.soon_to_run(lookahead) else return
+  coming.prefetch(@world.memory, turn_length)
+  if @scouts_births and not coming.copies_for(turn_length) {
+    @allocator.scout(edit @birth_scouts, coming.body().start)
+  }
+}
+
+inline fn Soup.prepare_death(edit self) {
+  doomed = @roster.soon_to_die(lookahead) else return
+  for at, start in doomed.starts() {
+    @world.memory.prefetch(start)
+    @world.memory.prefetch(start + 31)
+    @allocator.scout(edit @death_scouts[at], start)
+  }
 }
 
 // Places a child for the creature whose turn it is, and returns whether that's still alive. The
@@ -116,6 +146,7 @@ simd fn Soup.find_room(edit self, size: Length, answer_in: Register) -> Bool {
 }
 
 inline fn Soup.bury(edit self, dead: Creature) {
+  if @world.memory.ring.size > largest_cached { @prepare_death() }
   @release(dead.body())
   if dead.child() is some(child) { @release(child) }
   @totals.deaths += 1
