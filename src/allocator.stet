@@ -61,13 +61,15 @@ inline fn Allocator.start_of(self, gap: Gap) -> Place { Place { gap, start: @fre
 inline fn Allocator.nearest_place(self, size: Length, parent: Block) -> Place {
   (below, above) = @free.around(@free.after(parent.start), size)
   behind = if below == edge { @free.last(size) } else { below }
-  ahead = @start_of(if above == edge { @free.first(size) } else { above })
-  end_behind = @ring.end(@free.block(behind))
-  if @ring.distance(@ring.end(parent), ahead.start) <= @ring.distance(end_behind, parent.start) {
-    return ahead
+  ahead = if above == edge { @free.first(size) } else { above }
+  (end_behind, start_ahead) = (@ring.end(@free.block(behind)), @free.start(ahead))
+  start_behind = @ring.behind(end_behind, size)
+  is_ahead =
+    @ring.distance(@ring.end(parent), start_ahead) <= @ring.distance(end_behind, parent.start)
+  Place {
+    gap: if is_ahead { ahead } else { behind },
+    start: if is_ahead { start_ahead } else { start_behind },
   }
-
-  Place { gap: behind, start: @ring.behind(end_behind, size) }
 }
 
 inline fn Allocator.lowest_place(self, size: Length) -> Place {

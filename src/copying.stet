@@ -57,7 +57,7 @@ inline fn Creature.start_copying(edit self, here: Address, zone: Zone, edit worl
 }
 
 // Takes up to `budget` steps of a copy loop, and returns how many. If that's fewer, it has stopped.
-inline fn Creature.copy_on(edit self, edit world: World, budget: Budget) -> Budget {
+inline fn Creature.copy_on(edit self, edit world: World, budget: Size) -> Int {
   shape = world.loops.get(@copying.id)
   steps = min(Int(@copying.steps), budget)
   after = @copying.steps - steps
@@ -81,7 +81,7 @@ inline fn Creature.copy_on(edit self, edit world: World, budget: Budget) -> Budg
 
 // Goes on as far as a write that goes wrong, or not at all if the loop has been wiped or written
 // over since the last turn, and stops there.
-fn Creature.copy_until_interrupted(edit self, edit world: World) -> Budget {
+fn Creature.copy_until_interrupted(edit self, edit world: World) -> Int {
   shape = copy world.loops.get(@copying.id)
   before = @copying.steps
   if shape.matches(world.memory.word_at(@processor.next - 1)) {

@@ -28,16 +28,16 @@ pub type Creature {
 }
 
 // What all the creatures of a soup share as they run. A search looks at `reach` bytes each way.
-pub data World { memory: Memory, mutator: Mutator, reach: Size, loops: CopyLoops = CopyLoops() }
-
-// How many instructions may be run in one go, which is never more than a turn.
-pub type Budget = Int where 0 <= it <= 255
+pub data World {
+  memory: Memory,
+  mutator: Mutator,
+  reach: Size,
+  loops: CopyLoops = CopyLoops(),
+  borrowed: Int = 0,  // instructions that were outside the body of the creature that ran them
+}
 
 // What a creature can't do without the soup's help.
 pub type Request = room(size: Length, answer_in: Register) | birth
-
-// `borrowed` counts the instructions that were outside the creature's own body.
-pub data Progress { executed: Budget, borrowed: Budget, request: Request? }
 
 pub inline fn Creature.new(body: Block) -> Creature {
   start = u32(body.start)
@@ -58,10 +58,10 @@ pub fn Creature.state(self, world: World) -> (Processor, Size) {
 }
 
 // Whether a turn of this length will probably be spent wholly in a copy loop.
-pub inline fn Creature.copies_for(self, budget: Budget) -> Bool { @copying.steps > budget }
+pub inline fn Creature.copies_for(self, budget: Size) -> Bool { @copying.steps > budget }
 
 // Prefetches the bytes that a turn will probably need. Creatures mostly copy from a to b.
-pub inline fn Creature.prefetch(self, memory: Memory, budget: Budget) {
+pub inline fn Creature.prefetch(self, memory: Memory, budget: Size) {
   memory.prefetch(@processor.next)
   memory.prefetch(@get(instruction.b) - @copying.writes)
   if @copies_for(budget) {
@@ -91,35 +91,34 @@ pub inline fn Creature.deliver(edit self) -> Block {
   child
 }
 
-// Runs `budget` instructions, or up to the first that makes a request. An instruction that can't be
+// Runs instructions until none are `left`, or one makes a request. An instruction that can't be
 // carried out does nothing.
-pub inline fn Creature.run(edit self, edit world: World, budget: Budget) -> Progress {
+pub inline fn Creature.run(edit self, edit world: World, edit left: Int) -> Request? {
+  require left >= 0
+
   // It changes no byte outside its own unborn child.
   tested claim world.memory.differs_only_in(@child(), old world.memory)
   tested claim @body() == (old self).body() and @child() == (old self).child()
 
   // It always gets somewhere, and never runs past its turn.
-  tested claim min(budget, 1) <= result.executed <= budget
+  tested claim 0 <= left and if result is none { left == 0 } else { left < old left }
 
-  var left: Budget = budget, borrowed: Budget = 0
   while left > 0 {
     if @copying.steps > 0 {
       steps = @copy_on(edit world, left)
       left -= steps
-      borrowed += Int(@copying.is_borrowed) * steps
-      if left == 0 { break }
+      world.borrowed += Int(@copying.is_borrowed) * steps
+      if left == 0 { return none }
     }
 
     zone = @zone(world.memory.ring)
     before = left
     request = @run_in(zone, edit world, edit left)
-    borrowed += if zone.is_borrowed { before - left } else { 0 }
-    if request is not none {
-      return Progress { executed: budget - left, borrowed, request }
-    }
+    if zone.is_borrowed { world.borrowed += before - left }
+    if request is not none { return request }
   }
 
-  Progress { executed: budget, borrowed, request: none }
+  none
 }
 
 // Addresses from `low` up to `high`, which don't cross address 0, and are either all in a
@@ -145,9 +144,13 @@ inline fn Creature.zone(self, ring: Ring) -> Zone {
 
 // Runs instructions until none are `left`, one makes a request, a copy loop begins, or the next is
 // outside the zone.
-inline fn Creature.run_in(edit self, zone: Zone, edit world: World, edit left: Budget) -> Request? {
+inline fn Creature.run_in(edit self, zone: Zone, edit world: World, edit left: Int) -> Request? {
+  require zone.high <= world.memory.ring.size
+
   var stretch = Stretch.from(@processor.next, left, zone), request: Request? = none
   while stretch.next < stretch.stop {
+    invariant stretch.stop <= zone.high <= world.memory.ring.size
+
     here = stretch.next
     byte = world.memory.get(here)
     stretch.next += 1

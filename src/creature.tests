@@ -12,13 +12,22 @@ fn Bench.new(code: Str, registers: [Word; 4] = [0; 4]) -> Bench {
   Bench { creature, world: World { memory, mutator: Mutator(0, 0), reach: 0 } }
 }
 
-fn Bench.run(edit self, budget: Budget, reach: Size = 12) -> Progress {
+data Progress { executed: Int, borrowed: Int, request: Request? }
+
+fn Creature.run_for(edit self, edit world: World, budget: Size) -> Progress {
+  var left: Int = budget
+  before = world.borrowed
+  request = @run(edit world, edit left)
+  Progress { executed: budget - left, borrowed: world.borrowed - before, request }
+}
+
+fn Bench.run(edit self, budget: Size, reach: Size = 12) -> Progress {
   @world.reach = reach
-  @creature.run(edit @world, budget)
+  @creature.run_for(edit @world, budget)
 }
 
 // Returns the next address and the registers after a few instructions.
-fn after(code: Str, registers: [Word; 4], budget: Budget) -> (Int, [Word; 4]) {
+fn after(code: Str, registers: [Word; 4], budget: Size) -> (Int, [Word; 4]) {
   var bench = Bench(code, registers)
   _ = bench.run(budget)
   (bench.creature.processor.next, bench.creature.processor.registers)
@@ -121,7 +130,7 @@ test "a copy loop does the same in large steps as an instruction at a time" (see
     var world = World { memory, mutator: Mutator(seed, [0, 3, 30][rng.below(3)]), reach }
     var slow = copy creature, slow_world = copy world
     for _ in 0..12 {
-      progress = creature.run(edit world, rng.below(70))
+      progress = creature.run_for(edit world, rng.below(70))
       var borrowed = 0
       for _ in 0..progress.executed {
         borrowed += Int(not world.memory.ring.is_inside(slow.processor.next, slow.body()))
@@ -129,7 +138,7 @@ test "a copy loop does the same in large steps as an instruction at a time" (see
         // No loop is within a reach of 0, and a write doesn't depend on the reach.
         is_write = instruction.op(slow_world.memory.get(slow.processor.next)) is :write
         slow_world.reach = if is_write { 0 } else { reach }
-        _ = slow.run(edit slow_world, 1)
+        _ = slow.run_for(edit slow_world, 1)
       }
 
       expect creature.state(world) == slow.state(slow_world) and slow.copying.steps == 0

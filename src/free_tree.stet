@@ -118,8 +118,8 @@ inline fn FreeTree.hang(edit self, parent: Gap, side: Side, child: Gap) {
 // Returns the empty subtree that lies between a block and the one before it, by where it hangs.
 inline fn FreeTree.space_before(self, next: Gap) -> (Gap, Side) {
   previous = @previous(next)
-  is_open = @nodes[previous].children[higher] == empty
-  (if is_open { previous } else { next }, Int(is_open))
+  is_taken = (@nodes[next].children[lower] != empty) | (next == edge)
+  (if is_taken { previous } else { next }, Int(is_taken))
 }
 
 inline fn FreeTree.index(edit self, gap: Gap, block: Block) {
@@ -233,15 +233,17 @@ inline fn FreeTree.open_zipper(self, gap: Gap) -> Zipper {
 // Hangs the subtree whose top ranks higher, and goes on with its inner subtree.
 inline fn FreeTree.zip(edit self, edit zipper: Zipper) {
   (low, high) = (zipper.low, zipper.high)
+
+  // Both are loaded before it's known which is wanted, so the next step starts sooner.
+  (low_inner, high_inner) = (@nodes[low].children[higher], @nodes[high].children[lower])
   is_low = @nodes[low].rank > @nodes[high].rank
   taken = if is_low { low } else { high }
-  inner = @nodes[taken].children[Int(is_low)]
   @hang(zipper.parent, zipper.side, taken)
   zipper = Zipper {
     parent: taken,
     side: Int(is_low),
-    low: if is_low { inner } else { low },
-    high: if is_low { high } else { inner },
+    low: if is_low { low_inner } else { low },
+    high: if is_low { high } else { high_inner },
   }
 }
 

@@ -1,6 +1,6 @@
 // One run: creatures take turns, are given room for their children, and die as memory fills.
 import ./allocator { Allocator, Policy }
-import ./creature { Budget, Creature, World }
+import ./creature { Creature, World }
 import ./fingerprint
 import ./free_tree { Scouts }
 import ./instruction { Register }
@@ -49,7 +49,7 @@ pub type Soup {
   scouts_births: Bool,  // Only `nearest` looks for room beside the parent.
   birth_scouts: Scouts = Scouts(),
   death_scouts: [Scouts; 2] = [Scouts(); 2],  // for bodies, and for unborn children
-  steps_left: Budget,                         // in this turn
+  steps_left: Size,  // in this turn, beyond those that `run_until` was asked for
 }
 
 // Returns a blank soup with the ancestor at address 0.
@@ -78,29 +78,37 @@ pub fn Soup.new(settings: Settings, policy: Policy) -> Soup {
 // Runs until this many instructions have been executed in all. Stopping on the way, even in the
 // middle of a turn, doesn't change the history.
 pub simd fn Soup.run_until(edit self, executed: Size) uses nothing {
-  var steps_left = @steps_left, later = executed - @totals.executed
-  while later > 0 {
-    if steps_left == 0 {
-      @roster.pass_turn()
-      steps_left = turn_length
-      @prepare_turn()
+  if executed <= @totals.executed { return }
+
+  // The instructions to be run are split between those `left` in this turn and those for `later`.
+  var later = executed - @totals.executed
+  var left = min(@steps_left, later)
+  @steps_left -= left
+  later -= left
+  loop {
+    while @roster.turn_holder().creature.run(edit @world, edit left) is some(request) {
+      @totals.executed = executed - later - left
+      match request {
+        :room(size, answer_in) => if not @find_room(size, answer_in) {
+          later += left
+          (left, @steps_left) = (0, 0)
+        }
+        :birth => @give_birth()
+      }
     }
 
-    progress = @roster.turn_holder().creature.run(edit @world, min(steps_left, later))
-    steps_left -= progress.executed
-    later -= progress.executed
-    @totals.borrowed += progress.borrowed
-
-    request = progress.request else continue
-    @totals.executed = executed - later
-    match request {
-      :room(size, answer_in) => if not @find_room(size, answer_in) { steps_left = 0 }
-      :birth => @give_birth()
+    if later == 0 { break }
+    @roster.pass_turn()
+    @prepare_turn()
+    left = turn_length
+    later -= turn_length
+    if later < 0 {
+      (left, @steps_left, later) = (turn_length + later, -later, 0)
     }
   }
 
-  @steps_left = steps_left
-  @totals.executed = executed - later
+  @totals.executed = executed
+  @totals.borrowed = @world.borrowed
 }
 
 // A large soup doesn't fit in the processor's cache, so these fetch what's needed a little later.
