@@ -33,6 +33,8 @@ pub inline fn Allocator.scout(self, edit scouts: Scouts, address: Address) {
 // Returns the free blocks, in order of address.
 pub fn Allocator.free_blocks(self) -> List<Block> { @free.blocks() }
 
+pub fn Allocator.each_free_block(self, visit: fn(Block)) { @free.each_block(visit) }
+
 // Occupies a block for a child of `parent`, which has to be occupied itself. Returns none if no
 // free block is large enough.
 pub simd fn Allocator.allocate(edit self, policy: Policy, size: Length, parent: Block) -> Block? {

@@ -3,7 +3,7 @@ import ./ancestor
 import ./soup { Settings }
 
 fn tiles_ten(blocks: [(Address, Int)]) -> Bool {
-  tiles(Ring { size: 10 }, blocks.map(((start, size)) => Block { start, size }))
+  tiles(Ring { size: 10 }, blocks.map(((start, size)) => pair(start, size)))
 }
 
 test tiles_ten {
@@ -28,14 +28,15 @@ test "a new soup holds only its ancestor" {
 }
 
 test "a census agrees with a count of one byte at a time" (seed: u64, policy: Policy) {
-  settings = Settings { size: 1280, ancestor: ancestor.genome, seed, mutation: 80, reach: 100 }
+  size = [1280, 1280, 1001, 61][seed % 4]
+  settings = Settings { size, ancestor: ancestor.genome, seed, mutation: 80, reach: 100 }
   var soup = Soup(settings, policy)
   soup.run_until(30_000)
   census = Census.of(soup)
 
   residents = soup.roster.residents().map(one => copy one)
   var holders = List<Int?>(), in_order = List<Int>()
-  for address in 0..1280 {
+  for address in 0..size {
     var holder: Int? = none
     for one in residents {
       if one.creature.body().start == address { in_order.push(one.lineage) }
@@ -48,12 +49,12 @@ test "a census agrees with a count of one byte at a time" (seed: u64, policy: Po
     holders.push(holder)
   }
 
-  expect census.map == List.filled_by(64, cell => holders[cell * 20])
+  expect census.map == List.filled_by(64, cell => holders[cell * size / 64])
   expect census.free_bytes == holders.count(holder => holder is none)
-  expect census.occupied_bytes == 1280 - census.free_bytes
+  expect census.occupied_bytes == size - census.free_bytes
 
   next_ones = in_order[1..] + in_order[..1]
-  expect census.beside_kin
+  expect census.beside_kin + Int(in_order.size == 1)  // A lone creature isn't its own neighbour.
     == List.filled_by(in_order.size, at => Int(in_order[at] == next_ones[at])).sum()
 
   expect census.lineages.sum(lineage => lineage.creatures) == in_order.size
@@ -69,6 +70,16 @@ test "a census agrees with a count of one byte at a time" (seed: u64, policy: Po
     == counts.sorted().reversed().first_items(5)
   expect census.genome_bytes() == genomes.sum(genome => genome.size)
   expect census.creatures_by_size.all(
-    (size, count) => count == genomes.count(genome => genome.size == size)
+    (length, count) => count == genomes.count(genome => genome.size == length)
   )
+}
+
+test "the commonest genomes are those that a stable sort puts first" (counts: List<u8>) {
+  all = List.filled_by(counts.size, at => Genome {
+    bytes: concat(["{at}"]),
+    creatures: counts[at] % 4,
+  })
+
+  genomes = Map.of(all, genome => (genome.bytes, genome.creatures))
+  expect commonest(genomes) == all.sorted_by(genome => -genome.creatures).first_items(5)
 }

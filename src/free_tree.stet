@@ -296,13 +296,17 @@ fn FreeTree.index_by_size(edit self) {
   @by_size = index
 }
 
-// Returns every block, in order of address.
-pub fn FreeTree.blocks(self) -> List<Block> {
-  var blocks = List<Block>(), gap = @next(edge)
+// Passes on every block, in order of address.
+pub fn FreeTree.each_block(self, visit: fn(Block)) {
+  var gap = @next(edge)
   while gap != edge {
-    blocks.push(@block(gap))
+    visit(@block(gap))
     gap = @next(gap)
   }
+}
 
+pub fn FreeTree.blocks(self) -> List<Block> {
+  var blocks = List<Block>()
+  @each_block(block => blocks.push(block))
   blocks
 }
