@@ -25,7 +25,7 @@ pub fn Allocator.new(ring: Ring, first: Block, smallest: Length = 1) -> Allocato
 
 pub fn Allocator.has_room_for(self, size: Length) -> Bool { @free.largest_size() >= size }
 
-// Prepares for a release or a placement near an address, some six calls from now.
+// Prepares for a release or a placement near an address, some nine calls from now.
 pub inline fn Allocator.scout(self, edit scouts: Scouts, address: Address) {
   @free.scout(edit scouts, address)
 }

@@ -283,6 +283,7 @@ inline fn FreeTree.outermost(self, side: Side, size: Length) -> Gap {
 
 // Returns the smallest block of at least `size` bytes, and of several, the first. The tree would
 // have to visit every block that's large enough, so the first call adds an index by size.
+// `size` has to be at least `spacing`.
 pub inline fn FreeTree.tightest(edit self, size: Length) -> Gap {
   if @by_size is none { @index_by_size() }
   index = @by_size else panic("the index has been made")
@@ -291,7 +292,7 @@ pub inline fn FreeTree.tightest(edit self, size: Length) -> Gap {
 }
 
 fn FreeTree.index_by_size(edit self) {
-  var index = SizeIndex(@by_cell.size)
+  var index = SizeIndex(@by_cell.size, 1 << @cell_bits)
   for block in @blocks() { index.add(block.size, block.start >> @cell_bits) }
   @by_size = index
 }

@@ -35,26 +35,23 @@ pub const a = 0
 pub const b = 1
 
 // A lookup in `Op.all` would cost the processor a load for each instruction.
-pub inline fn op(byte: u8) -> Op {
-  match byte >> 4 {
-    0 => :rest
-    1 => :mark
-    2 => :behind
-    3 => :ahead
-    4 => :jump
-    5 => :call
-    6 => :resume
-    7 => :move
-    8 => :add
-    9 => :subtract
-    10 => :increment
-    11 => :decrement
-    12 => :unless_0
-    13 => :ask
-    14 => :write
-    15 => :divide
-    else => panic("a hex digit is below 16")
-  }
+pub table op(byte: u8) -> Op {
+  0x00..=0x0f => :rest
+  0x10..=0x1f => :mark
+  0x20..=0x2f => :behind
+  0x30..=0x3f => :ahead
+  0x40..=0x4f => :jump
+  0x50..=0x5f => :call
+  0x60..=0x6f => :resume
+  0x70..=0x7f => :move
+  0x80..=0x8f => :add
+  0x90..=0x9f => :subtract
+  0xa0..=0xaf => :increment
+  0xb0..=0xbf => :decrement
+  0xc0..=0xcf => :unless_0
+  0xd0..=0xdf => :ask
+  0xe0..=0xef => :write
+  0xf0..=0xff => :divide
 }
 
 pub fn target(byte: u8) -> Register { (byte >> 2) & 3 }

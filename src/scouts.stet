@@ -4,16 +4,18 @@
 // turn. But it's known well ahead who will die or ask for room, so scouts make those climbs early.
 part of free_tree
 
+const climbs = 6
+
 // Climbs that are under way, newest first. A node may have left the tree since, which does no harm.
-pub type Scouts { cell: u32 = 0, beside: Gap = edge, climbing: [Gap; 3] = [edge; 3] }
+pub type Scouts { cell: u32 = 0, beside: Gap = edge, climbing: [Gap; climbs] = [edge; climbs] }
 
 pub fn Scouts.new() -> Scouts { Scouts {} }
 
 // Begins a climb at an address, and takes one step of each earlier one. Each step reads what the
 // step before it prefetched, so none of them waits.
 pub inline fn FreeTree.scout(self, edit scouts: Scouts, address: Address) {
-  @nodes.prefetch(@nodes[scouts.climbing[2]].parent)
-  for at in reverse 1..3 {
+  @nodes.prefetch(@nodes[scouts.climbing[climbs - 1]].parent)
+  for at in reverse 1..climbs {
     scouts.climbing[at] = @nodes[scouts.climbing[at - 1]].parent
     @nodes.prefetch(scouts.climbing[at])
   }

@@ -10,6 +10,7 @@ const short_sizes = 64
 
 // The bit lists each have a part for every short size. The two upper ones interleave their parts.
 pub type SizeIndex {
+  smallest: Length,  // Shorter blocks are never asked for, so they're left out.
   words_per_size: Length,
   cells: List<u64>,    // a bit for each cell
   words: List<u64>,    // a bit for each word of `cells` that isn't 0
@@ -19,9 +20,10 @@ pub type SizeIndex {
   long: SortedSet<(Size, Address)> = SortedSet(),
 }
 
-pub fn SizeIndex.new(cell_count: Length) -> SizeIndex {
+pub fn SizeIndex.new(cell_count: Length, smallest: Length) -> SizeIndex {
   words_per_size = cell_count.ceil_div(1 << 6)
   SizeIndex {
+    smallest,
     words_per_size,
     cells: List.filled(short_sizes * words_per_size, u64(0)),
     words: List.filled(short_sizes * cell_count.ceil_div(1 << 12), u64(0)),
@@ -33,6 +35,7 @@ pub fn SizeIndex.new(cell_count: Length) -> SizeIndex {
 inline fn bit(number: Size, is_wanted: Bool = true) -> u64 { u64(is_wanted) << (number & 63) }
 
 pub inline fn SizeIndex.add(edit self, size: Size, cell: Address) {
+  if size < @smallest { return }
   if size >= short_sizes { return @add_long(size, cell) }
 
   @cells[size * @words_per_size + (cell >> 6)] |= bit(cell)
@@ -42,8 +45,9 @@ pub inline fn SizeIndex.add(edit self, size: Size, cell: Address) {
   @sizes |= bit(size)
 }
 
-// Removes a block, which has to be in the index.
+// Removes a block, which has to have been added.
 pub inline fn SizeIndex.remove(edit self, size: Size, cell: Address) {
+  if size < @smallest { return }
   if size >= short_sizes { return @remove_long(size, cell) }
 
   cells = flip(edit @cells[size * @words_per_size + (cell >> 6)], bit(cell))
@@ -63,6 +67,8 @@ fn SizeIndex.remove_long(edit self, size: Size, cell: Address) { _ = @long.remov
 
 // Returns the cell of the smallest block of at least `size` bytes, and of several, the lowest.
 pub inline fn SizeIndex.tightest(self, size: Size) -> Size? {
+  require size >= @smallest
+
   if size >= short_sizes or @sizes >> size == 0 { return @tightest_long(size) }
 
   found = size + (@sizes >> size).trailing_zeros()

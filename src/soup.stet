@@ -19,7 +19,7 @@ const fullest_percent = 80
 const largest_cached = 200_000
 
 // How many turns or deaths ahead to prefetch.
-const lookahead = 7
+const lookahead = 10
 
 // Returns how many of a soup's bytes may be occupied.
 pub fn capacity(size: Length) -> Size { size * fullest_percent / 100 }
