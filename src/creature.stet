@@ -98,7 +98,7 @@ pub inline fn Creature.run(edit self, edit world: World, edit left: Int) -> Requ
 
   // It changes no byte outside its own unborn child.
   tested claim world.memory.differs_only_in(@child(), old world.memory)
-  tested claim @body() == (old self).body() and @child() == (old self).child()
+  claim @body() == (old self).body() and @child() == (old self).child()
 
   // It always gets somewhere, and never runs past its turn.
   tested claim 0 <= left and if result is none { left == 0 } else { left < old left }
@@ -228,6 +228,8 @@ fn may_bear(own_size: Length, size: Int) -> Bool {
 }
 
 fn Creature.write(edit self, to: Register, from: Register, edit world: World) {
+  claim world.memory.differs_only_in(@child(), old world.memory)
+
   (ring, address) = (world.memory.ring, @get(to))
   if ring.distance(@child_start, address) >= @child_size { return }
 

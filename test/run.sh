@@ -2,7 +2,7 @@
 # Runs the built program at its full default size, in an empty folder.
 set -eu
 
-# Three runs of 50 million instructions take about a second. The limit allows for a slow machine.
+# Three runs of 50 million instructions take under a second. The limit allows for a slow machine.
 timeout 30 "$PROGRAM" > first
 timeout 30 "$PROGRAM" > second
 cmp first second
