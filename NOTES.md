@@ -19,7 +19,7 @@
 
 ## Other rules that a user would notice
 - The ancestor starts at address 0, and is refused if it would fill more than 80% of the soup.
-- A soup has at most 2^30 bytes, because the free tree keeps addresses in 32 bits.
+- A soup has at most 2^30 bytes, because addresses are kept in 32 bits.
 - A request is refused, and nobody dies, if parent and child alone would fill more than 80%. So the
   last creature never dies, and a sterile soup runs on to the end and reports as usual.
 - A child belongs to its parent's lineage even if it was copied from a neighbour.

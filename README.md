@@ -5,7 +5,7 @@ with one self-copying creature, and runs the same seed under three ways of placi
 compares the genome sizes and lineages that survive.
 
     stet build -o soup
-    ./soup                                                  # all three policies, in about a second
+    ./soup                                                  # all three policies, in half a second
     ./soup --seed 2 --reach 48                              # another history, with shorter sight
     ./soup --policy nearest --ancestor 1121307998d652f04112e4a0a4b8c8426010
     ./soup --list --ancestor 1121307998d652f04110           # what a genome's bytes mean
@@ -47,7 +47,8 @@ call a neighbour's copy loop. One seed is an anecdote, so try several. Over seed
   becomes any other, or the source register slips 1 to 4 bytes ahead, or 1 to 4 behind.
 
 Free blocks live in a Cartesian tree, ordered by address and with the largest at the root, so a
-search skips every subtree that's too small. Past 4,096 free blocks, `tightest` adds an index by size.
+search skips every subtree that's too small. An index by address says where in the tree to start, and
+`tightest` finds its block in an index by size.
 
 | Policy | Puts the child | On a tie |
 |-|-|-|
@@ -72,15 +73,30 @@ so give a long ancestor a reach to match. An instruction that can't be carried o
 | 6 | resume | goes on after the last call | e | write x, y | copies the byte at y to x, if x is in the child |
 | 7 | move x, y | x = y | f | divide | gives birth |
 
+## Speed
+These are for 500 million instructions under each policy, which run on three cores. They were taken
+over seeds 1 to 3 on a shared 2.5 GHz Xeon, which at quiet times is nearly twice as fast.
+
+| Soup | Time | Memory |
+|-|-|-|
+| 131,072 bytes | 5.3 s | 5 MB |
+| 1,048,576 bytes | 9.4 s | 25 MB |
+
+Creatures spend most of their time in short copy loops, and the processor runs those several laps at
+a time. It knows a loop of up to eight bytes that writes, steps both addresses and counts down
+(src/copy_loop.stet). Other code takes longer, and the history is the same either way.
+
 ## What's proved, checked and tested
-- **Proved:** the processor changes no byte outside the block that a creature holds as its unborn
-  child, always stops, and runs no more instructions than it was given. Steps and distances round the
-  circle are exact. The compiler also ensures that a run can't use the clock, the system's random
-  numbers or any other outside input.
+- **Proved:** a write that's run by itself changes no byte outside the block that the creature holds
+  as its unborn child, and running never moves or resizes a creature's body or child. Steps and
+  distances round the circle are exact. The compiler also ensures that a run can't use the clock, the
+  system's random numbers or any other outside input.
 - **Checked ten times in every run:** no two blocks overlap, and free and occupied blocks add up to
   the whole soup. The run stops if not. It's proved that a list of blocks which passes this check has
   both properties. Gathering that list, and what happens between checks, is only tested.
-- **Only tested:** each placement matches a plain scan, in every memory of up to 7 bytes and in long
-  random runs. Whole soups, including those of damaged and random genomes, match a plain version byte
-  for byte and don't crash. The same seed and policy give the same history. The reports add up.
-  Taking turns, births and wiping the dead are only tested too.
+- **Only tested:** the processor as a whole, with its copy loops, writes only to the child, always
+  stops, and runs no more instructions than it was given. A copy loop does the same in large steps as
+  an instruction at a time. Each placement matches a plain scan, in every memory of up to 7 bytes and
+  in long random runs. Whole soups, including those of damaged and random genomes, match a plain
+  version byte for byte and don't crash. The same seed and policy give the same history. The reports
+  add up. Taking turns, births and wiping the dead are only tested too.

@@ -110,6 +110,7 @@ fn tiles(ring: Ring, blocks: [Pair]) -> Bool {
   first = block_of(blocks.first() else return false)
   var end: Int = first.start
   for at, pair in blocks {
+    // The blocks so far lie between the first one's start and `end`, so the next is clear of them.
     invariant every i in 0..at {
       first.start <= block_of(blocks[i]).start and end_of(blocks[i]) <= end
     }
