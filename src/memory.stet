@@ -1,9 +1,11 @@
 // The soup's bytes.
 import masks
 import ./instruction
+import ./plain_search { closest, first_ahead, first_behind }
 import ./ring { Address, Block, Ring }
 
-pub type Memory { pub readonly ring: Ring, bytes: List<u8> } where bytes.size == ring.size
+pub type Memory { pub readonly ring: Ring, pub readonly bytes: List<u8> }
+  where bytes.size == ring.size
 
 pub fn Memory.new(ring: Ring) -> Memory { Memory { ring, bytes: List.filled(ring.size, u8(0)) } }
 
@@ -19,9 +21,30 @@ pub inline fn Memory.word_at(self, address: Int) -> u64 { @bytes.load_le64(addre
 // eight bytes from the end.
 pub inline fn Memory.copy_few(edit self, from: Int, to: Int, count: Int) {
   require 0 <= count < 8
+  claim @ring == old @ring
+  claim every at in 0..@bytes.size {
+    @bytes[at] == (old @bytes)[if to <= at < to + count { at - to + from } else { at }]
+  }
+
+  spec before = @bytes
+  blended = blend(@word_at(from), @word_at(to), count)
+  proof loaded_word_has_bytes(before, from)
+  proof loaded_word_has_bytes(before, to)
+  @bytes.store_le64(to, blended)
+  proof loaded_word_has_bytes(@bytes, to)
+  prove @bytes.load_le64(to) == blended
+  prove every at in to..to + 8 { @bytes[at] == byte_of(blended, at - to) }
+}
+
+// Returns the lowest `count` bytes of one word, and the rest of another.
+inline fn blend(low: u64, high: u64, count: Int) -> u64 {
+  require 0 <= count < 8
+  claim every k in 0..8 {
+    byte_of(result, k) == byte_of(if k < count { low } else { high }, k)
+  }
 
   kept = u64.max_value() <<% (8 * count)
-  @bytes.store_le64(to, (@word_at(to) & kept) | (@word_at(from) & ~kept))
+  (high & kept) | (low & ~kept)
 }
 
 // Whether every byte outside the block, or every byte if there's no block, is as it was before.
@@ -63,8 +86,20 @@ fn Memory.clear_long(edit self, block: Block) {
 // Returns how many bytes from `from` on do nothing when they're run. It looks at eight at most, and
 // at none near the last address.
 pub inline fn Memory.rests_from(self, from: Size) -> Size {
+  claim result == 0 or from + result <= @bytes.size
+  claim every at in from..from + result { instruction.op(@bytes[at]) is :rest | :mark }
+
   if from + 8 > @bytes.size { return 0 }
-  (@bytes.load_le64(from) & instruction.active_bits).trailing_zeros() / 8
+  proof loaded_word_has_bytes(@bytes, from)
+  rests = rests_in(@bytes.load_le64(from))
+  prove every at in from..from + rests { @bytes[at] == byte_of(@bytes.load_le64(from), at - from) }
+  rests
+}
+
+inline fn rests_in(word: u64) -> Size {
+  claim result <= 8 and every k in 0..8 { k >= result or byte_of(word, k) < 0x20 }
+
+  (word & instruction.active_bits).trailing_zeros() / 8
 }
 
 // Searches compare this many bytes at once. Most end in their first window, so that part is inline.
@@ -72,18 +107,27 @@ const window = 32
 
 // Returns how far ahead of `from` the first `byte` is, or `window + 1` if it's further than that.
 inline fn Memory.steps_ahead(self, from: Int, byte: u8) -> Int {
+  claim 1 <= result <= window + 1 and (result > window or @bytes[from + result] == byte)
+  claim every at in from + 1..from + result { @bytes[at] != byte }
+
   seen = @bytes[from + 1..from + 1 + window]
   masks.bitmask_x32(k => seen[k] == byte).trailing_zeros() + 1
 }
 
 // Returns how far behind `from` the last `byte` is, or `window + 1` if it's further than that.
 inline fn Memory.steps_behind(self, from: Int, byte: u8) -> Int {
+  claim 1 <= result <= window + 1 and (result > window or @bytes[from - result] == byte)
+  claim every at in from - result + 1..from { @bytes[at] != byte }
+
   seen = @bytes[from - window..from]
   masks.bitmask_x32(k => seen[k] == byte).leading_zeros() + 1
 }
 
 // Returns the first address that holds `byte`, of the `reach` addresses after `from`.
 pub inline fn Memory.find_ahead(self, from: Address, byte: u8, reach: Size) -> Address? {
+  proved require from < @ring.size
+  claim result == first_ahead(@bytes, from, byte, reach)
+
   if from + window < @bytes.size {
     steps = @steps_ahead(from, byte)
     if steps <= min(reach, window) { return from + steps }
@@ -94,6 +138,9 @@ pub inline fn Memory.find_ahead(self, from: Address, byte: u8, reach: Size) -> A
 
 // Returns the last address that holds `byte`, of the `reach` addresses before `from`.
 pub inline fn Memory.find_behind(self, from: Address, byte: u8, reach: Size) -> Address? {
+  proved require from < @ring.size
+  claim result == first_behind(@bytes, from, byte, reach)
+
   if from >= window {
     steps = @steps_behind(from, byte)
     if steps <= min(reach, window) { return from - steps }
@@ -104,8 +151,15 @@ pub inline fn Memory.find_behind(self, from: Address, byte: u8, reach: Size) -> 
 
 // Returns the closest address within reach that holds `byte`, and on a tie, the one behind.
 pub inline fn Memory.find_closest(self, from: Address, byte: u8, reach: Size) -> Address? {
+  proved require from < @ring.size
+  claim result == closest(@bytes, from, byte, reach)
+
   var searched = 0
   while window <= from - searched and from + searched + window < @bytes.size {
+    invariant 0 <= searched <= from and from + searched < @bytes.size
+    invariant every at in from + 1..from + searched + 1 { @bytes[at] != byte }
+    invariant every at in from - searched..from { @bytes[at] != byte }
+
     behind = @steps_behind(from - searched, byte)
     ahead = @steps_ahead(from + searched, byte)
     steps = searched + min(behind, ahead)
@@ -120,8 +174,14 @@ pub inline fn Memory.find_closest(self, from: Address, byte: u8, reach: Size) ->
 }
 
 simd fn Memory.find_far_ahead(self, from: Address, byte: u8, reach: Size) -> Address? {
+  proved require from < @ring.size
+  claim result == first_ahead(@bytes, from, byte, reach)
+
   var searched = 0
   while from + searched + window < @bytes.size {
+    invariant 0 <= searched and from + searched < @bytes.size
+    invariant every at in from + 1..from + searched + 1 { @bytes[at] != byte }
+
     steps = searched + @steps_ahead(from + searched, byte)
     if steps > reach { return none }
     searched += window
@@ -135,8 +195,14 @@ simd fn Memory.find_far_ahead(self, from: Address, byte: u8, reach: Size) -> Add
 }
 
 simd fn Memory.find_far_behind(self, from: Address, byte: u8, reach: Size) -> Address? {
+  proved require from < @ring.size
+  claim result == first_behind(@bytes, from, byte, reach)
+
   var searched = 0
   while window <= from - searched {
+    invariant 0 <= searched <= from
+    invariant every at in from - searched..from { @bytes[at] != byte }
+
     steps = searched + @steps_behind(from - searched, byte)
     if steps > reach { return none }
     searched += window
@@ -152,6 +218,9 @@ simd fn Memory.find_far_behind(self, from: Address, byte: u8, reach: Size) -> Ad
 
 // This is for a search that may cross address 0.
 fn Memory.find_closest_round(self, from: Address, byte: u8, reach: Size) -> Address? {
+  proved require from < @ring.size
+  claim result == closest(@bytes, from, byte, reach)
+
   behind = @find_far_behind(from, byte, reach) else return @find_far_ahead(from, byte, reach)
   closer = @ring.distance(@ring.ahead(behind, 1), from)
   @find_far_ahead(from, byte, closer) else behind
