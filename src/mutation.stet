@@ -26,16 +26,47 @@ pub fn Mutator.new(seed: u64, one_in: Size) -> Mutator {
 
 // Returns what goes wrong with the next write, if anything does.
 pub inline fn Mutator.next(edit self) -> Mutation? {
+  claim result == (old self).fate() and self == (old self).after_write()
+
   if @clean_writes == 0 { return @draw_ahead() }
   @clean_writes -= 1
   none
 }
 
+// What goes wrong with the next write.
+pub spec fn Mutator.fate(self) -> Mutation? {
+  if @clean_writes == 0 { @then } else { none }
+}
+
+pub spec fn Mutator.after_write(self) -> Mutator {
+  if @clean_writes == 0 { @redrawn() else self } else { @after_clean(1) }
+}
+
+pub spec fn Mutator.after_clean(self, count: Int) -> Mutator {
+  require 0 <= count <= @clean_writes
+
+  Mutator { ..self, clean_writes: @clean_writes - count }
+}
+
+// Claims can't call `draw_ahead`, since it edits its argument.
+fn Mutator.redrawn(self) -> Mutator? {
+  var next = copy self
+  _ = next.draw_ahead()
+  next
+}
+
 // Passes over writes that are known not to go wrong.
-pub inline fn Mutator.pass_clean(edit self, count: Int) { @clean_writes -= count }
+pub inline fn Mutator.pass_clean(edit self, count: Int) {
+  proved require 0 <= count <= @clean_writes
+  claim self == (old self).after_clean(count)
+
+  @clean_writes -= count
+}
 
 // Returns the mutation that's due, and finds the next.
 simd fn Mutator.draw_ahead(edit self) -> Mutation? {
+  claim result == old @then
+
   due = @then.take()
   @clean_writes = most_writes_ahead
   if @one_in == 0 { return due }

@@ -14,11 +14,66 @@ pub type Roster {
   round_end: Slot = 1,
   spare: Slot = 1,
 }
+  claim @oldest < @slots.size and @turn < @slots.size
+  claim @round_end < @slots.size and @spare < @slots.size
 
 type Slot = u32
 
+// Returns how many slots there are from the oldest up to this one.
+spec fn Roster.place_of(self, slot: Slot) -> Int {
+  if slot >= @oldest { slot - @oldest } else { slot - @oldest + @slots.size }
+}
+
+pub spec fn Roster.living(self) -> [Resident] {
+  opaque
+
+  claim result.size == @place_of(@spare)
+  claim every at in 0..result.size {
+    result[at]
+      == @slots[if @oldest + at < @slots.size { @oldest + at } else { @oldest + at - @slots.size }]
+  }
+
+  if @oldest <= @spare { @slots[@oldest..@spare] } else { @slots[@oldest..] + @slots[..@spare] }
+}
+
+// The position among the living of the one whose turn it is, or -1 if that has just died.
+pub spec fn Roster.turn_at(self) -> Int {
+  if @place_of(@turn) == @slots.size - 1 { -1 } else { @place_of(@turn) }
+}
+
+pub spec fn Roster.is_in_order(self) -> Bool {
+  @oldest != @spare and @turn_at() < @place_of(@round_end) <= @place_of(@spare)
+}
+
+pub proof fn turn_is_among_living(roster: Roster) {
+  require roster.is_in_order()
+  claim -1 <= roster.turn_at() < roster.living().size
+  claim roster.living()[0] == roster.oldest_resident()
+  claim roster.turn_at() == -1 or roster.living()[roster.turn_at()] == roster.turn_holder()
+}
+
+// Whether nothing has changed but the resident whose turn it is.
+pub spec fn Roster.differs_only_in_turn_holder(self, before: Roster) -> Bool {
+  self == Roster { ..before, slots: before.slots.with_item_at(before.turn, @turn_holder()) }
+}
+
+pub proof fn turn_holder_changed(before: Roster, after: Roster) {
+  require before.is_in_order(), after.differs_only_in_turn_holder(before)
+  claim after.is_in_order() and after.turn_at() == before.turn_at()
+  claim after.living()
+    == if before.turn_at() == -1 {
+      before.living()
+    } else {
+      before.living().with_item_at(before.turn_at(), after.turn_holder())
+    }
+}
+
 // Returns a roster of one, whose turn it is.
-pub fn Roster.new(first: Resident) -> Roster { Roster { slots: [first, first] } }
+pub fn Roster.new(first: Resident) -> Roster {
+  claim result.is_in_order() and result.living() == [first] and result.turn_at() == 0
+
+  Roster { slots: [first, first] }
+}
 
 inline fn Roster.after(self, slot: Slot) -> Slot {
   if Int(slot) + 1 == @slots.size { 0 } else { slot + 1 }
@@ -55,13 +110,20 @@ inline fn Roster.ahead(self, slot: Size) -> read Creature? {
 }
 
 pub inline fn Roster.pass_turn(edit self) {
+  proved require @is_in_order()
+  claim @is_in_order() and @living() == (old self).living() and @turn_at() >= 0
+
   @turn = @after(@turn)
   if @turn == @round_end { (@turn, @round_end) = (@oldest, @spare) }
 }
 
-// Removes the oldest, and returns whether it had the turn. If so, pass that on before removing
-// more.
+// Removes the oldest, and returns whether it had the turn.
 pub inline fn Roster.remove_oldest(edit self) -> Bool {
+  proved require @is_in_order() and @turn_at() >= 0
+  claim @is_in_order() and @living() == (old self).living()[1..]
+  claim @turn_at() == (old self).turn_at() - 1 and @turn_holder() == (old self).turn_holder()
+  claim result == (@turn_at() == -1)
+
   had_turn = @oldest == @turn
   @oldest = @after(@oldest)
   if @oldest == @spare { panic("the soup is never empty") }
@@ -69,14 +131,29 @@ pub inline fn Roster.remove_oldest(edit self) -> Bool {
 }
 
 pub inline fn Roster.add(edit self, newborn: Resident) {
+  proved require @is_in_order() and @turn_at() >= 0
+  claim @is_in_order() and @living() == (old self).living() + [newborn]
+  claim @turn_at() == (old self).turn_at()
+
   @slots[@spare] = newborn
   @spare = @after(@spare)
   if @spare == @oldest { @grow() }
+  prove every at in 0..(old self).living().size { @living()[at] == (old self).living()[at] }
+  prove @living()[(old self).living().size] == newborn
 }
 
 // Opens new slots before the oldest. Every slot is used as the ring turns, so doubling their number
 // would cost real memory.
 fn Roster.grow(edit self) {
+  proved require @spare == @oldest
+  claim @slots.size > old @slots.size + 1 and @spare == old @spare
+  claim @oldest - old @oldest == @slots.size - old @slots.size
+  claim @place_of(@turn) == (old self).place_of(old @turn)
+  claim old @round_end == old @oldest
+    or @place_of(@round_end) == (old self).place_of(old @round_end)
+  claim every slot in 0..@spare { @slots[slot] == (old @slots)[slot] }
+  claim every slot in @oldest..@slots.size { @slots[slot] == (old @slots)[slot - @oldest + @spare] }
+
   (size, more) = (@slots.size, @slots.size / 8 + 8)
   filler = copy @slots[0]
   @slots.reserve_exact(more)

@@ -1,13 +1,13 @@
 // One run: creatures take turns, are given room for their children, and die as memory fills.
 import ./allocator { Allocator, Policy }
-import ./creature { Creature, World }
+import ./creature { Creature, Request, World }
 import ./fingerprint
 import ./free_tree { Scouts }
 import ./instruction { Register }
 import ./memory { Memory }
 import ./mutation { Mutator }
 import ./ring { Block, Length, Ring }
-import ./roster { Resident, Roster }
+import ./roster { Resident, Roster, turn_holder_changed, turn_is_among_living }
 
 // Every creature gets the same number of instructions in a turn, so a quick copier breeds sooner.
 const turn_length = 24
@@ -51,13 +51,24 @@ pub type Soup {
   death_scouts: [Scouts; 2] = [Scouts(); 2],  // for bodies, and for unborn children
   steps_left: Size,  // in this turn, beyond those that `run_until` was asked for
 }
+  claim @world.memory.ring.size >= 2 and @roster.is_in_order()
+  claim @roster.turn_at() >= 0 or @steps_left == 0
+  claim @roster.turn_holder().creature.suits(@world) and all_suit(@roster.living(), @world)
+
+spec fn all_suit(living: [Resident], world: World) -> Bool {
+  every resident in living { resident.creature.suits(world) }
+}
 
 // Returns a blank soup with the ancestor at address 0.
 pub fn Soup.new(settings: Settings, policy: Policy) -> Soup {
   ring = Ring { size: settings.size }
   body = Block { start: 0, size: settings.ancestor.size }
   var memory = Memory(ring)
-  for address, byte in settings.ancestor { memory.set(address, byte) }
+  for address, byte in settings.ancestor {
+    invariant memory.ring == ring
+
+    memory.set(address, byte)
+  }
 
   Soup {
     world: World {
@@ -86,12 +97,16 @@ pub simd fn Soup.run_until(edit self, executed: Size) uses nothing {
   @steps_left -= left
   later -= left
   loop {
-    while @roster.turn_holder().creature.run(edit @world, edit left) is some(request) {
+    invariant 0 <= left and 0 <= later and (left == 0 or @roster.turn_at() >= 0)
+
+    while @run_turn(edit left) is some(request) {
+      invariant 0 <= left and 0 <= later and (left == 0 or @roster.turn_at() >= 0)
+
       @totals.executed = executed - later - left
       match request {
         :room(size, answer_in) => if not @find_room(size, answer_in) {
           later += left
-          (left, @steps_left) = (0, 0)
+          left = 0
         }
         :birth => @give_birth()
       }
@@ -99,6 +114,7 @@ pub simd fn Soup.run_until(edit self, executed: Size) uses nothing {
 
     if later == 0 { break }
     @roster.pass_turn()
+    proof turn_is_among_living(@roster)
     @prepare_turn()
     left = turn_length
     later -= turn_length
@@ -109,6 +125,20 @@ pub simd fn Soup.run_until(edit self, executed: Size) uses nothing {
 
   @totals.executed = executed
   @totals.borrowed = @world.borrowed
+}
+
+inline fn Soup.run_turn(edit self, edit left: Int) -> Request? {
+  proved require left >= 0
+  claim 0 <= left <= old left and @roster.turn_at() == (old self).roster.turn_at()
+  claim if result is some(request) {
+    old left > 0 and @roster.turn_holder().creature.may_make(request)
+  }
+
+  spec before = @roster
+  request = @roster.turn_holder().creature.run(edit @world, edit left)
+  proof turn_is_among_living(before)
+  proof turn_holder_changed(before, @roster)
+  request
 }
 
 // A large soup doesn't fit in the processor's cache, so these fetch what's needed a little later.
@@ -133,17 +163,26 @@ inline fn Soup.prepare_death(edit self) {
 // oldest die until there's room, and that may include the one that asked. The last creature never
 // dies, as it has room for any child it's allowed.
 simd fn Soup.find_room(edit self, size: Length, answer_in: Register) -> Bool {
+  proved require @roster.turn_at() >= 0
+  proved require @roster.turn_holder().creature.may_make(:room(size, answer_in))
+  claim result == (@roster.turn_at() >= 0)
+
   ring = @world.memory.ring
   parent = @roster.turn_holder().creature.body()
   if parent.size + size > @capacity { return true }
 
   while @allocator.occupied + size > @capacity or not @allocator.has_room_for(size) {
-    @bury(copy @roster.oldest_resident().creature)
-    if @roster.remove_oldest() { return false }
+    invariant @roster.turn_at() >= 0 and @roster.turn_holder() == (old self).roster.turn_holder()
+    invariant @world.memory.ring == ring
+
+    if @bury_oldest() { return false }
   }
 
   child = @allocator.allocate(@policy, size, parent) else panic("a free block is large enough")
+  spec before = @roster
   @roster.turn_holder().creature.conceive(child, answer_in)
+  proof turn_is_among_living(before)
+  proof turn_holder_changed(before, @roster)
   @totals.placements += 1
   @totals.placement_distance += min(
     ring.distance(ring.end(parent), child.start),
@@ -153,21 +192,35 @@ simd fn Soup.find_room(edit self, size: Length, answer_in: Register) -> Bool {
   true
 }
 
-inline fn Soup.bury(edit self, dead: Creature) {
+// Returns whether it was the oldest's turn, which is then over.
+inline fn Soup.bury_oldest(edit self) -> Bool {
+  proved require @roster.turn_at() >= 0
+  claim result == (@roster.turn_at() < 0) and @world.memory.ring == old @world.memory.ring
+  claim @roster.turn_holder() == (old self).roster.turn_holder()
+
   if @world.memory.ring.size > largest_cached { @prepare_death() }
-  @release(dead.body())
-  if dead.child() is some(child) { @release(child) }
+  proof turn_is_among_living(@roster)
+  dead = copy @roster.oldest_resident().creature
+  release(dead.body(), edit @world.memory, edit @allocator)
+  if dead.child() is some(child) { release(child, edit @world.memory, edit @allocator) }
+  had_turn = @roster.remove_oldest()
+  if had_turn { @steps_left = 0 }
   @totals.deaths += 1
   @record(@totals.executed)
+  had_turn
 }
 
 // Dead code is wiped, so a creature that borrows code needs a living neighbour.
-inline fn Soup.release(edit self, block: Block) {
-  @world.memory.clear(block)
-  @allocator.release(block)
+inline fn release(block: Block, edit memory: Memory, edit allocator: Allocator) {
+  memory.clear(block)
+  allocator.release(block)
 }
 
 fn Soup.give_birth(edit self) {
+  proved require @roster.turn_at() >= 0 and @roster.turn_holder().creature.may_make(:birth)
+  claim @roster.turn_at() >= 0
+
+  spec before = @roster
   edit parent = @roster.turn_holder()
   body = parent.creature.deliver()
   @totals.births += 1
@@ -176,7 +229,10 @@ fn Soup.give_birth(edit self) {
   @totals.founders += Int(is_founder)
   lineage = if is_founder { u32(@totals.births) } else { parent.lineage }
   generation = parent.generation + 1
+  proof turn_is_among_living(before)
+  proof turn_holder_changed(before, @roster)
   @roster.add(Resident { creature: Creature(body), lineage, generation })
+  proof turn_is_among_living(@roster)
 
   @record(@totals.executed)
   @record(body.start)
