@@ -1,5 +1,7 @@
 // Hands out blocks of a circular memory, and takes them back.
-import ./free_tree { FreeTree, Gap, Scouts, edge }
+import ./free_tree { FreeTree, Gap, Scouts, describe, edge }
+import ./layout { Layout }
+import ./plain_search { wrap }
 import ./ring { Address, Block, Length, Ring }
 
 pub type Policy =
@@ -8,22 +10,64 @@ pub type Policy =
   | tightest  // at the start of the smallest free block that fits, and on a tie, the lowest
 
 // Free blocks never touch, since they're merged as they're released, even across address 0.
-pub type Allocator { ring: Ring, free: FreeTree, smallest: Length, pub readonly occupied: Size }
+pub type Allocator {
+  pub readonly ring: Ring,
+  pub readonly smallest: Length,
+  pub readonly occupied: Size,
+  free: FreeTree,
+  pub readonly held: ProofOnly<List<Size>>,  // the size of the occupied block at each address, or 0
+}
+  claim @free.is_valid() and @free.sizes.size == @ring.size and @free.spacing() <= @smallest
+  claim @layout().is_tiled(@smallest) and @held.size == @ring.size and @occupied == @held.sum()
+
+pub spec fn Allocator.layout(self) -> Layout { Layout { free: @free.sizes, held: @held } }
+
+// Whether just this block was handed out, and hasn't been released since.
+pub spec fn Allocator.holds(self, block: Block) -> Bool { @held.get(block.start) == block.size }
+
+// No two blocks overlap, and free and occupied space add up to the whole memory.
+pub proof fn blocks_tile_the_memory(allocator: Allocator, address: Address) {
+  (blocks, size) = (allocator.layout(), allocator.ring.size)
+
+  require address < size
+
+  claim any start in 0..size { blocks.covers(start, address) }
+  claim every a in 0..size {
+    every b in 0..size {
+      a == b or not (blocks.covers(a, address) and blocks.covers(b, address))
+    }
+  }
+
+  claim blocks.free[address] == 0 or blocks.held[address] == 0
+  claim blocks.free.sum() + allocator.occupied == size
+
+  layout.has_one_block(blocks, allocator.smallest, address)
+  layout.followed(blocks, allocator.smallest, address)
+}
 
 // Returns a memory in which only one block is occupied. No occupied block, now or later, may have
 // fewer than `smallest` bytes. The larger that is, the less memory the allocator needs.
 pub fn Allocator.new(ring: Ring, first: Block, smallest: Length = 1) -> Allocator {
   require first.start < ring.size, smallest <= first.size <= ring.size
+  claim result.ring == ring and result.smallest == smallest and result.occupied == first.size
+  claim result.held == List.filled(ring.size, 0).with_item_at(first.start, first.size)
 
   var free = FreeTree(ring.size, smallest)
   if first.size < ring.size {
     free.insert(Block { start: ring.end(first), size: ring.size - first.size }, edge)
   }
 
-  Allocator { ring, free, smallest, occupied: first.size }
+  spec blocks = layout.with_one_block(ring.size, first)
+  proof layout.one_block_is_tiled(ring.size, first, smallest)
+  prove free.sizes == blocks.free
+  Allocator { ring, free, smallest, occupied: first.size, held: proof_only(blocks.held) }
 }
 
-pub fn Allocator.has_room_for(self, size: Length) -> Bool { @free.largest_size() >= size }
+pub fn Allocator.has_room_for(self, size: Length) -> Bool {
+  claim result == @layout().free.any(free => free >= size)
+
+  @free.largest_size() >= size
+}
 
 // Prepares for a release or a placement near an address, some nine calls from now.
 pub inline fn Allocator.scout(self, edit scouts: Scouts, address: Address) {
@@ -35,117 +79,338 @@ pub fn Allocator.free_blocks(self) -> List<Block> { @free.blocks() }
 
 pub fn Allocator.each_free_block(self, visit: fn(Block)) { @free.each_block(visit) }
 
-// Occupies a block for a child of `parent`, which has to be occupied itself. Returns none if no
-// free block is large enough.
+// Occupies a block for a child of `parent`. Returns none if no free block is large enough.
 pub simd fn Allocator.allocate(edit self, policy: Policy, size: Length, parent: Block) -> Block? {
   require size >= @smallest
+  proved require @holds(parent)
+
+  // It's placed where a plain scan of the free blocks would put it.
+  claim (result is not none) == (old self).layout().free.any(free => free >= size)
+  claim if result is some(block) {
+    block.size == size
+      and any gap in 0..@ring.size { (old self).layout().is_best(policy, parent, gap, block) }
+  }
+
+  // No other block is occupied or freed.
+  claim if result is some(block) {
+    (old @held).get(block.start) == 0
+      and @held == (old @held).with_item_at(block.start, size)
+      and size <= @ring.size
+      and @occupied == old @occupied + size
+  } else {
+    @held == old @held and @occupied == old @occupied
+  }
 
   if not @has_room_for(size) { return none }
   place = match policy {
     :nearest => @nearest_place(size, parent)
-    :lowest => @lowest_place(size)
-    :tightest => {
-      gap = @free.tightest(size)
-      @start_of(gap)
-    }
+    :lowest => @lowest_place(size, proof_only(parent))
+    :tightest => @tightest_place(size, proof_only(parent))
   }
 
   block = Block { start: place.start, size }
-  @carve(place.gap, block)
+  prove @is_place_for(place, policy, size, parent) and @layout() == (old self).layout()
+  spec gap = @free.start(place.gap)
+  proof layout.is_tiled_for_less(@layout(), @smallest, @free.spacing())
+  proof layout.carving_keeps_tiled(@layout(), @smallest, gap, block)
+  spec carved = @layout().carved(gap, block)
+  carve(edit @free, @ring, place.gap, block, proof_only(@held))
+  @occupied += size
+  @held = proof_only(carved.held)
+  prove @layout() == carved
   block
 }
 
 // Where a new block will start, and the free block that it's cut from.
 data Place { gap: Gap, start: Address }
 
+spec fn Allocator.is_place_for(
+  self,
+  place: Place,
+  policy: Policy,
+  size: Length,
+  parent: Block,
+) -> Bool {
+  block = Block { start: place.start, size }
+  @free.has(place.gap)
+    and can_be_cut(@layout(), @free.start(place.gap), block)
+    and @layout().is_best(policy, parent, @free.start(place.gap), block)
+}
+
+// A block is cut from one end of a free one, or at address 0.
+spec fn can_be_cut(blocks: Layout, gap: Int, block: Block) -> Bool {
+  blocks.fits(gap, block.start, block.size)
+    and (block.start == gap
+      or block.start == 0
+      or blocks.distance(gap, block.start) + block.size == blocks.free[gap])
+}
+
 inline fn Allocator.start_of(self, gap: Gap) -> Place { Place { gap, start: @free.start(gap) } }
 
 inline fn Allocator.nearest_place(self, size: Length, parent: Block) -> Place {
+  proved require @holds(parent) and @layout().free.any(free => free >= size)
+  claim @is_place_for(result, :nearest, size, parent)
+
+  proof layout.stands_alone(@layout(), @smallest, parent.start)
   (below, above) = @free.around(@free.after(parent.start), size)
   behind = if below == edge { @free.last(size) } else { below }
   ahead = if above == edge { @free.first(size) } else { above }
+  proof {
+    describe(@free, behind)
+    describe(@free, ahead)
+    prove behind != edge and ahead != edge
+    layout.followed(@layout(), @smallest, @free.start(behind))
+    layout.followed(@layout(), @smallest, @free.start(ahead))
+  }
+
   (end_behind, start_ahead) = (@ring.end(@free.block(behind)), @free.start(ahead))
   start_behind = @ring.behind(end_behind, size)
   is_ahead =
     @ring.distance(@ring.end(parent), start_ahead) <= @ring.distance(end_behind, parent.start)
-  Place {
+  place = Place {
     gap: if is_ahead { ahead } else { behind },
     start: if is_ahead { start_ahead } else { start_behind },
   }
+
+  spec block = Block { start: place.start, size }
+  proof layout.nearest_is_best(
+    @layout(),
+    @smallest,
+    parent,
+    @free.start(behind),
+    start_ahead,
+    block,
+  )
+  place
 }
 
-inline fn Allocator.lowest_place(self, size: Length) -> Place {
+inline fn Allocator.lowest_place(self, size: Length, parent: ProofOnly<Block>) -> Place {
+  proved require @layout().free.any(free => free >= size)
+  claim @is_place_for(result, :lowest, size, parent)
+
   last = @free.previous(edge)
-  if @ring.overhang(@free.block(last)) >= size { return Place { gap: last, start: 0 } }
+  place = if @ring.overhang(@free.block(last)) >= size {
+    Place { gap: last, start: 0 }
+  } else {
+    @start_of(@free.first(size))
+  }
 
-  @start_of(@free.first(size))
+  proof {
+    describe(@free, edge)
+    describe(@free, last)
+    describe(@free, place.gap)
+    (gap, block) = (@free.start(place.gap), Block { start: place.start, size })
+    layout.followed(@layout(), @smallest, gap)
+    layout.lowest_is_best(@layout(), @smallest, parent, @free.start(last), gap, block)
+  }
+
+  place
 }
 
-// Occupies a part of a free block, and keeps what's left on each side of it free.
-inline fn Allocator.carve(edit self, gap: Gap, block: Block) {
-  @occupied += block.size
-  whole = @free.block(gap)
-  if whole.size == block.size { return @free.remove(gap) }
+inline fn Allocator.tightest_place(edit self, size: Length, parent: ProofOnly<Block>) -> Place {
+  proved require size >= @smallest and @layout().free.any(free => free >= size)
+  claim @is_place_for(result, :tightest, size, parent) and @layout() == (old self).layout()
 
-  before = @ring.distance(whole.start, block.start)
+  gap = @free.tightest(size)
+  proof describe(@free, gap)
+  proof layout.followed(@layout(), @smallest, @free.start(gap))
+  proof layout.tightest_is_best(@layout(), @smallest, parent, Block {
+    start: @free.start(gap),
+    size,
+  })
+
+  @start_of(gap)
+}
+
+// Whether a tree has the free blocks of a layout, and that is spaced widely enough for it.
+spec fn is_tree_of(free: FreeTree, ring: Ring, held: [Size]) -> Bool {
+  free.is_valid()
+    and free.sizes.size == ring.size
+    and Layout { free: free.sizes, held }.is_tiled(free.spacing())
+}
+
+// Takes a part out of a free block, and keeps what's left on each side of it free.
+inline fn carve(
+  edit free: FreeTree,
+  ring: Ring,
+  gap: Gap,
+  block: Block,
+  held: ProofOnly<List<Size>>,
+) {
+  spec blocks = Layout { free: old free.sizes, held }
+  proved require is_tree_of(free, ring, held) and block.size >= free.spacing()
+  proved require free.has(gap) and can_be_cut(blocks, free.start(gap), block)
+  claim free.is_valid() and free.spacing() == (old free).spacing()
+  claim free.sizes == blocks.carved((old free).start(gap), block).free
+
+  proof describe(free, gap)
+  proof layout.stands_alone(blocks, free.spacing(), free.start(gap))
+  whole = free.block(gap)
+  if whole.size == block.size { return free.remove(gap) }
+
+  before = ring.distance(whole.start, block.start)
   after = whole.size - before - block.size
-  end = @ring.end(block)
-  if after > 0 and end <= whole.start { return @carve_across_zero(gap, before, block) }
+  end = ring.end(block)
+  spec carved = blocks.carved(whole.start, block)
+  proof {
+    layout.carving_keeps_tiled(blocks, free.spacing(), whole.start, block)
+    layout.is_spaced(blocks, free.spacing(), whole.start)
+    if after > 0 { layout.is_spaced(carved, free.spacing(), end) }
+  }
+
+  if after > 0 and end <= whole.start {
+    return carve_across_zero(edit free, gap, before, Block { start: end, size: after })
+  }
 
   start = if before > 0 { whole.start } else { end }
-  @free.shrink(gap, Block { start, size: before + after })
+  free.shrink(gap, Block { start, size: before + after })
 }
 
 // Leaves a free block past address 0, which is the first, though it's cut from the last.
-fn Allocator.carve_across_zero(edit self, gap: Gap, before: Size, block: Block) {
-  whole = @free.block(gap)
+fn carve_across_zero(edit free: FreeTree, gap: Gap, before: Size, after: Block) {
+  proved require free.is_valid() and free.has(gap) and before < free.size(gap)
+  proved require free.start(gap) < free.sizes.size
+    and free.is_clear_of(free.start(gap), free.start(gap))
+  proved require after.start < free.start(gap) and free.has_no_room(0, after.start + 1, 1)
+  proved require free.is_clear_of(after.start, if before > 0 { -1 } else { free.start(gap) })
+  claim free.is_valid() and free.spacing() == (old free).spacing()
+  claim free.sizes == (old free.sizes)
+    .with_item_at((old free).start(gap), before)
+    .with_item_at(after.start, after.size)
+
+  proof describe(free, gap)
   if before > 0 {
-    @free.shrink(gap, Block { start: whole.start, size: before })
+    free.shrink(gap, Block { start: free.start(gap), size: before })
   } else {
-    @free.remove(gap)
+    free.remove(gap)
   }
 
-  after = Block { start: @ring.end(block), size: whole.size - before - block.size }
-  @free.insert(after, @free.next(edge))
+  proof describe(free, edge)
+  proof describe(free, free.next(edge))
+  free.insert(after, free.next(edge))
 }
 
 // Frees an occupied block. It can't be the last one, since every new block needs a parent.
 pub simd fn Allocator.release(edit self, block: Block) {
   require @smallest <= block.size < @occupied
+  proved require @holds(block)
+  claim @held == (old @held).with_item_at(block.start, 0)
+    and @occupied == old @occupied - block.size
 
+  spec blocks = @layout()
+  spec before = blocks.free_behind(block.start)
+  proof layout.followed(blocks, @smallest, block.start)
+  proof layout.free_behind_is_found(blocks, @smallest, block.start)
+  proof layout.releasing_keeps_tiled(blocks, @smallest, block.start, before)
+  proof layout.is_tiled_for_less(blocks, @smallest, @free.spacing())
+  merge_in(edit @free, @ring, block, proof_only(@held), proof_only(before))
   @occupied -= block.size
-  next = @free.after(block.start)
-  previous = @free.previous(next)
-  if previous == edge or next == edge { return @release_outermost(block) }
+  @held = proof_only(@held.with_item_at(block.start, 0))
+  prove @layout() == blocks.released(block.start, before)
+}
 
-  touches_behind = @free.start(previous) + @free.size(previous) == block.start
-  touches_ahead = block.start + block.size == @free.start(next)
-  if not (touches_behind | touches_ahead) { return @free.insert(block, next) }
+// Whether a block can be freed, and has this many free bytes just behind it.
+spec fn can_merge(free: FreeTree, ring: Ring, block: Block, held: [Size], behind: Int) -> Bool {
+  is_tree_of(free, ring, held)
+    and held.get(block.start) == block.size
+    and block.size < held.sum()
+    and Layout { free: free.sizes, held }.has_free_behind(block.start, behind)
+}
 
-  before = Int(touches_behind) * @free.size(previous)
-  after = Int(touches_ahead) * @free.size(next)
-  if touches_behind & touches_ahead { @free.remove(next) }
+inline fn merge_in(
+  edit free: FreeTree,
+  ring: Ring,
+  block: Block,
+  held: ProofOnly<List<Size>>,
+  behind: ProofOnly<Size>,
+) {
+  spec blocks = Layout { free: old free.sizes, held }
+  proved require can_merge(free, ring, block, held, behind)
+  claim free.is_valid() and free.spacing() == (old free).spacing()
+  claim free.sizes == blocks.released(block.start, behind).free
+
+  proof layout.stands_alone(blocks, free.spacing(), block.start)
+  next = free.after(block.start)
+  previous = free.previous(next)
+  proof describe(free, next)
+  proof describe(free, previous)
+  prove free.above(previous) <= block.start
+  if previous == edge or next == edge {
+    return merge_outermost(edit free, ring, block, held, behind)
+  }
+
+  touches_behind = free.start(previous) + free.size(previous) == block.start
+  touches_ahead = block.start + block.size == free.start(next)
+  before = Int(touches_behind) * free.size(previous)
+  after = Int(touches_ahead) * free.size(next)
+  proof {
+    layout.stands_alone(blocks, free.spacing(), free.start(previous))
+    prove before == behind and after == blocks.free[block.start + block.size]
+    layout.releasing_keeps_tiled(blocks, free.spacing(), block.start, behind)
+    layout.is_spaced(blocks.released(block.start, behind), free.spacing(), block.start - before)
+  }
+
+  if not (touches_behind | touches_ahead) { return free.insert(block, next) }
+
+  if touches_behind & touches_ahead { free.remove(next) }
+  proof describe(free, previous)
   merged = Block { start: block.start - before, size: before + block.size + after }
-  @free.grow(if touches_behind { previous } else { next }, merged)
+  free.grow(if touches_behind { previous } else { next }, merged)
 }
 
 // Frees a block that's above or below every free one, and so may touch one across address 0.
-fn Allocator.release_outermost(edit self, block: Block) {
+fn merge_outermost(
+  edit free: FreeTree,
+  ring: Ring,
+  block: Block,
+  held: ProofOnly<List<Size>>,
+  behind: ProofOnly<Size>,
+) {
+  spec blocks = Layout { free: old free.sizes, held }
+  proved require can_merge(free, ring, block, held, behind)
+  proved require free.has_no_room(0, block.start, 1) or free.has_no_room(block.start, ring.size, 1)
+  claim free.is_valid() and free.spacing() == (old free).spacing()
+  claim free.sizes == blocks.released(block.start, behind).free
+
+  spec (start, end) = (wrap(block.start - behind, ring.size), blocks.end_of(block.start))
+  proof {
+    layout.stands_alone(blocks, free.spacing(), block.start)
+    layout.releasing_keeps_tiled(blocks, free.spacing(), block.start, behind)
+    layout.is_spaced(blocks.released(block.start, behind), free.spacing(), start)
+  }
+
   var merged = copy block
-  if @free.largest_size() > 0 {
-    (last, first) = (@free.previous(edge), @free.next(edge))
-    (behind, ahead) = (@free.block(last), @free.block(first))
-    if @ring.end(behind) == block.start {
-      @free.remove(last)
-      merged = Block { start: behind.start, size: behind.size + merged.size }
+  if free.largest_size() > 0 {
+    (last, first) = (free.previous(edge), free.next(edge))
+    (last_block, first_block) = (free.block(last), free.block(first))
+    proof {
+      describe(free, edge)
+      describe(free, last)
+      describe(free, first)
+      prove last != edge and first != edge
+      layout.apart(blocks, free.spacing(), start, last_block.start)
+      layout.apart(blocks, free.spacing(), end, first_block.start)
+      prove behind == if ring.end(last_block) == block.start { last_block.size } else { 0 }
+      prove blocks.free[end] == if first_block.start == end { first_block.size } else { 0 }
     }
 
-    if ahead.start == @ring.end(block) {
-      @free.remove(first)
-      merged.size += ahead.size
+    if ring.end(last_block) == block.start {
+      free.remove(last)
+      merged = Block { start: last_block.start, size: last_block.size + merged.size }
+    }
+
+    if first_block.start == ring.end(block) {
+      proof describe(free, first)
+      free.remove(first)
+      merged.size += first_block.size
     }
   }
 
-  is_first = @free.largest_size() > 0 and merged.start < @free.block(@free.next(edge)).start
-  @free.insert(merged, if is_first { @free.next(edge) } else { edge })
+  prove merged.start == start and merged.size == behind + block.size + blocks.free[end]
+  prove free.sizes == blocks.free.with_item_at(start, 0).with_item_at(end, 0)
+  prove free.has_no_room(0, start, 1) or free.has_no_room(start, ring.size, 1)
+  proof describe(free, edge)
+  proof describe(free, free.next(edge))
+  is_first = free.largest_size() > 0 and merged.start < free.block(free.next(edge)).start
+  free.insert(merged, if is_first { free.next(edge) } else { edge })
 }

@@ -1,9 +1,11 @@
 import random
 import ./plain_allocator { PlainAllocator }
 
-// Builds a memory from a picture, in which a dot is a free byte.
+// Builds a memory from a picture, in which a dot is a free byte, and any other is a block.
 fn pictured(picture: Str) -> Allocator {
-  var memory = Allocator(Ring { size: picture.size }, Block { start: 0, size: picture.size })
+  first = Block { start: 0, size: 1 }
+  var memory = Allocator(Ring { size: picture.size }, first)
+  for _ in 1..picture.size { _ = memory.allocate(:lowest, 1, first) }
   for start, byte in picture.bytes {
     if byte == '.' { memory.release(Block { start, size: 1 }) }
   }
