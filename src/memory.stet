@@ -68,6 +68,12 @@ pub fn Memory.read(self, block: Block) -> List<u8> {
 
 // Most blocks fit in one window, which is cleared with no branch on their size.
 pub inline fn Memory.clear(edit self, block: Block) {
+  proved require block.start < @ring.size and block.size <= @ring.size
+  claim @ring == old @ring
+  claim every at in 0..@ring.size {
+    @bytes[at] == if @ring.covers(block, at) { 0 } else { (old @bytes)[at] }
+  }
+
   if block.size > window or block.start + window > @bytes.size { return @clear_long(block) }
 
   edit seen = @bytes[block.start..block.start + window]
@@ -78,6 +84,12 @@ pub inline fn Memory.clear(edit self, block: Block) {
 }
 
 fn Memory.clear_long(edit self, block: Block) {
+  proved require block.start < @ring.size and block.size <= @ring.size
+  claim @ring == old @ring
+  claim every at in 0..@ring.size {
+    @bytes[at] == if @ring.covers(block, at) { 0 } else { (old @bytes)[at] }
+  }
+
   overhang = @ring.overhang(block)
   @bytes[block.start..block.start + block.size - overhang].fill(0)
   @bytes[..overhang].fill(0)

@@ -4,9 +4,10 @@ import ./creature { Creature, Request, World }
 import ./fingerprint
 import ./free_tree { Scouts }
 import ./instruction { Register }
+import ./layout
 import ./memory { Memory }
 import ./mutation { Mutator }
-import ./ring { Block, Length, Ring }
+import ./ring { Address, Block, Length, Ring }
 import ./roster { Resident, Roster, turn_holder_changed, turn_is_among_living }
 
 // Every creature gets the same number of instructions in a turn, so a quick copier breeds sooner.
@@ -55,8 +56,92 @@ pub type Soup {
   claim @roster.turn_at() >= 0 or @steps_left == 0
   claim @roster.turn_holder().creature.suits(@world) and all_suit(@roster.living(), @world)
 
+  // The occupied blocks are just the bodies and unborn children of the living, and none is shared.
+  claim @allocator.ring == @world.memory.ring and all_held(@roster.living(), @allocator.held)
+  claim @allocator.occupied == @roster.living().sum(resident => bytes_of(resident.creature))
+
 spec fn all_suit(living: [Resident], world: World) -> Bool {
   every resident in living { resident.creature.suits(world) }
+}
+
+spec fn bytes_of(creature: Creature) -> Int {
+  creature.body().size + (creature.child()?.size else 0)
+}
+
+spec fn is_held(creature: Creature, held: [Size]) -> Bool {
+  held.get(creature.body().start) == creature.body().size
+    and (creature.child() is not some(child)
+      or (held.get(child.start) == child.size and child.start != creature.body().start))
+}
+
+spec fn has_block_at(creature: Creature, start: Int) -> Bool {
+  creature.body().start == start or (creature.child() is some(child) and child.start == start)
+}
+
+spec fn share_no_block(a: Creature, b: Creature) -> Bool {
+  not has_block_at(a, b.body().start)
+    and (b.child() is not some(child) or not has_block_at(a, child.start))
+}
+
+spec fn all_held(living: [Resident], held: [Size]) -> Bool {
+  opaque
+
+  (every resident in living { is_held(resident.creature, held) }) and every i, a in living {
+    every j, b in living { i == j or share_no_block(a.creature, b.creature) }
+  }
+}
+
+spec fn Soup.is_in(self, block: Block?, address: Int) -> Bool {
+  block is some(held) and @world.memory.ring.covers(held, address)
+}
+
+// No byte is in two creatures, or in both a body and an unborn child, or in free space and either.
+pub proof fn creatures_never_overlap(soup: Soup, i: Int, j: Int, address: Address) {
+  (living, blocks) = (soup.roster.living(), soup.allocator.layout())
+
+  require 0 <= i < living.size, 0 <= j < living.size, address < soup.world.memory.ring.size
+
+  claim not (soup.is_in(living[i].creature.body(), address)
+    and soup.is_in(living[j].creature.child(), address))
+  claim i == j
+    or not (soup.is_in(living[i].creature.body(), address)
+      and soup.is_in(living[j].creature.body(), address))
+  claim i == j
+    or not (soup.is_in(living[i].creature.child(), address)
+      and soup.is_in(living[j].creature.child(), address))
+  claim every gap in 0..blocks.size() {
+    if blocks.free[gap] > 0 and blocks.covers(gap, address) {
+      not soup.is_in(living[i].creature.body(), address)
+        and not soup.is_in(living[i].creature.child(), address)
+    }
+  } by {
+    layout.apart(blocks, soup.allocator.smallest, gap, living[i].creature.body().start)
+    if living[i].creature.child() is some(child) {
+      layout.apart(blocks, soup.allocator.smallest, gap, child.start)
+    }
+  }
+
+  unfold all_held(living, soup.allocator.held)
+  (a, b) = (living[i].creature, living[j].creature)
+  prove is_held(a, soup.allocator.held) and is_held(b, soup.allocator.held)
+  prove i == j or share_no_block(a, b)
+  layout.apart(blocks, soup.allocator.smallest, a.body().start, b.body().start)
+  if b.child() is some(other) {
+    layout.apart(blocks, soup.allocator.smallest, a.body().start, other.start)
+    if a.child() is some(child) {
+      layout.apart(blocks, soup.allocator.smallest, child.start, other.start)
+    }
+  }
+}
+
+// Whether every living creature's body has the bytes that it had before.
+spec fn Soup.keeps_bodies(self, before: Memory) -> Bool {
+  @world.memory.ring == before.ring and every resident in @roster.living() {
+    every at in 0..before.ring.size {
+      not before.ring.covers(resident.creature.body(), at)
+        or @world.memory.bytes[at] == before.bytes[at]
+    }
+  }
 }
 
 // Returns a blank soup with the ancestor at address 0.
@@ -128,7 +213,11 @@ pub simd fn Soup.run_until(edit self, executed: Size) uses nothing {
 }
 
 inline fn Soup.run_turn(edit self, edit left: Int) -> Request? {
-  proved require left >= 0
+  proved require left == 0 or (left > 0 and @roster.turn_at() >= 0)
+
+  // Whatever a creature runs, it harms nobody's body.
+  claim @keeps_bodies(old @world.memory)
+
   claim 0 <= left <= old left and @roster.turn_at() == (old self).roster.turn_at()
   claim if result is some(request) {
     old left > 0 and @roster.turn_holder().creature.may_make(request)
@@ -138,6 +227,17 @@ inline fn Soup.run_turn(edit self, edit left: Int) -> Request? {
   request = @roster.turn_holder().creature.run(edit @world, edit left)
   proof turn_is_among_living(before)
   proof turn_holder_changed(before, @roster)
+  proof unfold all_held(before.living(), @allocator.held)
+  prove all_held(@roster.living(), @allocator.held)
+  prove every i in 0..before.living().size {
+    every at in 0..@world.memory.ring.size {
+      not (old self).is_in(before.living()[i].creature.body(), at)
+        or @world.memory.bytes[at] == (old @world.memory.bytes)[at]
+    }
+  } by {
+    if before.turn_at() >= 0 { creatures_never_overlap(old self, i, before.turn_at(), at) }
+  }
+
   request
 }
 
@@ -178,11 +278,13 @@ simd fn Soup.find_room(edit self, size: Length, answer_in: Register) -> Bool {
     if @bury_oldest() { return false }
   }
 
+  proof turn_is_among_living(@roster)
+  proof unfold all_held(@roster.living(), @allocator.held)
   child = @allocator.allocate(@policy, size, parent) else panic("a free block is large enough")
   spec before = @roster
   @roster.turn_holder().creature.conceive(child, answer_in)
-  proof turn_is_among_living(before)
   proof turn_holder_changed(before, @roster)
+  prove all_held(@roster.living(), @allocator.held)
   @totals.placements += 1
   @totals.placement_distance += min(
     ring.distance(ring.end(parent), child.start),
@@ -197,14 +299,26 @@ inline fn Soup.bury_oldest(edit self) -> Bool {
   proved require @roster.turn_at() >= 0
   claim result == (@roster.turn_at() < 0) and @world.memory.ring == old @world.memory.ring
   claim @roster.turn_holder() == (old self).roster.turn_holder()
+  claim @roster.living() == (old self).roster.living()[1..] and @keeps_bodies(old @world.memory)
 
   if @world.memory.ring.size > largest_cached { @prepare_death() }
   proof turn_is_among_living(@roster)
+  proof unfold all_held(@roster.living(), @allocator.held)
   dead = copy @roster.oldest_resident().creature
   release(dead.body(), edit @world.memory, edit @allocator)
   if dead.child() is some(child) { release(child, edit @world.memory, edit @allocator) }
   had_turn = @roster.remove_oldest()
   if had_turn { @steps_left = 0 }
+  prove all_held(@roster.living(), @allocator.held)
+  prove every i in 1..(old self).roster.living().size {
+    every at in 0..@world.memory.ring.size {
+      not (old self).is_in((old self).roster.living()[i].creature.body(), at)
+        or @world.memory.bytes[at] == (old @world.memory.bytes)[at]
+    }
+  } by {
+    creatures_never_overlap(old self, i, 0, at)
+  }
+
   @totals.deaths += 1
   @record(@totals.executed)
   had_turn
@@ -212,6 +326,12 @@ inline fn Soup.bury_oldest(edit self) -> Bool {
 
 // Dead code is wiped, so a creature that borrows code needs a living neighbour.
 inline fn release(block: Block, edit memory: Memory, edit allocator: Allocator) {
+  proved require allocator.holds(block) and allocator.ring == memory.ring
+  claim memory.differs_only_in(block, old memory)
+  claim allocator.held == (old allocator.held).with_item_at(block.start, 0)
+  claim allocator.occupied == old allocator.occupied - block.size
+
+  proof layout.followed(allocator.layout(), allocator.smallest, block.start)
   memory.clear(block)
   allocator.release(block)
 }
@@ -232,6 +352,8 @@ fn Soup.give_birth(edit self) {
   proof turn_is_among_living(before)
   proof turn_holder_changed(before, @roster)
   @roster.add(Resident { creature: Creature(body), lineage, generation })
+  proof unfold all_held(before.living(), @allocator.held)
+  prove all_held(@roster.living(), @allocator.held)
   proof turn_is_among_living(@roster)
 
   @record(@totals.executed)
