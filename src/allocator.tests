@@ -1,5 +1,5 @@
 import random
-import ./plain_allocator { PlainAllocator }
+import ./plain_allocator { ListAllocator, PlainAllocator }
 
 // Builds a memory from a picture, in which a dot is a free byte, and any other is a block.
 fn pictured(picture: Str) -> Allocator {
@@ -85,7 +85,7 @@ test "a long run of births and deaths matches a plain scan" (seed: u32, extra_si
   total = smallest + Int(extra_size)
   first = Block { start: rng.below(total), size: rng.between(smallest, min(total, smallest + 8)) }
   var memory = Allocator(Ring { size: total }, first, smallest), plain = PlainAllocator(total)
-  var blocks: List<Block> = [first]
+  var listed = ListAllocator(total, first), blocks: List<Block> = [first]
   plain.set(first, true)
 
   for _ in 0..200 {
@@ -93,15 +93,18 @@ test "a long run of births and deaths matches a plain scan" (seed: u32, extra_si
     if blocks.size > 1 and rng.below(5) < 2 {
       block = blocks.swap_remove(chosen)
       memory.release(block)
+      listed.release(block)
       plain.set(block, false)
     } else {
       policy = Policy.all[rng.below(Policy.all.size)]
       size = smallest + rng.below(9)
       child = allocate_in_both(edit memory, edit plain, policy, size, blocks[chosen])
+      expect listed.allocate(policy, size, blocks[chosen]) == child
       if child is some(block) { blocks.push(block) }
     }
 
     expect_same_space(memory, plain)
+    expect listed.free_blocks() == plain.free_blocks() and listed.occupied == plain.occupied()
   }
 }
 

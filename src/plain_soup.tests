@@ -1,8 +1,9 @@
 // A slow, obvious soup for the tests to compare with. It shares no code with the real one, and runs
 // the rules in README.md one instruction at a time.
+import fnv
 import random
 import ./allocator { Policy }
-import ./plain_allocator { PlainAllocator }
+import ./plain_allocator { ListAllocator }
 import ./ring { Block }
 import ./soup { Settings }
 
@@ -11,7 +12,7 @@ pub data PlainCreature {
   lineage: Int,
   generation: Int,
   body: Block,
-  genome: List<u8>,  // as it was at birth
+  genome: Frozen<List<u8>>,  // as it was at birth
   next: Int,
   resume_at: Int,
   registers: [Int; 4] = [0; 4],
@@ -24,10 +25,14 @@ pub data PlainSoup {
   policy: Policy,
   rng: random.Rng,
   bytes: List<u8>,
-  space: PlainAllocator,
-  living: List<PlainCreature> = [],
-  turns: List<Int> = [],  // who runs each instruction that's left in this round
-  births: Int = -1,       // The ancestor's doesn't count.
+  space: ListAllocator,
+  living: Deque<PlainCreature> = Deque(),
+  turn: Int = 0,        // the number of the creature whose turn it is
+  turn_steps: Int = 0,  // how many instructions it has had
+  round_end: Int = 1,   // the number of the first that waits for the next round
+  executed: Int = 0,
+  history: u64 = 0,
+  births: Int = -1,  // The ancestor's doesn't count.
   deaths: Int = 0,
   borrowed: Int = 0,
   distances: List<Int> = [],
@@ -37,9 +42,8 @@ pub fn PlainSoup.new(settings: Settings, policy: Policy) -> PlainSoup {
   var bytes = copy settings.ancestor
   bytes.grow_to(settings.size, 0)
   rng = random.new(settings.seed)
-  var plain = PlainSoup { settings, policy, rng, bytes, space: PlainAllocator(settings.size) }
   body = Block { start: 0, size: settings.ancestor.size }
-  plain.space.set(body, true)
+  var plain = PlainSoup { settings, policy, rng, bytes, space: ListAllocator(settings.size, body) }
   plain.add(body, 0, 0)
   plain
 }
@@ -50,34 +54,49 @@ fn PlainSoup.addresses(self, block: Block) -> List<Int> {
   List.filled_by(block.size, offset => @wrap(block.start + offset))
 }
 
+fn PlainSoup.is_in(self, block: Block, address: Int) -> Bool {
+  @wrap(address - block.start) < block.size
+}
+
+fn PlainSoup.read(self, block: Block) -> List<u8> {
+  @addresses(block).map(address => @bytes[address])
+}
+
+fn PlainSoup.record(edit self, bytes: [u8]) { @history = fnv.hash_64(bytes, @history) }
+
+// The oldest always dies first, so the living have the numbers from `deaths` to `births`.
+fn PlainSoup.is_alive(self, number: Int) -> Bool { number >= @deaths }
+
 fn PlainSoup.add(edit self, body: Block, lineage: Int, generation: Int) {
   @births += 1
-  @living.push(PlainCreature {
+  @living.push_back(PlainCreature {
     number: @births,
     lineage: if @deaths == 0 { @births } else { lineage },
     generation,
     body,
-    genome: @addresses(body).map(address => @bytes[address]),
+    genome: Frozen.of(@read(body)),
     next: body.start,
     resume_at: body.start,
   })
 }
 
 pub fn PlainSoup.step(edit self) {
-  if @turns.is_empty() {
-    @turns = @living.flat_map(one => List.filled(24, one.number))
+  if @turn_steps == 24 or not @is_alive(@turn) {
+    (@turn, @turn_steps) = (@turn + 1, 0)
+    if @turn == @round_end { (@turn, @round_end) = (@deaths, @births + 1) }
   }
 
-  number = @turns.remove(0)
-  var me = @living.first_where(one => one.number == number) else panic("the dead get no turns")
+  @turn_steps += 1
+  @executed += 1
+  var me = copy @living[@turn - @deaths]
   @execute(edit me)
-  if @living.find_where(one => one.number == number) is some(at) { @living[at] = me }
+  if @is_alive(me.number) { @living[@turn - @deaths] = me }
 }
 
 fn PlainSoup.execute(edit self, edit me: PlainCreature) {
   here = me.next
   me.next = @wrap(here + 1)
-  if not @addresses(me.body).has(here) { @borrowed += 1 }
+  if not @is_in(me.body, here) { @borrowed += 1 }
 
   byte = Int(@bytes[here])
   (label, x, y) = (byte % 16, byte % 16 / 4, byte % 4)
@@ -100,6 +119,7 @@ fn PlainSoup.execute(edit self, edit me: PlainCreature) {
     14 => @write(edit me, x, y)
     15 => if me.child is some(child) and me.writes >= child.size {
       @add(child, me.lineage, me.generation + 1)
+      @record(concat([u64(@executed).le_bytes(), u64(child.start).le_bytes(), @read(child)]))
       me.child = none
     }
     else => {}
@@ -124,10 +144,9 @@ fn PlainSoup.ask(edit self, edit me: PlainCreature, x: Int, y: Int) {
   if me.child is not none or size < 8 or size > 2 * me.body.size { return }
   if @is_too_full(me.body.size + size) { return }
 
-  while @living.any(one => one.number == me.number) {
-    place = @space.choose(@policy, size, me.body)
-    if place is some(child) and not @is_too_full(@space.occupied() + size) {
-      @space.set(child, true)
+  while @is_alive(me.number) {
+    if not @is_too_full(@space.occupied + size)
+        and @space.allocate(@policy, size, me.body) is some(child) {
       @distances.push(
         min(
           @wrap(child.start - me.body.start - me.body.size),
@@ -141,23 +160,23 @@ fn PlainSoup.ask(edit self, edit me: PlainCreature, x: Int, y: Int) {
       return
     }
 
-    dead = @living.remove(0)
+    dead = @living.pop_front() else panic("the one that asks is alive")
     @deaths += 1
-    @turns.retain(number => number != dead.number)
+    @record(u64(@executed).le_bytes())
     @wipe(dead.body)
     if dead.child is some(child) { @wipe(child) }
   }
 }
 
 fn PlainSoup.wipe(edit self, block: Block) {
-  @space.set(block, false)
+  @space.release(block)
   for address in @addresses(block) { @bytes[address] = 0 }
 }
 
 fn PlainSoup.write(edit self, edit me: PlainCreature, x: Int, y: Int) {
   child = me.child else return
   (to, from) = (me.registers[x], me.registers[y])
-  if not @addresses(child).has(to) { return }
+  if not @is_in(child, to) { return }
 
   @bytes[to] = @bytes[from]
   me.writes += 1

@@ -124,19 +124,24 @@ fn Portrait.of_plain(one: PlainCreature) -> Portrait {
 
 // Runs the real soup beside the plain one, compares all of their state as they go, and returns the
 // real one's totals.
-fn compare_with_plain(settings: Settings, policy: Policy, instructions: Int) -> Totals {
+fn compare_with_plain(
+  settings: Settings,
+  policy: Policy,
+  instructions: Int,
+  stride: Int = 250,
+) -> Totals {
   var soup = Soup(settings, policy), plain = PlainSoup(settings, policy)
   while soup.totals.executed < instructions {
-    soup.run_until(soup.totals.executed + 250)
-    for _ in 0..250 { plain.step() }
+    soup.run_until(soup.totals.executed + stride)
+    for _ in 0..stride { plain.step() }
 
     expect soup.world.memory.read(Block { start: 0, size: settings.size }) == plain.bytes
     expect soup.allocator.free_blocks() == plain.space.free_blocks()
-    expect soup.allocator.occupied == plain.space.occupied()
+    expect soup.allocator.occupied == plain.space.occupied
     expect soup.portraits() == plain.living.map(Portrait.of_plain)
 
     // Nobody has written to a living creature, or to free memory.
-    expect soup.genomes() == plain.living.map(one => one.genome)
+    expect soup.genomes() == plain.living.map(one => copy one.genome[..])
     expect soup.allocator.free_blocks()
       .all(gap => soup.world.memory.read(gap).all(byte => byte == 0))
   }
@@ -144,7 +149,7 @@ fn compare_with_plain(settings: Settings, policy: Policy, instructions: Int) -> 
   totals = soup.totals
   expect totals.births == plain.births and totals.deaths == plain.deaths
   expect totals.borrowed == plain.borrowed and totals.placements == plain.distances.size
-  expect totals.placement_distance == plain.distances.sum()
+  expect totals.placement_distance == plain.distances.sum() and totals.fingerprint == plain.history
   totals
 }
 
@@ -152,6 +157,23 @@ test "an evolving soup matches the plain one" {
   set_time_limit(120s)
   totals = compare_with_plain(seeded(ancestor.genome, 901, 60), each(Policy.all), 60_000)
   expect totals.deaths > 100 and totals.borrowed > 1000
+}
+
+// This is the whole run that README.md shows, and that test/run.sh asks of the built program.
+test "the default run matches the plain one" {
+  set_time_limit(600s)
+  histories: [u64; 3] = [0xd166_c650_2d82_7765, 0x5230_4dfc_02d4_c687, 0x9958_f8a6_ce43_cbd8]
+  policy = each(Policy.all)
+  settings = seeded(ancestor.genome, 131_072, 200)
+  totals = compare_with_plain(settings, policy, 50_000_000, stride: 1_000_000)
+  expect totals.fingerprint == histories[Int(policy)]
+}
+
+test "a soup that's large enough to be scouted matches the plain one" {
+  set_time_limit(600s)
+  settings = seeded(ancestor.genome, 270_001, 200)
+  totals = compare_with_plain(settings, each(Policy.all), 12_000_000, stride: 500_000)
+  expect settings.size > largest_cached and totals.deaths > 5 * totals.founders
 }
 
 test "a soup of damaged ancestors matches the plain one" (seed: u64, policy: Policy, reach: u8) {
