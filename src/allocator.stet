@@ -101,6 +101,8 @@ pub simd fn Allocator.allocate(edit self, policy: Policy, size: Length, parent: 
     @held == old @held and @occupied == old @occupied
   }
 
+  claim terminates
+
   if not @has_room_for(size) { return none }
   place = match policy {
     :nearest => @nearest_place(size, parent)
@@ -296,6 +298,7 @@ pub simd fn Allocator.release(edit self, block: Block) {
   proved require @holds(block)
   claim @held == (old @held).with_item_at(block.start, 0)
     and @occupied == old @occupied - block.size
+  claim terminates
 
   spec blocks = @layout()
   spec before = blocks.free_behind(block.start)

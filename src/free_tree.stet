@@ -148,6 +148,8 @@ fn FreeTree.descend_after(self, address: Address) -> Gap {
         and start_of(@model.spans, @model.at(below).floor) <= address
     }
 
+    decreases if below == empty { 0 } else { @model.width(below) }
+
     proof inspect(self, below)
     proof sizes_between(self, @model.at(below).floor, below, 1)
     proof sizes_between(self, below, found, 1)
@@ -332,6 +334,7 @@ pub inline fn FreeTree.shrink(edit self, gap: Gap, block: Block) {
   var zipper = @open_zipper(gap)
   while max(@nodes[zipper.low].rank, @nodes[zipper.high].rank) > rank {
     invariant @is_moving(gap, zipper) and @only_links_differ(before) and @model.yields(gap)
+    decreases @model.width(gap)
 
     proof inspect_moving(self, gap, zipper)
     @zip(edit zipper, proof_only(gap))
@@ -381,6 +384,7 @@ inline fn FreeTree.rise(edit self, gap: Gap, parent: Gap, side: Side, low: Gap, 
     })
 
     invariant @only_links_differ(old self) and @model.tops(gap)
+    decreases @model.width(edge) - @model.width(gap)
 
     spec before = self
     proof inspect_moving(self, gap, Zipper {
@@ -478,6 +482,7 @@ inline fn FreeTree.cut_out(edit self, gap: Gap) {
   var zipper = @open_zipper(gap)
   while min(zipper.low, zipper.high) != empty {
     invariant @is_moving(gap, zipper) and @only_links_differ(old self)
+    decreases @model.width(gap)
 
     @zip(edit zipper, proof_only(gap))
   }
@@ -522,6 +527,7 @@ inline fn FreeTree.zip(edit self, edit zipper: Zipper, gap: ProofOnly<Gap>) {
   claim @nodes[zipper.parent].rank
     == max((old @nodes)[old zipper.low].rank, (old @nodes)[old zipper.high].rank)
   claim size_of(@model.spans, zipper.parent) == @size(zipper.parent)
+  claim 0 <= @model.width(gap) < (old @model).width(gap)
 
   proof inspect_moving(self, gap, zipper)
   (low, high) = (zipper.low, zipper.high)
@@ -576,6 +582,7 @@ pub inline fn FreeTree.around(self, next: Gap, size: Length) -> (Gap, Gap) {
     invariant start_of(@model.spans, @model.floor_under(above, side))
       < limit_of(@model.spans, next)
       <= limit_of(@model.spans, @model.ceiling_under(above, side))
+    decreases @model.width(edge) - @model.width(above) + Int(above != edge)
 
     proof inspect(self, above)
     proof inspect(self, @nodes[above].parent)
@@ -594,6 +601,8 @@ pub inline fn FreeTree.around(self, next: Gap, size: Length) -> (Gap, Gap) {
     } else {
       @model.at(below).floor == @model.at(above).floor
     }
+
+    decreases @model.width(edge) - @model.width(below) + Int(below != edge)
 
     proof inspect(self, below)
     proof inspect(self, other)
@@ -637,6 +646,7 @@ inline fn FreeTree.outermost(self, side: Side, size: Length) -> Gap {
     invariant @fits_or_edge(found, size)
     invariant below == @model.child(found, if found == edge { higher } else { side })
     invariant edge == if side == lower { @model.at(found).floor } else { @model.at(found).ceiling }
+    decreases @model.width(found) + Int(found == edge)
 
     proof inspect(self, found)
     proof inspect(self, below)
@@ -687,6 +697,8 @@ fn FreeTree.index_by_size(edit self) {
           0
         }
     }
+
+    decreases @sizes.size - @below(gap)
 
     proof inspect(self, gap)
     proof inspect(self, @next(gap))

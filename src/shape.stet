@@ -75,6 +75,11 @@ pub spec fn Shape.ceiling_under(self, node: Int, side: Int) -> Int {
   if side == lower { node } else { @at(node).ceiling }
 }
 
+// How many addresses a node's subtree spans, which is less at each level down.
+pub spec fn Shape.width(self, node: Int) -> Int {
+  limit_of(@spans, @at(node).ceiling) - start_of(@spans, @at(node).floor)
+}
+
 pub spec fn Shape.is_hung(self, node: Int, side: Int) -> Bool {
   child = @child(node, side)
   (floor, ceiling) = (@floor_under(node, side), @ceiling_under(node, side))

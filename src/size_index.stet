@@ -247,6 +247,7 @@ inline fn SizeIndex.first_of_size(self, size: Size) -> Size {
   var top = 0
   while @regions[top * short_sizes + size] == 0 {
     invariant 0 <= top <= first / 64 / 64 / 64
+    decreases first / 64 / 64 / 64 - top
 
     prove part(@regions, size, top) == 0
     top += 1

@@ -174,6 +174,10 @@ pub fn Soup.new(settings: Settings, policy: Policy) -> Soup {
 // Runs until this many instructions have been executed in all. Stopping on the way, even in the
 // middle of a turn, doesn't change the history.
 pub simd fn Soup.run_until(edit self, executed: Size) uses nothing {
+  // No genome can stall it.
+  claim terminates
+  claim @totals.executed == max(executed, old @totals.executed)
+
   if executed <= @totals.executed { return }
 
   // The instructions to be run are split between those `left` in this turn and those for `later`.
@@ -183,9 +187,13 @@ pub simd fn Soup.run_until(edit self, executed: Size) uses nothing {
   later -= left
   loop {
     invariant 0 <= left and 0 <= later and (left == 0 or @roster.turn_at() >= 0)
+    decreases (later + left, Int(left == 0))
 
+    spec (owed, is_idle) = (later + left, left == 0)
     while @run_turn(edit left) is some(request) {
       invariant 0 <= left and 0 <= later and (left == 0 or @roster.turn_at() >= 0)
+      invariant later + left <= owed and (later + left < owed or (left == 0) == is_idle)
+      decreases left
 
       @totals.executed = executed - later - left
       match request {
@@ -220,7 +228,9 @@ inline fn Soup.run_turn(edit self, edit left: Int) -> Request? {
 
   claim 0 <= left <= old left and @roster.turn_at() == (old self).roster.turn_at()
   claim if result is some(request) {
-    old left > 0 and @roster.turn_holder().creature.may_make(request)
+    left < old left and @roster.turn_holder().creature.may_make(request)
+  } else {
+    left == 0
   }
 
   spec before = @roster
@@ -274,6 +284,7 @@ simd fn Soup.find_room(edit self, size: Length, answer_in: Register) -> Bool {
   while @allocator.occupied + size > @capacity or not @allocator.has_room_for(size) {
     invariant @roster.turn_at() >= 0 and @roster.turn_holder() == (old self).roster.turn_holder()
     invariant @world.memory.ring == ring
+    decreases @roster.living().size
 
     if @bury_oldest() { return false }
   }

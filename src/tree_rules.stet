@@ -493,6 +493,7 @@ proof fn rose(before: [Node], model: Shape, nodes: [Node], gap: Gap) {
   claim after.at(gap).parent == model.at(passed).parent
     and after.side_of(gap) == model.side_of(passed)
   claim after.child(gap, side) == model.child(gap, side) and after.child(gap, 1 - side) == passed
+  claim model.width(gap) < after.width(gap) <= after.width(edge) == model.width(edge)
 
   shape.rotation_keeps_tree(model, gap)
   shape.rotation_keeps_heap(model, gap, gap)
@@ -523,6 +524,7 @@ proof fn sank(before: [Node], model: Shape, nodes: [Node], gap: Gap, taken: Gap)
   claim after.at(gap).parent == taken and after.side_of(gap) == 1 - side
   claim after.child(gap, side) == model.child(taken, 1 - side)
   claim after.child(gap, 1 - side) == model.child(gap, 1 - side)
+  claim 0 <= after.width(gap) < model.width(gap)
 
   shape.rotation_keeps_tree(model, taken)
   shape.rotation_keeps_heap(model, gap, taken)
