@@ -102,6 +102,7 @@ pub simd fn Allocator.allocate(edit self, policy: Policy, size: Length, parent: 
   }
 
   claim terminates
+  claim never panics
 
   if not @has_room_for(size) { return none }
   place = match policy {
@@ -117,6 +118,8 @@ pub simd fn Allocator.allocate(edit self, policy: Policy, size: Length, parent: 
   proof layout.carving_keeps_tiled(@layout(), @smallest, gap, block)
   spec carved = @layout().carved(gap, block)
   carve(edit @free, @ring, place.gap, block, proof_only(@held))
+  proof layout.followed(carved, @smallest, gap)
+  prove @occupied + size <= @ring.size
   @occupied += size
   @held = proof_only(carved.held)
   prove @layout() == carved
@@ -299,6 +302,7 @@ pub simd fn Allocator.release(edit self, block: Block) {
   claim @held == (old @held).with_item_at(block.start, 0)
     and @occupied == old @occupied - block.size
   claim terminates
+  claim never panics
 
   spec blocks = @layout()
   spec before = blocks.free_behind(block.start)
@@ -385,12 +389,12 @@ fn merge_outermost(
   var merged = copy block
   if free.largest_size() > 0 {
     (last, first) = (free.previous(edge), free.next(edge))
+    proof describe(free, edge)
+    proof describe(free, last)
+    proof describe(free, first)
+    prove last != edge and first != edge
     (last_block, first_block) = (free.block(last), free.block(first))
     proof {
-      describe(free, edge)
-      describe(free, last)
-      describe(free, first)
-      prove last != edge and first != edge
       layout.apart(blocks, free.spacing(), start, last_block.start)
       layout.apart(blocks, free.spacing(), end, first_block.start)
       prove behind == if ring.end(last_block) == block.start { last_block.size } else { 0 }
@@ -414,6 +418,7 @@ fn merge_outermost(
   prove free.has_no_room(0, start, 1) or free.has_no_room(start, ring.size, 1)
   proof describe(free, edge)
   proof describe(free, free.next(edge))
+  prove free.next(edge) != edge or free.largest_size() == 0
   is_first = free.largest_size() > 0 and merged.start < free.block(free.next(edge)).start
   free.insert(merged, if is_first { free.next(edge) } else { edge })
 }

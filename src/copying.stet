@@ -148,7 +148,7 @@ inline fn Creature.take_steps(
   writes = Int(@copying.writes)
   world.memory.copy_few(@get(from) - writes, @get(to) - writes, count)
   world.mutator.pass_clean(count)
-  world.borrowed += Int(@copying.is_borrowed) * steps
+  world.count_borrowed(Int(@copying.is_borrowed) * steps)
   @copying.steps = u8(@copying.steps - steps)
   @copying.writes = u8(writes - count)
   prove @laps(world) == laps.after(steps)

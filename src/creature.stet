@@ -39,6 +39,8 @@ pub data World {
   borrowed: Int = 0,  // instructions that were outside the body of the creature that ran them
 }
 
+inline fn World.count_borrowed(edit self, instructions: Int) { @borrowed += instructions }
+
 // Whether the world has only changed in ways that can't matter to `Creature.suits`.
 pub spec fn World.follows(self, before: World) -> Bool {
   @memory.ring == before.memory.ring
@@ -56,6 +58,8 @@ pub spec fn Creature.suits(self, world: World) -> Bool {
     and @size <= size
     and @child_start < size
     and @child_size <= size
+    and (@child_size == 0 or @child_size >= smallest_genome)
+    and @writes_owed + (if @is_copying() { Int(@copying.writes) } else { 0 }) <= ring.max_size
     and @processor.next < size
     and @processor.resume_at < size
     and (every register in 0..4 { @processor.registers[register] < size })
@@ -155,7 +159,7 @@ pub inline fn Creature.deliver(edit self) -> Block {
 // carried out does nothing.
 pub inline fn Creature.run(edit self, edit world: World, edit left: Int) -> Request? {
   require left >= 0
-  proved require world.memory.ring.size >= 2 and @suits(world)
+  proved require world.memory.ring.size >= 2 and @suits(world) and left <= ring.max_size
 
   // It does just what a plain processor would, an instruction at a time.
   claim @machine(world, left, result) == (old self).machine(old world, old left, none).finish()
@@ -170,6 +174,9 @@ pub inline fn Creature.run(edit self, edit world: World, edit left: Int) -> Requ
   // It always gets somewhere, and never runs past its turn.
   claim 0 <= left and if result is none { left == 0 } else { left < old left }
   claim terminates
+
+  // No genome can crash it, short of 2^63 borrowed instructions or 2^32 different copy loops.
+  claim never panics except [World.count_borrowed, CopyLoops.learn]
 
   claim @suits(world) and world.follows(old world)
   claim if result is some(request) { @may_make(request) }
@@ -189,7 +196,7 @@ pub inline fn Creature.run(edit self, edit world: World, edit left: Int) -> Requ
     zone = @zone(world.memory.ring)
     before = left
     request = @run_in(zone, edit world, edit left)
-    if zone.is_borrowed { world.borrowed += before - left }
+    if zone.is_borrowed { world.count_borrowed(before - left) }
     prove @machine(world, left, request).finish() == goal
     if request is not none {
       proof unfold @machine(world, left, request).finish()

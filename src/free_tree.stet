@@ -103,6 +103,7 @@ pub inline fn FreeTree.after(self, address: Address) -> Gap {
   claim @is_first_above(result, address)
 
   cell = (address >> @cell_bits) + 1
+  proof has_cell(self, address)
   later = @cells_from(cell)
   if later == 0 { return @descend_after(address) }
 
@@ -220,6 +221,7 @@ inline fn FreeTree.unindex(edit self, gap: Gap) {
 }
 
 inline fn set_used(edit used_cells: [u64], cell: Address) {
+  proved require cell < 64 * used_cells.size
   claim every other in 0..1 << 31 {
     is_used(used_cells, other) == (is_used(old used_cells, other) or other == cell)
   }
@@ -266,7 +268,7 @@ inline fn FreeTree.enlist(edit self, block: Block, next: Gap) {
   proved require @has_or_edge(next) and next < @nodes.size
   proved require start_of(was.spans, @previous(next)) < block.start < limit_of(was.spans, next)
   claim holds(@nodes, spans) and is_listed(@nodes, spans) and same_links(@nodes, old @nodes)
-  claim is_stacked(@nodes, spans, @unused, @first_unused)
+  claim is_stacked(@nodes, spans, @unused, @first_unused) and @unused.size == old @unused.size - 1
 
   (gap, previous) = (@first_unused, @previous(next))
   proof unfold is_stacked(@nodes, was.spans, @unused, @first_unused)

@@ -4,7 +4,9 @@ import random
 const longest_slip = 4
 
 // A slip moves the place that a creature reads from, so its child lacks or repeats a few bytes.
-pub type Mutation = flip(bits: u8) | skip(bytes: Size) | repeat(bytes: Size)
+pub type Mutation = flip(bits: u8) | skip(bytes: Slip) | repeat(bytes: Slip)
+
+pub type Slip = Int where 1 <= it <= longest_slip
 
 // Mistakes may be so rare that the next one is never reached.
 const most_writes_ahead = 4096

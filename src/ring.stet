@@ -40,7 +40,11 @@ pub fn Ring.distance(self, from: Address, to: Address) -> Address {
 }
 
 // Returns the first address after the block.
-pub fn Ring.end(self, block: Block) -> Address { @ahead(block.start, block.size) }
+pub fn Ring.end(self, block: Block) -> Address {
+  require block.start < @size, block.size <= @size
+
+  @ahead(block.start, block.size)
+}
 
 pub fn Ring.is_inside(self, address: Address, block: Block) -> Bool {
   claim result == @covers(block, address)

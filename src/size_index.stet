@@ -21,6 +21,8 @@ pub type SizeIndex {
   long: LongBlocks = SortedMap(),
 }
   claim @added.size <= 64 * @words_per_size and @cells.size == short_sizes * @words_per_size
+  claim 64 * @words.size >= @added.size and @words.size % short_sizes == 0
+  claim 64 * 64 * @regions.size >= @added.size and @regions.size % short_sizes == 0
   claim every size in 0..short_sizes {
     every cell in 0..1 << 30 {
       has_bit(@cell_bits(size, cell / 64), cell % 64)
@@ -41,6 +43,7 @@ pub type SizeIndex {
     @counts[size] == @added.count_of(size) and has_bit(@sizes, size) == (@counts[size] != 0)
   }
   claim @added.size <= 1 << 30 and @long.is_valid()
+  claim @long.size == @added.count(size => size >= max(@smallest, short_sizes))
   claim every cell, size in @added {
     size < max(@smallest, short_sizes) or @long.has((size, cell))
   }
@@ -194,7 +197,13 @@ inline fn lowest_bit(word: u64) -> Int {
   word.trailing_zeros()
 }
 
-fn add_long(edit long: LongBlocks, size: Size, cell: Address) { _ = long.put((size, cell), ()) }
+fn add_long(edit long: LongBlocks, size: Size, cell: Address) {
+  require long.size <= 1 << 30
+  claim never panics
+
+  _ = long.put((size, cell), ())
+}
+
 fn remove_long(edit long: LongBlocks, size: Size, cell: Address) { _ = long.remove((size, cell)) }
 
 // Whether no block of at least `size` bytes is smaller than this cell's, or as small and lower.

@@ -53,7 +53,7 @@ pub type Soup {
   steps_left: Size,  // in this turn, beyond those that `run_until` was asked for
 }
   claim @world.memory.ring.size >= 2 and @roster.is_in_order()
-  claim @roster.turn_at() >= 0 or @steps_left == 0
+  claim @steps_left <= turn_length and (@roster.turn_at() >= 0 or @steps_left == 0)
   claim @roster.turn_holder().creature.suits(@world) and all_suit(@roster.living(), @world)
 
   // The occupied blocks are just the bodies and unborn children of the living, and none is shared.
@@ -186,12 +186,12 @@ pub simd fn Soup.run_until(edit self, executed: Size) uses nothing {
   @steps_left -= left
   later -= left
   loop {
-    invariant 0 <= left and 0 <= later and (left == 0 or @roster.turn_at() >= 0)
+    invariant 0 <= left <= turn_length and 0 <= later and (left == 0 or @roster.turn_at() >= 0)
     decreases (later + left, Int(left == 0))
 
     spec (owed, is_idle) = (later + left, left == 0)
     while @run_turn(edit left) is some(request) {
-      invariant 0 <= left and 0 <= later and (left == 0 or @roster.turn_at() >= 0)
+      invariant 0 <= left <= turn_length and 0 <= later and (left == 0 or @roster.turn_at() >= 0)
       invariant later + left <= owed and (later + left < owed or (left == 0) == is_idle)
       decreases left
 
@@ -221,7 +221,7 @@ pub simd fn Soup.run_until(edit self, executed: Size) uses nothing {
 }
 
 inline fn Soup.run_turn(edit self, edit left: Int) -> Request? {
-  proved require left == 0 or (left > 0 and @roster.turn_at() >= 0)
+  proved require left == 0 or (0 < left <= turn_length and @roster.turn_at() >= 0)
 
   // Whatever a creature runs, it harms nobody's body.
   claim @keeps_bodies(old @world.memory)

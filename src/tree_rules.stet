@@ -76,7 +76,8 @@ pub proof fn describe(tree: FreeTree, gap: Gap) {
   claim gap < tree.nodes.size and tree.sizes.size <= ring.max_size
   claim gap == edge
     or (tree.start(gap) == tree.below(gap) and tree.size(gap) == size_of(tree.model.spans, gap))
-  claim gap == edge or (tree.size(gap) > 0 and tree.sizes.get(tree.start(gap)) == tree.size(gap))
+  claim gap == edge
+    or (0 < tree.size(gap) <= ring.max_size and tree.sizes.get(tree.start(gap)) == tree.size(gap))
   claim tree.has_or_edge(tree.previous(gap)) and tree.has_or_edge(tree.next(gap))
   claim tree.above(tree.previous(gap)) <= tree.below(gap)
   claim tree.above(gap) <= tree.below(tree.next(gap))
@@ -99,6 +100,7 @@ spec fn FreeTree.has_contents(self) -> Bool {
     and is_stacked(@nodes, @model.spans, @unused, @first_unused)
     and is_found(@model.spans, @sizes, @by_cell, @cell_bits)
     and @is_indexed()
+    and @nodes.size == 2 + @unused.size + @sizes.count(size => size > 0)
 }
 
 // The nodes form a Cartesian tree.
@@ -202,7 +204,9 @@ spec fn is_used(used_cells: [u64], cell: Int) -> Bool {
 
 // Both indexes have just the blocks in `sizes`.
 spec fn FreeTree.is_indexed(self) -> Bool {
-  are_indexed(@sizes, @starts, @used_cells, @cell_bits, @by_size) and @starts.size == @by_cell.size
+  are_indexed(@sizes, @starts, @used_cells, @cell_bits, @by_size)
+    and @starts.size == @by_cell.size
+    and @used_cells.size == @by_cell.size / 64 + 2
 }
 
 spec fn are_indexed(
@@ -315,6 +319,7 @@ proof fn new_is_valid(tree: FreeTree) {
   require tree.starts.size == tree.sizes.size.ceil_div(1 << tree.cell_bits)
   require every size in tree.sizes { size == 0 }
   require every start in tree.starts { start == 0 }
+  require tree.used_cells.size == tree.by_cell.size / 64 + 2
   require every word in tree.used_cells { word == 0 }
   claim tree.is_valid()
 
@@ -538,6 +543,13 @@ proof fn sank(before: [Node], model: Shape, nodes: [Node], gap: Gap, taken: Gap)
   } by {
     shape.look_at(model, node)
   }
+}
+
+proof fn has_cell(tree: FreeTree, address: Address) {
+  require tree.is_indexed(), address < tree.sizes.size
+  claim address >> tree.cell_bits < tree.by_cell.size
+
+  cells_are_in_order(address, tree.sizes.size - 1, tree.cell_bits)
 }
 
 proof fn cell_is_used(tree: FreeTree, address: Address) {
