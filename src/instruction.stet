@@ -57,6 +57,12 @@ pub table op(byte: u8) -> Op {
 pub fn target(byte: u8) -> Register { (byte >> 2) & 3 }
 pub fn source(byte: u8) -> Register { byte & 3 }
 
+// The processor and its plain version both use these, so they're tied to README.md's digits here.
+pub proof fn digits_are_decoded(byte: u8) {
+  claim Int(op(byte)) == byte / 16
+  claim target(byte) == byte % 16 / 4 and source(byte) == byte % 4
+}
+
 // Returns the mark that has the same label as this instruction.
 pub fn mark_for(byte: u8) -> u8 {
   claim op(result) == :mark and result % 16 == byte % 16

@@ -250,6 +250,25 @@ pub proof fn is_not_alone(layout: Layout, smallest: Int, start: Int) {
   prove layout.free[layout.end_of(start)] <= layout.free.sum()
 }
 
+// If a block is the only occupied one, all the rest is one free block.
+pub proof fn rest_is_free(layout: Layout, smallest: Int, start: Int) {
+  end = layout.end_of(start)
+
+  require layout.is_tiled(smallest),
+    0 < layout.held_at(start),
+    layout.held_at(start) == layout.held.sum()
+
+  claim layout.held_at(start) + layout.free_at(end) == layout.size()
+
+  followed(layout, smallest, start)
+  followed(layout, smallest, end)
+  prove every at in 0..layout.size() { at == start or layout.held[at] == 0 } by {
+    prove layout.held[at] <= layout.held.with_item_at(start, 0).sum() or at == start
+  }
+
+  apart(layout, smallest, start, end)
+}
+
 pub proof fn releasing_keeps_tiled(layout: Layout, smallest: Int, start: Int, before: Int) {
   require layout.is_tiled(smallest), layout.has_free_behind(start, before)
   require layout.held[start] < layout.held.sum()

@@ -119,14 +119,13 @@ pub inline fn Roster.pass_turn(edit self) {
 
 // Removes the oldest, and returns whether it had the turn.
 pub inline fn Roster.remove_oldest(edit self) -> Bool {
-  proved require @is_in_order() and @turn_at() >= 0
+  proved require @is_in_order() and @turn_at() >= 0 and @living().size > 1
   claim @is_in_order() and @living() == (old self).living()[1..]
   claim @turn_at() == (old self).turn_at() - 1 and @turn_holder() == (old self).turn_holder()
   claim result == (@turn_at() == -1)
 
   had_turn = @oldest == @turn
   @oldest = @after(@oldest)
-  if @oldest == @spare { panic("the soup is never empty") }
   had_turn
 }
 

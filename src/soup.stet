@@ -60,6 +60,10 @@ pub type Soup {
   claim @allocator.ring == @world.memory.ring and all_held(@roster.living(), @allocator.held)
   claim @allocator.occupied == @roster.living().sum(resident => bytes_of(resident.creature))
 
+  // It's never empty, and never more than 80% full.
+  claim @roster.living().size >= 1 and 5 * @allocator.occupied <= 4 * @allocator.ring.size
+  claim @capacity == capacity(@allocator.ring.size)
+
 spec fn all_suit(living: [Resident], world: World) -> Bool {
   every resident in living { resident.creature.suits(world) }
 }
@@ -286,6 +290,12 @@ simd fn Soup.find_room(edit self, size: Length, answer_in: Register) -> Bool {
     invariant @world.memory.ring == ring
     decreases @roster.living().size
 
+    proof if @roster.living().size == 1 {
+      turn_is_among_living(@roster)
+      unfold all_held(@roster.living(), @allocator.held)
+      layout.rest_is_free(@allocator.layout(), @allocator.smallest, parent.start)
+    }
+
     if @bury_oldest() { return false }
   }
 
@@ -307,7 +317,7 @@ simd fn Soup.find_room(edit self, size: Length, answer_in: Register) -> Bool {
 
 // Returns whether it was the oldest's turn, which is then over.
 inline fn Soup.bury_oldest(edit self) -> Bool {
-  proved require @roster.turn_at() >= 0
+  proved require @roster.turn_at() >= 0 and @roster.living().size > 1
   claim result == (@roster.turn_at() < 0) and @world.memory.ring == old @world.memory.ring
   claim @roster.turn_holder() == (old self).roster.turn_holder()
   claim @roster.living() == (old self).roster.living()[1..] and @keeps_bodies(old @world.memory)
