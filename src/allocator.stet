@@ -42,7 +42,6 @@ pub proof fn blocks_tile_the_memory(allocator: Allocator, address: Address) {
   claim blocks.free.sum() + allocator.occupied == size
 
   layout.has_one_block(blocks, allocator.smallest, address)
-  layout.followed(blocks, allocator.smallest, address)
 }
 
 // Returns a memory in which only one block is occupied. No occupied block, now or later, may have
@@ -58,8 +57,6 @@ pub fn Allocator.new(ring: Ring, first: Block, smallest: Length = 1) -> Allocato
   }
 
   spec blocks = layout.with_one_block(ring.size, first)
-  proof layout.one_block_is_tiled(ring.size, first, smallest)
-  prove free.sizes == blocks.free
   Allocator { ring, free, smallest, occupied: first.size, held: proof_only(blocks.held) }
 }
 
@@ -202,10 +199,7 @@ inline fn Allocator.lowest_place(self, size: Length, parent: ProofOnly<Block>) -
 
   proof {
     describe(@free, edge)
-    describe(@free, last)
-    describe(@free, place.gap)
     (gap, block) = (@free.start(place.gap), Block { start: place.start, size })
-    layout.followed(@layout(), @smallest, gap)
     layout.lowest_is_best(@layout(), @smallest, parent, @free.start(last), gap, block)
   }
 
@@ -217,13 +211,6 @@ inline fn Allocator.tightest_place(edit self, size: Length, parent: ProofOnly<Bl
   claim @is_place_for(result, :tightest, size, parent) and @layout() == (old self).layout()
 
   gap = @free.tightest(size)
-  proof describe(@free, gap)
-  proof layout.followed(@layout(), @smallest, @free.start(gap))
-  proof layout.tightest_is_best(@layout(), @smallest, parent, Block {
-    start: @free.start(gap),
-    size,
-  })
-
   @start_of(gap)
 }
 
@@ -283,7 +270,6 @@ fn carve_across_zero(edit free: FreeTree, gap: Gap, before: Size, after: Block) 
     .with_item_at((old free).start(gap), before)
     .with_item_at(after.start, after.size)
 
-  proof describe(free, gap)
   if before > 0 {
     free.shrink(gap, Block { start: free.start(gap), size: before })
   } else {
@@ -313,7 +299,6 @@ pub simd fn Allocator.release(edit self, block: Block) {
   merge_in(edit @free, @ring, block, proof_only(@held), proof_only(before))
   @occupied -= block.size
   @held = proof_only(@held.with_item_at(block.start, 0))
-  prove @layout() == blocks.released(block.start, before)
 }
 
 // Whether a block can be freed, and has this many free bytes just behind it.
@@ -415,7 +400,6 @@ fn merge_outermost(
 
   prove merged.start == start and merged.size == behind + block.size + blocks.free[end]
   prove free.sizes == blocks.free.with_item_at(start, 0).with_item_at(end, 0)
-  prove free.has_no_room(0, start, 1) or free.has_no_room(start, ring.size, 1)
   proof describe(free, edge)
   proof describe(free, free.next(edge))
   prove free.next(edge) != edge or free.largest_size() == 0

@@ -151,7 +151,6 @@ inline fn Creature.take_steps(
   world.count_borrowed(Int(@copying.is_borrowed) * steps)
   @copying.steps = u8(@copying.steps - steps)
   @copying.writes = u8(writes - count)
-  prove @laps(world) == laps.after(steps)
   prove @stored(world, left - steps) == laps.advance(end, steps, world.memory.bytes)
   proof stay_alike(laps, end, steps, world.memory.bytes)
   proof large_step(laps, end, steps, world.memory.bytes)

@@ -71,7 +71,7 @@ pub fn FreeTree.new(limit: Length, spacing: Length) -> FreeTree {
 
   cell_bits = spacing.bit_width() - 1
   cells = limit.ceil_div(1 << cell_bits)
-  tree = FreeTree {
+  FreeTree {
     nodes: [Node { rank: 0 }, Node { rank: u64.max_value() }],
     cell_bits,
     used_cells: List.filled(cells / 64 + 2, u64(0)),
@@ -80,9 +80,6 @@ pub fn FreeTree.new(limit: Length, spacing: Length) -> FreeTree {
     starts: proof_only(List.filled(cells, Address(0))),
     model: proof_only(shape.no_blocks()),
   }
-
-  proof new_is_valid(tree)
-  tree
 }
 
 pub inline fn FreeTree.start(self, gap: Gap) -> Address { Int(@nodes[gap].start) }
@@ -116,7 +113,6 @@ inline fn FreeTree.cells_from(self, cell: Size) -> u64 {
   claim every k in 0..64 { has_bit(result, k) == is_used(@used_cells, cell + k) }
 
   word = cell >> 6
-  proof bits_from_words(@used_cells, cell)
   bits_from(@used_cells[word], @used_cells[word + 1], cell & 63)
 }
 
@@ -137,10 +133,7 @@ fn FreeTree.descend_after(self, address: Address) -> Gap {
   claim @is_first_above(result, address)
 
   var found = edge, below = @root()
-  proof inspect(self, edge)
-  proof sizes_between(self, edge, edge, 1)
   while below != empty {
-    invariant @has_or_edge(found) and limit_of(@model.spans, found) > address
     invariant if below == empty {
       @has_none_between(address, found)
     } else {
@@ -205,7 +198,6 @@ inline fn FreeTree.index(edit self, gap: Gap, block: Block) {
   if edit @by_size is some(index) { index.add(block.size, cell) }
   @sizes = proof_only(@sizes.with_item_at(block.start, block.size))
   @starts = proof_only(@starts.with_item_at(cell, block.start))
-  proof unfold (old self).is_indexed()
 }
 
 inline fn FreeTree.unindex(edit self, gap: Gap) {
@@ -271,7 +263,6 @@ inline fn FreeTree.enlist(edit self, block: Block, next: Gap) {
   claim is_stacked(@nodes, spans, @unused, @first_unused) and @unused.size == old @unused.size - 1
 
   (gap, previous) = (@first_unused, @previous(next))
-  proof unfold is_stacked(@nodes, was.spans, @unused, @first_unused)
   proof listed(@nodes, was.spans, next)
   proof listed(@nodes, was.spans, previous)
   prove 2 <= gap < @nodes.size and not has(was.spans, gap)
@@ -289,7 +280,6 @@ inline fn FreeTree.enlist(edit self, block: Block, next: Gap) {
     if has_or_edge(was.spans, other) { is_node_listed(@nodes, spans, other) }
   } by {
     listed(old @nodes, was.spans, other)
-    if other != edge and previous != edge { shape.starts_differ(was, other, previous) }
   }
 }
 
@@ -304,8 +294,6 @@ fn FreeTree.add_unused_node(edit self) {
   @unused = proof_only([@first_unused])
   proof shape.look_at((old self).model, edge)
   prove is_listed(@nodes, @model.spans)
-  prove holds(@nodes, @model.spans)
-  prove is_found(@model.spans, @sizes, @by_cell, @cell_bits)
   prove is_linked(@nodes, @model)
 }
 
@@ -355,8 +343,6 @@ inline fn FreeTree.replace(edit self, gap: Gap, block: Block) {
 
   spec span = Span { start: block.start, size: block.size }
   proof inspect(self, gap)
-  proof shape.heap_around(@model, gap)
-  proof passes_none(self, gap, block)
   proof shape.span_changed(@model, gap, span)
   @unindex(gap)
   @index(gap, block)
@@ -364,8 +350,6 @@ inline fn FreeTree.replace(edit self, gap: Gap, block: Block) {
   @model = proof_only(@model.with_span(gap, span))
   prove is_listed(@nodes, @model.spans)
   prove is_stacked(@nodes, @model.spans, @unused, @first_unused)
-  prove holds(@nodes, @model.spans)
-  prove is_found(@model.spans, @sizes, @by_cell, @cell_bits)
 }
 
 // Moves a node with two subtrees up from a place, past all the ancestors that it outranks. Each of
@@ -464,10 +448,6 @@ pub inline fn FreeTree.remove(edit self, gap: Gap) {
     }
 
     prove is_stacked(@nodes, before.model.spans, @unused, @first_unused)
-    prove holds(@nodes, before.model.spans)
-    prove is_found(before.model.spans, @sizes, @by_cell, @cell_bits)
-    prove holds(@nodes, @model.spans)
-    prove is_linked(@nodes, @model)
   }
 
   @cut_out(gap)
@@ -510,7 +490,6 @@ inline fn FreeTree.open_zipper(self, gap: Gap) -> Zipper {
   proved require is_linked(@nodes, @model) and holds(@nodes, @model.spans)
   claim @is_moving(gap, result)
 
-  proof linked_around(@nodes, @model, gap)
   node = @nodes[gap]
   Zipper {
     parent: node.parent,
@@ -556,12 +535,7 @@ pub inline fn FreeTree.largest_size(self) -> Size {
   claim every size in @sizes { size <= result }
   claim result == 0 or @sizes.has(result)
 
-  proof {
-    inspect(self, edge)
-    skip(self, edge, higher, @size(@root()) + 1)
-    if @root() != empty { inspect(self, @root()) }
-  }
-
+  proof skip(self, edge, higher, @size(@root()) + 1)
   @nodes[@root()].size()
 }
 
@@ -579,8 +553,6 @@ pub inline fn FreeTree.around(self, next: Gap, size: Length) -> (Gap, Gap) {
   proof inspect(self, next)
   proof inspect(self, above)
   while @nodes[above].size() < size {
-    invariant @has_or_edge(above) and (above != edge or side == higher)
-    invariant size_of(@model.spans, @model.child(above, side)) < size
     invariant start_of(@model.spans, @model.floor_under(above, side))
       < limit_of(@model.spans, next)
       <= limit_of(@model.spans, @model.ceiling_under(above, side))
@@ -645,7 +617,6 @@ inline fn FreeTree.outermost(self, side: Side, size: Length) -> Gap {
   var found = edge, below = @root()
   proof inspect(self, edge)
   while @nodes[below].size() >= size {
-    invariant @fits_or_edge(found, size)
     invariant below == @model.child(found, if found == edge { higher } else { side })
     invariant edge == if side == lower { @model.at(found).floor } else { @model.at(found).ceiling }
     decreases @model.width(found) + Int(found == edge)
@@ -686,7 +657,6 @@ fn FreeTree.index_by_size(edit self) {
 
   var index = SizeIndex(@by_cell.size, 1 << @cell_bits), gap = @next(edge)
   proof inspect(self, edge)
-  proof unfold @is_indexed()
   while gap != edge {
     invariant @has_or_edge(gap)
       and index.smallest == @spacing()

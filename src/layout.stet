@@ -60,7 +60,6 @@ pub proof fn has_one_block(layout: Layout, smallest: Int, address: Int) {
     apart(layout, smallest, a, b)
   }
 
-  unfold layout.is_tiled(smallest)
   if layout.free.find_where(free => free > 0) is some(start) {
     walk(layout, smallest, start, address)
   } else if layout.held.find_where(held => held > 0) is some(start) {
@@ -74,7 +73,6 @@ proof fn walk(layout: Layout, smallest: Int, from: Int, address: Int) {
   decreases layout.distance(from, address)
   claim any start in 0..layout.size() { layout.covers(start, address) }
 
-  followed(layout, smallest, from)
   if not layout.covers(from, address) { walk(layout, smallest, layout.end_of(from), address) }
 }
 
@@ -82,8 +80,6 @@ pub proof fn followed(layout: Layout, smallest: Int, start: Int) {
   require layout.is_tiled(smallest), 0 <= start < layout.size()
   claim layout.is_followed(start, smallest) and layout.held.size == layout.size()
   claim layout.free.sum() + layout.held.sum() == layout.size()
-
-  unfold layout.is_tiled(smallest)
 }
 
 pub proof fn apart(layout: Layout, smallest: Int, a: Int, b: Int) {
@@ -91,8 +87,6 @@ pub proof fn apart(layout: Layout, smallest: Int, a: Int, b: Int) {
   claim layout.are_apart(a, b) and layout.are_apart(b, a)
   claim layout.is_followed(a, smallest) and layout.is_followed(b, smallest)
   claim layout.held.size == layout.size()
-
-  unfold layout.is_tiled(smallest)
 }
 
 pub proof fn is_tiled_for_less(layout: Layout, smallest: Int, less: Int) {
@@ -108,11 +102,7 @@ pub proof fn stands_alone(layout: Layout, smallest: Int, start: Int) {
     at == start
       or layout.free[at] == 0
       or (not layout.covers(start, at) and layout.distance(at, start) >= layout.free[at])
-  } by {
-    apart(layout, smallest, start, at)
   }
-
-  followed(layout, smallest, start)
 }
 
 // An occupied block lies between any two free ones.
@@ -134,14 +124,6 @@ pub spec fn with_one_block(size: Int, first: Block) -> Layout {
     free: none_at_all.with_item_at(wrap(first.start + first.size, size), size - first.size),
     held: none_at_all.with_item_at(first.start, first.size),
   }
-}
-
-pub proof fn one_block_is_tiled(size: Int, first: Block, smallest: Int) {
-  require first.start < size, smallest <= first.size <= size <= ring.max_size
-  claim with_one_block(size, first).is_tiled(smallest)
-  claim with_one_block(size, first).held.sum() == first.size
-
-  unfold with_one_block(size, first).is_tiled(smallest)
 }
 
 // Whether a block lies within the free one that starts at `gap`.
@@ -182,10 +164,8 @@ pub proof fn carving_keeps_tiled(layout: Layout, smallest: Int, gap: Int, block:
   apart(layout, smallest, gap, block.start)
   apart(layout, smallest, gap, end)
   prove after.free.sum() == layout.free.sum() - block.size
-  prove after.held.sum() == layout.held.sum() + block.size
   prove every start in 0..size { after.is_followed(start, smallest) } by {
     apart(layout, smallest, gap, start)
-    cases start == gap, start == block.start, start == end
   }
 
   prove every a in 0..size {
@@ -194,10 +174,7 @@ pub proof fn carving_keeps_tiled(layout: Layout, smallest: Int, gap: Int, block:
     apart(layout, smallest, a, b)
     apart(layout, smallest, gap, a)
     apart(layout, smallest, gap, b)
-    cases a == gap or a == block.start or a == end, b == gap or b == block.start or b == end
   }
-
-  unfold after.is_tiled(smallest)
 }
 
 // Whether this is the size of the free block that ends where an occupied one starts, or 0 if none
@@ -223,9 +200,6 @@ pub spec fn Layout.free_behind(self, start: Int) -> Size {
 pub proof fn free_behind_is_found(layout: Layout, smallest: Int, start: Int) {
   require layout.is_tiled(smallest), layout.size() <= ring.max_size, layout.held_at(start) > 0
   claim layout.has_free_behind(start, layout.free_behind(start))
-
-  unfold layout.free_behind(start)
-  unfold layout.is_tiled(smallest)
 }
 
 // Returns the layout once a block has been freed, and merged with any that it touches.
@@ -245,9 +219,6 @@ pub proof fn is_not_alone(layout: Layout, smallest: Int, start: Int) {
   require layout.is_tiled(smallest), 0 <= start < layout.size()
   require 0 < layout.held_at(start) < layout.held.sum()
   claim layout.held_at(start) + layout.free_at(layout.end_of(start)) < layout.size()
-
-  followed(layout, smallest, start)
-  prove layout.free[layout.end_of(start)] <= layout.free.sum()
 }
 
 // If a block is the only occupied one, all the rest is one free block.
@@ -259,14 +230,6 @@ pub proof fn rest_is_free(layout: Layout, smallest: Int, start: Int) {
     layout.held_at(start) == layout.held.sum()
 
   claim layout.held_at(start) + layout.free_at(end) == layout.size()
-
-  followed(layout, smallest, start)
-  followed(layout, smallest, end)
-  prove every at in 0..layout.size() { at == start or layout.held[at] == 0 } by {
-    prove layout.held[at] <= layout.held.with_item_at(start, 0).sum() or at == start
-  }
-
-  apart(layout, smallest, start, end)
 }
 
 pub proof fn releasing_keeps_tiled(layout: Layout, smallest: Int, start: Int, before: Int) {
@@ -283,16 +246,12 @@ pub proof fn releasing_keeps_tiled(layout: Layout, smallest: Int, start: Int, be
   followed(layout, smallest, start)
   apart(layout, smallest, first, end)
   apart(layout, smallest, first, last)
-  apart(layout, smallest, start, last)
   prove first != end and last != start and layout.held[last] > 0
   prove before + layout.held[start] + layout.free[end] < size
-  prove after.end_of(first) == last
   prove after.free.sum() == layout.free.sum() + layout.held[start]
-  prove after.held.sum() == layout.held.sum() - layout.held[start]
   prove every at in 0..size { after.is_followed(at, smallest) } by {
     apart(layout, smallest, at, start)
     apart(layout, smallest, at, first)
-    cases at == first, at == start, at == end
   }
 
   prove every a in 0..size {
@@ -301,11 +260,7 @@ pub proof fn releasing_keeps_tiled(layout: Layout, smallest: Int, start: Int, be
     apart(layout, smallest, a, b)
     apart(layout, smallest, start, b)
     apart(layout, smallest, end, b)
-    apart(layout, smallest, a, start)
-    cases a == first, b == first
   }
-
-  unfold after.is_tiled(smallest)
 }
 
 // A plain scan scores every position in every free block, and chooses the least score.
@@ -390,8 +345,6 @@ pub proof fn nearest_is_best(
   followed(layout, smallest, ahead)
   apart(layout, smallest, parent.start, ahead)
   apart(layout, smallest, parent.start, behind)
-  prove layout.fits(gap, block.start, block.size)
-  sides_add_up(layout, smallest, parent, gap, block.start, block.size)
   (least_ahead, least_behind) =
     (layout.distance(parent_end, ahead), layout.distance(end_behind, parent.start))
   prove layout.score(:nearest, parent, gap, block.start, block.size).first
@@ -406,8 +359,6 @@ pub proof fn nearest_is_best(
     prove layout.distance(parent_end, start) >= least_ahead
     prove layout.distance(wrap(start + block.size, size), parent.start) >= least_behind
   }
-
-  unfold layout.is_best(:nearest, parent, gap, block)
 }
 
 // A child, its parent and the bytes on each side of them make one lap.
@@ -455,7 +406,6 @@ pub proof fn lowest_is_best(
 
   claim layout.is_best(:lowest, parent, gap, block)
 
-  followed(layout, smallest, gap)
   prove every other_gap in 0..size {
     every start in 0..size {
       layout.is_no_better(:lowest, parent, gap, block, other_gap, start)
@@ -463,20 +413,4 @@ pub proof fn lowest_is_best(
   } by {
     apart(layout, smallest, other_gap, last)
   }
-
-  unfold layout.is_best(:lowest, parent, gap, block)
-}
-
-pub proof fn tightest_is_best(layout: Layout, smallest: Int, parent: Block, block: Block) {
-  found = layout.free_at(block.start)
-
-  require layout.is_tiled(smallest), layout.size() <= ring.max_size, found >= block.size
-  require every at, other in layout.free {
-    other < block.size or other > found or (other == found and at >= block.start)
-  }
-
-  claim layout.is_best(:tightest, parent, block.start, block)
-
-  followed(layout, smallest, block.start)
-  unfold layout.is_best(:tightest, parent, block.start, block)
 }

@@ -26,14 +26,8 @@ pub inline fn Memory.copy_few(edit self, from: Int, to: Int, count: Int) {
     @bytes[at] == (old @bytes)[if to <= at < to + count { at - to + from } else { at }]
   }
 
-  spec before = @bytes
   blended = blend(@word_at(from), @word_at(to), count)
-  proof loaded_word_has_bytes(before, from)
-  proof loaded_word_has_bytes(before, to)
   @bytes.store_le64(to, blended)
-  proof loaded_word_has_bytes(@bytes, to)
-  prove @bytes.load_le64(to) == blended
-  prove every at in to..to + 8 { @bytes[at] == byte_of(blended, at - to) }
 }
 
 // Returns the lowest `count` bytes of one word, and the rest of another.
@@ -102,9 +96,7 @@ pub inline fn Memory.rests_from(self, from: Size) -> Size {
   claim every at in from..from + result { instruction.op(@bytes[at]) is :rest | :mark }
 
   if from + 8 > @bytes.size { return 0 }
-  proof loaded_word_has_bytes(@bytes, from)
   rests = rests_in(@bytes.load_le64(from))
-  prove every at in from..from + rests { @bytes[at] == byte_of(@bytes.load_le64(from), at - from) }
   rests
 }
 
@@ -168,10 +160,6 @@ pub inline fn Memory.find_closest(self, from: Address, byte: u8, reach: Size) ->
 
   var searched = 0
   while window <= from - searched and from + searched + window < @bytes.size {
-    invariant 0 <= searched <= from and from + searched < @bytes.size
-    invariant every at in from + 1..from + searched + 1 { @bytes[at] != byte }
-    invariant every at in from - searched..from { @bytes[at] != byte }
-
     behind = @steps_behind(from - searched, byte)
     ahead = @steps_ahead(from + searched, byte)
     steps = searched + min(behind, ahead)
@@ -191,9 +179,6 @@ simd fn Memory.find_far_ahead(self, from: Address, byte: u8, reach: Size) -> Add
 
   var searched = 0
   while from + searched + window < @bytes.size {
-    invariant 0 <= searched and from + searched < @bytes.size
-    invariant every at in from + 1..from + searched + 1 { @bytes[at] != byte }
-
     steps = searched + @steps_ahead(from + searched, byte)
     if steps > reach { return none }
     searched += window
@@ -212,9 +197,6 @@ simd fn Memory.find_far_behind(self, from: Address, byte: u8, reach: Size) -> Ad
 
   var searched = 0
   while window <= from - searched {
-    invariant 0 <= searched <= from
-    invariant every at in from - searched..from { @bytes[at] != byte }
-
     steps = searched + @steps_behind(from - searched, byte)
     if steps > reach { return none }
     searched += window

@@ -137,11 +137,7 @@ pub proof fn only_the_child_changes(machine: Machine) {
     machine.has(machine.child, at) or machine.finish().bytes[at] == machine.bytes[at]
   }
 
-  unfold machine.finish()
-  if machine.left > 0 and machine.status is :running {
-    unfold machine.step()
-    only_the_child_changes(machine.step())
-  }
+  if machine.left > 0 and machine.status is :running { only_the_child_changes(machine.step()) }
 }
 
 // Passing over several rests and marks at once leaves the turn to end as it would have.
@@ -162,8 +158,5 @@ pub proof fn pass_rests(machine: Machine, count: Int, is_borrowed: Bool) {
       borrowed: machine.borrowed + if is_borrowed { count } else { 0 },
     }.finish()
 
-  prove op(machine.bytes[here]) is :rest | :mark and machine.has(machine.body, here) != is_borrowed
-  unfold machine.finish()
-  unfold machine.step()
   if count > 1 { pass_rests(machine.step(), count - 1, is_borrowed) }
 }

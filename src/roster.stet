@@ -137,8 +137,6 @@ pub inline fn Roster.add(edit self, newborn: Resident) {
   @slots[@spare] = newborn
   @spare = @after(@spare)
   if @spare == @oldest { @grow() }
-  prove every at in 0..(old self).living().size { @living()[at] == (old self).living()[at] }
-  prove @living()[(old self).living().size] == newborn
 }
 
 // Opens new slots before the oldest. Every slot is used as the ring turns, so doubling their number

@@ -150,8 +150,6 @@ pub proof fn look_at(shape: Shape, node: Int) {
       and shape.at(node).ceiling == shape.ceiling_under(parent, shape.side_of(node))
       and shape.child(parent, 1 - shape.side_of(node)) != node
   }
-
-  unfold shape.is_tree()
 }
 
 pub proof fn below_parent(shape: Shape, node: Int, moving: Int) {
@@ -160,8 +158,6 @@ pub proof fn below_parent(shape: Shape, node: Int, moving: Int) {
     shape.spans,
     if shape.at(node).parent == moving { shape.at(moving).parent } else { shape.at(node).parent },
   )
-
-  unfold shape.is_heap_without(moving)
 }
 
 spec fn Shape.is_under(self, node: Int, top: Int) -> Bool {
@@ -187,17 +183,7 @@ proof fn descend(shape: Shape, top: Int, node: Int) {
   if spans[node].start != spans[top].start {
     child = shape.child(top, Int(spans[node].start > spans[top].start))
     descend(shape, child, node)
-    if shape.is_heap() { below_parent(shape, child, empty) }
-  } else {
-    starts_differ(shape, top, node)
   }
-}
-
-pub proof fn starts_differ(shape: Shape, a: Int, b: Int) {
-  require shape.is_tree(), has(shape.spans, a), has(shape.spans, b)
-  claim a == b or shape.spans[a].start != shape.spans[b].start
-
-  unfold shape.is_tree()
 }
 
 // A search can skip a subtree whose top is too small.
@@ -210,7 +196,6 @@ pub proof fn skip_subtree(shape: Shape, node: Int, side: Int, size: Int) {
 
   claim are_smaller(spans, shape.floor_under(node, side), shape.ceiling_under(node, side), size)
 
-  look_at(shape, node)
   child = shape.child(node, side)
   if child != empty {
     prove every other in 2..spans.size {
@@ -238,11 +223,7 @@ pub proof fn space_between(shape: Shape, previous: Int, next: Int) {
   look_at(shape, previous)
   look_at(shape, next)
   top = shape.child(next, Int(next == edge))
-  if top != empty {
-    look_at(shape, top)
-    descend(shape, top, previous)
-    if shape.at(previous).high != empty { look_at(shape, shape.at(previous).high) }
-  }
+  if top != empty { descend(shape, top, previous) }
 }
 
 spec fn Links.with_child(self, side: Int, child: Int) -> Links {
@@ -294,10 +275,6 @@ pub proof fn look_around(shape: Shape, node: Int) {
   claim shape.at(node).high != parent
     and shape.at(node).high != above
     and shape.at(node).high != node
-
-  look_at(shape, node)
-  look_at(shape, parent)
-  look_at(shape, above)
 }
 
 pub proof fn rotation_keeps_tree(shape: Shape, rising: Int) {
@@ -321,8 +298,6 @@ pub proof fn rotation_keeps_tree(shape: Shape, rising: Int) {
     prove after.is_hung(node, lower)
     prove after.is_hung(node, higher)
   }
-
-  unfold after.is_tree()
 }
 
 // The node that's moving goes up past its parent, or down past its larger child.
@@ -341,7 +316,6 @@ pub proof fn rotation_keeps_heap(shape: Shape, moving: Int, rising: Int) {
   look_around(shape, rising)
   look_at(shape, rising)
   look_at(shape, passed)
-  if passed != moving { below_parent(shape, passed, moving) }
   prove every node in 2..spans.size {
     if has(spans, node) and node != moving {
       parent = if after.at(node).parent == moving {
@@ -352,12 +326,7 @@ pub proof fn rotation_keeps_heap(shape: Shape, moving: Int, rising: Int) {
 
       spans[node].size <= size_of(spans, parent)
     }
-  } by {
-    look_at(shape, node)
-    below_parent(shape, node, moving)
   }
-
-  unfold after.is_heap_without(moving)
 }
 
 // Whether a node is no smaller than its children.
@@ -373,22 +342,6 @@ pub spec fn Shape.yields(self, node: Int) -> Bool {
 pub proof fn heap_around(shape: Shape, node: Int) {
   require shape.is_tree(), has(shape.spans, node)
   claim shape.is_heap() == (shape.is_heap_without(node) and shape.tops(node) and shape.yields(node))
-
-  look_at(shape, node)
-  look_around(shape, node)
-  prove every other in 2..shape.spans.size {
-    if has(shape.spans, other) {
-      shape.at(other).parent != empty
-        and (shape.at(other).parent != node
-          or shape.at(node).low == other
-          or shape.at(node).high == other)
-    }
-  } by {
-    look_at(shape, other)
-  }
-
-  unfold shape.is_heap_without(node)
-  unfold shape.is_heap_without(empty)
 }
 
 pub spec fn Shape.with_span(self, node: Int, span: Span) -> Shape {
@@ -426,10 +379,6 @@ pub proof fn span_changed(shape: Shape, node: Int, span: Span) {
     prove after.is_hung(other, lower)
     prove after.is_hung(other, higher)
   }
-
-  unfold after.is_tree()
-  unfold shape.is_heap_without(node)
-  unfold after.is_heap_without(node)
 }
 
 pub spec fn Shape.with_unused_node(self) -> Shape {
@@ -441,16 +390,11 @@ pub proof fn unused_node_added(shape: Shape) {
   claim shape.with_unused_node().is_tree() and shape.with_unused_node().is_heap()
 
   after = shape.with_unused_node()
-  look_at(shape, edge)
   prove every node in 2..shape.spans.size {
     if has(shape.spans, node) { after.is_in_place(node) and after.yields(node) }
   } by {
     look_at(shape, node)
-    below_parent(shape, node, empty)
   }
-
-  unfold after.is_tree()
-  unfold after.is_heap_without(empty)
 }
 
 pub spec fn Shape.with_leaf(self, leaf: Int, span: Span, parent: Int, side: Int) -> Shape {
@@ -496,8 +440,6 @@ pub proof fn leaf_added(shape: Shape, leaf: Int, span: Span, parent: Int, side: 
   }
 
   prove after.is_hung(edge, higher)
-  unfold after.is_tree()
-  unfold after.is_heap_without(leaf)
 }
 
 spec fn Shape.is_space_for(self, node: Int, side: Int, address: Int) -> Bool {
@@ -518,14 +460,6 @@ proof fn one_space(shape: Shape, parent: Int, side: Int, other: Int, address: In
   look_at(shape, parent)
   look_at(shape, other)
   bounds_face_it(shape, other)
-  if parent != edge { starts_differ(shape, parent, other) }
-  if has(shape.spans, shape.at(other).floor) and parent != edge {
-    starts_differ(shape, parent, shape.at(other).floor)
-  }
-
-  if has(shape.spans, shape.at(other).ceiling) and parent != edge {
-    starts_differ(shape, parent, shape.at(other).ceiling)
-  }
 }
 
 // A node's floor and ceiling each have a subtree on its side.
@@ -534,8 +468,6 @@ proof fn bounds_face_it(shape: Shape, node: Int) {
   claim shape.at(shape.at(node).floor).high != empty
   claim shape.at(node).ceiling == edge or shape.at(shape.at(node).ceiling).low != empty
 
-  look_at(shape, edge)
-  look_at(shape, node)
   descend(shape, shape.at(edge).high, node)
 }
 
@@ -579,8 +511,6 @@ pub proof fn node_removed(shape: Shape, gone: Int) {
   look_around(shape, gone)
   prove every node in 2..spans.size {
     if has(spans, node) and node != gone { spans[node].start != spans[gone].start }
-  } by {
-    starts_differ(shape, node, gone)
   }
 
   prove every node in 2..spans.size {
@@ -594,6 +524,4 @@ pub proof fn node_removed(shape: Shape, gone: Int) {
   }
 
   prove after.is_hung(edge, higher)
-  unfold after.is_tree()
-  unfold after.is_heap_without(empty)
 }

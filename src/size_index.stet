@@ -80,9 +80,6 @@ proof fn row_changed(before: [u64], after: [u64], width: Int, size: Int, word: I
       (other == size and at == word)
         or row(after, width, other, at) == row(before, width, other, at)
     }
-  } by {
-    prove other <= size or other * width >= size * width + width
-    prove other >= size or other * width + width <= size * width
   }
 }
 
@@ -228,21 +225,11 @@ pub inline fn SizeIndex.tightest(self, size: Size) -> Size? {
   }
 
   found = size + (@sizes >> size).trailing_zeros()
-  proof lowest_bit_from(@sizes, size)
-  prove @added.count_of(found) > 0
   prove every other in @added { not (size <= other < found) } by {
     prove not (size <= other < found) or not has_bit(@sizes, other)
   }
 
   @first_of_size(found)
-}
-
-proof fn lowest_bit_from(word: u64, from: Int) {
-  require 0 <= from < 64, word >> from != 0
-  claim has_bit(word, from + (word >> from).trailing_zeros())
-  claim every k in 0..64 {
-    not (from <= k < from + (word >> from).trailing_zeros()) or not has_bit(word, k)
-  }
 }
 
 inline fn SizeIndex.first_of_size(self, size: Size) -> Size {

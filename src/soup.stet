@@ -153,11 +153,7 @@ pub fn Soup.new(settings: Settings, policy: Policy) -> Soup {
   ring = Ring { size: settings.size }
   body = Block { start: 0, size: settings.ancestor.size }
   var memory = Memory(ring)
-  for address, byte in settings.ancestor {
-    invariant memory.ring == ring
-
-    memory.set(address, byte)
-  }
+  for address, byte in settings.ancestor { memory.set(address, byte) }
 
   Soup {
     world: World {
@@ -193,10 +189,8 @@ pub simd fn Soup.run_until(edit self, executed: Size) uses nothing {
     invariant 0 <= left <= turn_length and 0 <= later and (left == 0 or @roster.turn_at() >= 0)
     decreases (later + left, Int(left == 0))
 
-    spec (owed, is_idle) = (later + left, left == 0)
     while @run_turn(edit left) is some(request) {
       invariant 0 <= left <= turn_length and 0 <= later and (left == 0 or @roster.turn_at() >= 0)
-      invariant later + left <= owed and (later + left < owed or (left == 0) == is_idle)
       decreases left
 
       @totals.executed = executed - later - left
@@ -287,12 +281,10 @@ simd fn Soup.find_room(edit self, size: Length, answer_in: Register) -> Bool {
 
   while @allocator.occupied + size > @capacity or not @allocator.has_room_for(size) {
     invariant @roster.turn_at() >= 0 and @roster.turn_holder() == (old self).roster.turn_holder()
-    invariant @world.memory.ring == ring
     decreases @roster.living().size
 
     proof if @roster.living().size == 1 {
       turn_is_among_living(@roster)
-      unfold all_held(@roster.living(), @allocator.held)
       layout.rest_is_free(@allocator.layout(), @allocator.smallest, parent.start)
     }
 
@@ -300,7 +292,6 @@ simd fn Soup.find_room(edit self, size: Length, answer_in: Register) -> Bool {
   }
 
   proof turn_is_among_living(@roster)
-  proof unfold all_held(@roster.living(), @allocator.held)
   child = @allocator.allocate(@policy, size, parent) else panic("a free block is large enough")
   spec before = @roster
   @roster.turn_holder().creature.conceive(child, answer_in)
@@ -352,7 +343,6 @@ inline fn release(block: Block, edit memory: Memory, edit allocator: Allocator) 
   claim allocator.held == (old allocator.held).with_item_at(block.start, 0)
   claim allocator.occupied == old allocator.occupied - block.size
 
-  proof layout.followed(allocator.layout(), allocator.smallest, block.start)
   memory.clear(block)
   allocator.release(block)
 }

@@ -86,9 +86,6 @@ pub proof fn describe(tree: FreeTree, gap: Gap) {
 
   basics(tree, gap)
   basics(tree, tree.previous(gap))
-  basics(tree, tree.next(gap))
-  sizes_between(tree, tree.previous(gap), gap, 1)
-  sizes_between(tree, gap, tree.next(gap), 1)
 }
 
 // The rest is private to the tree.
@@ -172,8 +169,6 @@ proof fn cells_are_in_order(a: Int, b: Int, bits: Int) {
   require 0 <= bits <= 30, 0 <= a <= b <= ring.max_size
   claim 0 <= cell_of(a, bits) <= cell_of(b, bits) <= b
   claim (cell_of(a, bits) < cell_of(b, bits)) or b < a + (1 << bits)
-
-  cases bits
 }
 
 // The index by address leads from each block in `sizes` to its node, and back.
@@ -312,25 +307,6 @@ proof fn contents_kept(before: FreeTree, after: FreeTree) {
   claim is_stacked(after.nodes, after.model.spans, before.unused, before.first_unused)
 }
 
-proof fn new_is_valid(tree: FreeTree) {
-  require tree.model == shape.no_blocks(), tree.unused.size == 0, tree.first_unused == empty
-  require tree.nodes == [Node { rank: 0 }, Node { rank: u64.max_value() }], tree.by_size is none
-  require 1 <= tree.sizes.size <= ring.max_size, tree.starts.size == tree.by_cell.size
-  require tree.starts.size == tree.sizes.size.ceil_div(1 << tree.cell_bits)
-  require every size in tree.sizes { size == 0 }
-  require every start in tree.starts { start == 0 }
-  require tree.used_cells.size == tree.by_cell.size / 64 + 2
-  require every word in tree.used_cells { word == 0 }
-  claim tree.is_valid()
-
-  prove tree.starts.size == cell_of(tree.sizes.size - 1, tree.cell_bits) + 1 by {
-    cases tree.cell_bits
-  }
-
-  cells_are_in_order(0, tree.sizes.size - 1, tree.cell_bits)
-  prove every cell in 0..1 << 31 { not is_used(tree.used_cells, cell) }
-}
-
 proof fn basics(tree: FreeTree, gap: Gap) {
   (nodes, spans) = (tree.nodes, tree.model.spans)
 
@@ -352,8 +328,6 @@ proof fn sizes_between(tree: FreeTree, floor: Int, ceiling: Int, size: Int) {
   claim if are_smaller(tree.model.spans, floor, ceiling, size) {
     tree.has_no_room(tree.above(floor), tree.below(ceiling), size)
   }
-
-  unfold is_found(tree.model.spans, tree.sizes, tree.by_cell, tree.cell_bits)
 }
 
 // All that's known of one node of a valid tree.
@@ -385,8 +359,6 @@ proof fn inspect(tree: FreeTree, gap: Gap) {
   }
 
   basics(tree, gap)
-  basics(tree, tree.previous(gap))
-  describe(tree, gap)
   shape.look_at(model, gap)
   if gap != edge { shape.below_parent(model, gap, empty) }
 }
@@ -404,7 +376,6 @@ proof fn skip(tree: FreeTree, gap: Gap, side: Int, size: Int) {
     size,
   )
 
-  inspect(tree, gap)
   shape.skip_subtree(model, gap, side, size)
   sizes_between(tree, model.floor_under(gap, side), model.ceiling_under(gap, side), size)
 }
@@ -418,15 +389,6 @@ proof fn linked_around(nodes: [Node], model: Shape, gap: Gap) {
   claim nodes[gap].parent == links.parent
   claim nodes[gap].children[lower] == links.low and nodes[gap].children[higher] == links.high
   claim nodes[links.parent].children[higher] == model.at(links.parent).high
-
-  shape.look_at(model, gap)
-  shape.look_at(model, links.parent)
-  unfold is_linked_around(nodes, model, none_moving)
-  prove every node in 1..nodes.size {
-    if has_or_edge(model.spans, node) { is_node_linked(nodes, model, gap, node) }
-  } by {
-    shape.look_at(model, node)
-  }
 }
 
 // Whether a node's rank agrees with its size.
@@ -466,12 +428,8 @@ proof fn inspect_moving(tree: FreeTree, gap: Gap, zipper: Zipper) {
 
   shape.look_at(model, gap)
   shape.look_around(model, gap)
-  shape.look_at(model, parent)
   shape.look_at(model, above)
-  if low != empty { shape.look_around(model, low) }
   if high != empty { shape.look_around(model, high) }
-  unfold holds(nodes, spans)
-  unfold is_linked_around(nodes, model, gap)
 }
 
 // Whether the nodes are as they were, but that a child has been hung under a parent.
@@ -501,12 +459,10 @@ proof fn rose(before: [Node], model: Shape, nodes: [Node], gap: Gap) {
   claim model.width(gap) < after.width(gap) <= after.width(edge) == model.width(edge)
 
   shape.rotation_keeps_tree(model, gap)
-  shape.rotation_keeps_heap(model, gap, gap)
   shape.look_at(model, gap)
   shape.look_at(model, passed)
   shape.look_at(model, model.at(passed).parent)
   shape.look_around(model, gap)
-  unfold is_linked_around(before, model, gap)
   prove every node in 1..nodes.size {
     if has_or_edge(model.spans, node) and node != gap { is_node_linked(nodes, after, gap, node) }
   } by {
@@ -535,21 +491,15 @@ proof fn sank(before: [Node], model: Shape, nodes: [Node], gap: Gap, taken: Gap)
   shape.rotation_keeps_heap(model, gap, taken)
   shape.look_at(model, taken)
   shape.look_at(model, gap)
-  shape.look_at(model, model.at(gap).parent)
   shape.look_around(model, taken)
-  unfold is_linked_around(before, model, gap)
   prove every node in 1..nodes.size {
     if has_or_edge(model.spans, node) and node != gap { is_node_linked(nodes, after, gap, node) }
-  } by {
-    shape.look_at(model, node)
   }
 }
 
 proof fn has_cell(tree: FreeTree, address: Address) {
   require tree.is_indexed(), address < tree.sizes.size
   claim address >> tree.cell_bits < tree.by_cell.size
-
-  cells_are_in_order(address, tree.sizes.size - 1, tree.cell_bits)
 }
 
 proof fn cell_is_used(tree: FreeTree, address: Address) {
@@ -571,25 +521,6 @@ proof fn cell_is_unused(tree: FreeTree, address: Address) {
     and 0 <= cell < tree.starts.size
     and not is_used(tree.used_cells, cell)
   claim tree.by_size is not some(index) or index.added.get(cell) == 0
-
-  unfold are_indexed(tree.sizes, tree.starts, tree.used_cells, bits, tree.by_size)
-  cells_are_in_order(address, tree.sizes.size - 1, bits)
-  if is_used(tree.used_cells, cell) {
-    cells_are_in_order(min(address, tree.starts[cell]), max(address, tree.starts[cell]), bits)
-  }
-}
-
-proof fn bits_from_words(used_cells: [u64], cell: Size) {
-  claim if cell / 64 + 1 < used_cells.size {
-    every k in 0..64 {
-      is_used(used_cells, cell + k)
-        == if cell % 64 + k < 64 {
-          has_bit(used_cells[cell / 64], cell % 64 + k)
-        } else {
-          has_bit(used_cells[cell / 64 + 1], cell % 64 + k - 64)
-        }
-    }
-  }
 }
 
 // The next cell that's used has the next block, since no later one shares this address's cell.
@@ -606,19 +537,10 @@ proof fn next_used_cell(tree: FreeTree, address: Address, later: u64) {
 
   claim cell < tree.by_cell.size and tree.is_first_above(tree.by_cell[cell], address)
 
-  prove first == cell_of(address, bits) + 1
-  prove has_bit(later, later.trailing_zeros())
-  prove every k in 0..64 { k >= later.trailing_zeros() or not has_bit(later, k) }
-  prove every other in first..cell { not is_used(tree.used_cells, other) } by {
-    prove not has_bit(later, other - first)
-  }
-
-  cells_are_in_order(0, address, bits)
   start = found_in_cell(tree, cell)
   if start <= address { cells_are_in_order(start, address, bits) }
   prove every at in address + 1..start { tree.sizes[at] == 0 } by {
     cells_are_in_order(address, at, bits)
-    cells_are_in_order(at, start, bits)
     cell_is_used(tree, at)
   }
 }
@@ -652,10 +574,7 @@ proof fn tightest_cell(tree: FreeTree, size: Length, found: Size?) {
   unfold are_indexed(tree.sizes, tree.starts, tree.used_cells, tree.cell_bits, tree.by_size)
   if found is some(cell) {
     start = found_in_cell(tree, cell)
-    inspect(tree, tree.by_cell[cell])
-    prove every at in 0..start { cell_of(at, tree.cell_bits) <= cell } by {
-      cells_are_in_order(at, start, tree.cell_bits)
-    }
+    prove every at in 0..start { cell_of(at, tree.cell_bits) <= cell }
   }
 }
 
@@ -668,10 +587,6 @@ proof fn room_to_insert(tree: FreeTree, address: Address, next: Gap) {
   claim tree.nodes.size == spans.size == tree.model.links.size and next < spans.size
   claim 2 <= gap < spans.size and not has(spans, gap) and tree.unused.size > 0
   claim start_of(spans, tree.previous(next)) < address
-
-  inspect(tree, next)
-  inspect(tree, tree.previous(next))
-  unfold is_stacked(tree.nodes, spans, tree.unused, gap)
 }
 
 proof fn leaf_is_found(before: FreeTree, gap: Gap, block: Block, sizes: [Size], by_cell: [Gap]) {
@@ -686,9 +601,6 @@ proof fn leaf_is_found(before: FreeTree, gap: Gap, block: Block, sizes: [Size], 
   require every at in 0..sizes.size { before.sizes[at] == 0 or cell_of(at, bits) != cell }
 
   claim is_found(spans, sizes, by_cell, bits)
-
-  unfold is_found(before.model.spans, before.sizes, before.by_cell, bits)
-  unfold is_found(spans, sizes, by_cell, bits)
 }
 
 proof fn leaf_is_unlinked(
@@ -706,8 +618,6 @@ proof fn leaf_is_unlinked(
   claim is_linked_around(nodes, model.with_leaf(gap, span, parent, side), gap)
   claim model.with_leaf(gap, span, parent, side).side_of(gap) == side
 
-  shape.look_at(model, parent)
-  unfold is_linked_around(before, model, none_moving)
   prove every node in 1..nodes.size {
     if has_or_edge(model.spans, node) {
       is_node_linked(nodes, model.with_leaf(gap, span, parent, side), gap, node)
@@ -715,21 +625,4 @@ proof fn leaf_is_unlinked(
   } by {
     shape.look_at(model, node)
   }
-}
-
-proof fn passes_none(tree: FreeTree, gap: Gap, block: Block) {
-  spans = tree.model.spans
-
-  require tree.may_replace(gap, block)
-
-  claim every other in 2..spans.size {
-    other == gap
-      or not has(spans, other)
-      or not (min(block.start, spans[gap].start)
-        <= spans[other].start
-        <= max(block.start, spans[gap].start))
-  }
-
-  inspect(tree, gap)
-  unfold is_found(spans, tree.sizes, tree.by_cell, tree.cell_bits)
 }
