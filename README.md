@@ -87,16 +87,31 @@ a time. It knows a loop of up to eight bytes that writes, steps both addresses a
 (src/copy_loop.stet). Other code takes longer, and the history is the same either way.
 
 ## What's proved, checked and tested
-- **Proved:** a write that's run by itself changes no byte outside the block that the creature holds
-  as its unborn child, and running never moves or resizes a creature's body or child. Steps and
-  distances round the circle are exact. The compiler also ensures that a run can't use the clock, the
-  system's random numbers or any other outside input.
-- **Checked ten times in every run:** no two blocks overlap, and free and occupied blocks add up to
-  the whole soup. The run stops if not. It's proved that a list of blocks which passes this check has
-  both properties. Gathering that list, and what happens between checks, is only tested.
-- **Only tested:** the processor as a whole, with its copy loops, writes only to the child, always
-  stops, and runs no more instructions than it was given. A copy loop does the same in large steps as
-  an instruction at a time. Each placement matches a plain scan, in every memory of up to 7 bytes and
-  in long random runs. Whole soups, including those of damaged and random genomes, match a plain
-  version byte for byte and don't crash. The same seed and policy give the same history. The reports
-  add up. Taking turns, births and wiping the dead are only tested too.
+These are proved for every soup, ancestor and seed:
+
+- **No two blocks overlap, and free and occupied space add up to the whole soup,** after every
+  placement, birth and death. Each living creature's body and unborn child is an occupied block of
+  its own, and those make up all the occupied space. The soup is never empty or over 80% full.
+- **Each placement is the one that a plain scan would choose,** of every position in every free
+  block, and the allocator refuses only if nothing fits (src/layout.stet has the scan). This covers
+  the tree and both its indexes. That the soup passes it the right policy and parent is only tested.
+- **A turn does just what the table of instructions says,** run one at a time, even where a copy loop
+  takes large steps (src/plain_processor.stet has the table). Both are given the same mutations.
+  Drawing those is only tested, and it isn't proved that a copy loop does take large steps.
+- **A creature changes no byte outside its own unborn child.** It always gets somewhere, and never
+  runs past its turn. Neither a turn nor a death changes a living creature's body.
+- **No genome can stall a run,** which always ends. Nor can it crash the allocator, or the processor,
+  short of 2^63 borrowed instructions or 2^32 different copy loops. That the code around those two
+  doesn't crash is only tested. It takes turns, gives birth, prefetches and keeps the totals.
+
+The compiler also ensures that a run can't use the clock, the system's random numbers or any other
+outside input, so the same seed and policy give the same history.
+
+**Checked ten times in every run:** the blocks that a census lists tile the soup. The run stops if
+not. The check itself is proved, and gathering the list is only tested.
+
+**Only tested:** who runs next and for how long, when the oldest dies, that the dead are wiped, the
+lineages, the history's hash, that pausing for a census changes nothing, and the censuses and reports.
+Whole soups match a plain version byte for byte. Those are the default run above, 12 million
+instructions in a soup of 270,001 bytes, where the tree is scouted, and small soups of damaged and
+random genomes. A soup of 1,048,576 bytes is only compared with hashes from an earlier version.
