@@ -66,6 +66,25 @@ test "the summary has each number in its row" {
   ]
 }
 
+test mean {
+  1, 3    => "0.3"
+  2, 3    => "0.7"
+  28, 1   => "28.0"
+
+  // A half goes up, whether or not a float can hold it.
+  1, 4    => "0.3"
+  19, 20  => "1.0"
+  21, 20  => "1.1"
+  319, 20 => "16.0"
+}
+
+test "the mean distance is rounded to the nearest byte" {
+  (total, shown) = each((9, "0"), (10, "1"), (19, "1"), (585_719, "29,286"))
+  var census = copy sample_run().last()
+  census.totals = Totals { placements: 20, placement_distance: total }
+  expect mean_distance(census) == shown
+}
+
 test "the timeline gives the borrowing in each period" {
   lines = squeezed(timeline([sample_run()]))
   expect lines.size == 12 and lines[2] == "1,000 12.5 2 1%" and lines[11] == "10,000 12.5 2 19%"
