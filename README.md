@@ -19,7 +19,7 @@ a few rows:
     Mean genome size                     16.0              12.3              11.6
     Lineages founded                    2,269             2,278             2,278
     Lineages surviving                      2                 6                18
-    Mean bytes from parent              1,912            29,285            32,047
+    Mean bytes from parent              1,912            29,286            32,047
     Borrowed instructions                 40%               39%               50%
     History                  d166c6502d827765  52304dfc02d4c687  9958f8a6ce43cbd8
 

@@ -168,8 +168,8 @@ fn kin_by_chance(census: Census) -> Text {
 
 fn mean_distance(census: Census) -> Text {
   totals = census.totals
-  if totals.placements == 0 { return "-" }
-  Int(totals.placement_distance / totals.placements).with_commas()
+  bytes = totals.placement_distance.div_round(totals.placements, :half_up) else return "-"
+  Int(bytes).with_commas()
 }
 
 // Lines up a table whose first column is words, and whose others are numbers.
@@ -177,8 +177,13 @@ fn columns(rows: [List<Text>]) -> Text {
   unicode.format_table(rows, [Align.left] + List.filled(rows[0].size - 1, Align.right))
 }
 
-fn mean(total: Int, count: Int) -> Text { (F64(total) / F64(count)).to_fixed(1) }
+type Tenths = Decimal(1)
+
+fn mean(total: Int, count: Int) -> Text {
+  tenths = Tenths.from_ratio(total, count, :half_up) else panic("a mean is of one creature or more")
+  tenths.text()
+}
 
 fn percent(part: Int, whole: Int) -> Text {
-  if whole == 0 { "-" } else { "{(100.0 * F64(part) / F64(whole)).to_fixed(0)}%" }
+  if part.mul_div(100, whole, :half_up) is some(hundredths) { "{hundredths}%" } else { "-" }
 }

@@ -57,7 +57,7 @@ test "the summary has each number in its row" {
     "if they were shuffled 62%",
     "Births 1,299",
     "Deaths 1,100",
-    "Mean bytes from parent 12",
+    "Mean bytes from parent 13",
     "Borrowed instructions 10%",
     "Occupied bytes 3,000",
     "Free bytes 1,001",
