@@ -100,9 +100,10 @@ These are proved for every soup, ancestor and seed:
   Drawing those is only tested, and it isn't proved that a copy loop does take large steps.
 - **A creature changes no byte outside its own unborn child.** It always gets somewhere, and never
   runs past its turn. Neither a turn nor a death changes a living creature's body.
-- **No genome can stall a run,** which always ends. Nor can it crash the allocator, or the processor,
-  short of 2^63 borrowed instructions or 2^32 different copy loops. That the code around those two
-  doesn't crash is only tested. It takes turns, gives birth, prefetches and keeps the totals.
+- **No genome can stall the soup,** which always runs just the instructions that were asked for. Nor
+  can one crash it, short of 2^63 borrowed instructions or 2^32 different copy loops. It's only
+  tested that the scouts, which prefetch the tree in a soup of over 200,000 bytes, don't crash, and
+  that censuses and reports neither crash nor hang.
 
 The compiler also ensures that a run can't use the clock, the system's random numbers or any other
 outside input, so the same seed and policy give the same history.

@@ -1,5 +1,6 @@
 // The living creatures, oldest first, and whose turn it is.
 import ./creature { Creature }
+import ./ring
 
 // A lineage is known by its founder's birth number, which is 0 for the ancestor. Founders are all
 // alive at once, so there are fewer of them than the soup has bytes.
@@ -15,7 +16,7 @@ pub type Roster {
   spare: Slot = 1,
 }
   claim @oldest < @slots.size and @turn < @slots.size
-  claim @round_end < @slots.size and @spare < @slots.size
+  claim @round_end < @slots.size and @spare < @slots.size <= 2 * ring.max_size
 
 type Slot = u32
 
@@ -130,7 +131,7 @@ pub inline fn Roster.remove_oldest(edit self) -> Bool {
 }
 
 pub inline fn Roster.add(edit self, newborn: Resident) {
-  proved require @is_in_order() and @turn_at() >= 0
+  proved require @is_in_order() and @turn_at() >= 0 and @living().size <= ring.max_size
   claim @is_in_order() and @living() == (old self).living() + [newborn]
   claim @turn_at() == (old self).turn_at()
 
@@ -142,7 +143,7 @@ pub inline fn Roster.add(edit self, newborn: Resident) {
 // Opens new slots before the oldest. Every slot is used as the ring turns, so doubling their number
 // would cost real memory.
 fn Roster.grow(edit self) {
-  proved require @spare == @oldest
+  proved require @spare == @oldest and @slots.size <= ring.max_size + 1
   claim @slots.size > old @slots.size + 1 and @spare == old @spare
   claim @oldest - old @oldest == @slots.size - old @slots.size
   claim @place_of(@turn) == (old self).place_of(old @turn)

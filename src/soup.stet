@@ -1,8 +1,9 @@
 // One run: creatures take turns, are given room for their children, and die as memory fills.
 import ./allocator { Allocator, Policy }
+import ./copy_loop { CopyLoops }
 import ./creature { Creature, Request, World }
 import ./fingerprint
-import ./free_tree { Scouts }
+import ./free_tree { FreeTree, Scouts }
 import ./instruction { Register }
 import ./layout
 import ./memory { Memory }
@@ -30,7 +31,7 @@ pub data Settings { size: Length, ancestor: List<u8>, seed: u64, mutation: Size,
 
 // What has happened since the run began.
 pub data Totals {
-  executed: Int = 0,
+  executed: Size = 0,
   borrowed: Int = 0,  // instructions outside the body of the creature that ran them
   births: Int = 0,
   deaths: Int = 0,
@@ -64,12 +65,29 @@ pub type Soup {
   claim @roster.living().size >= 1 and 5 * @allocator.occupied <= 4 * @allocator.ring.size
   claim @capacity == capacity(@allocator.ring.size)
 
+  // The allocator can place the smallest child that anyone may ask for.
+  claim @allocator.smallest <= creature.smallest_genome
+
+  // Everyone who was born and hasn't died is alive, and no count outruns the instructions.
+  claim 0 <= @totals.deaths and @roster.living().size == 1 + @totals.births - @totals.deaths
+  claim 0 <= @totals.placements and @totals.requests() <= @totals.executed
+  claim 1 <= @totals.founders <= 1 + @totals.births
+  claim 0 <= @totals.placement_distance <= @totals.placements * ring.max_size
+  claim every resident in @roster.living() { resident.generation <= @totals.births }
+
+// Each of these took an instruction.
+spec fn Totals.requests(self) -> Int { @births + @placements }
+
 spec fn all_suit(living: [Resident], world: World) -> Bool {
   every resident in living { resident.creature.suits(world) }
 }
 
 spec fn bytes_of(creature: Creature) -> Int {
   creature.body().size + (creature.child()?.size else 0)
+}
+
+proof fn each_has_a_byte(living: [Resident]) {
+  claim living.size <= living.sum(resident => bytes_of(resident.creature))
 }
 
 spec fn is_held(creature: Creature, held: [Size]) -> Bool {
@@ -150,6 +168,8 @@ spec fn Soup.keeps_bodies(self, before: Memory) -> Bool {
 
 // Returns a blank soup with the ancestor at address 0.
 pub fn Soup.new(settings: Settings, policy: Policy) -> Soup {
+  claim never panics
+
   ring = Ring { size: settings.size }
   body = Block { start: 0, size: settings.ancestor.size }
   var memory = Memory(ring)
@@ -178,6 +198,15 @@ pub simd fn Soup.run_until(edit self, executed: Size) uses nothing {
   claim terminates
   claim @totals.executed == max(executed, old @totals.executed)
 
+  // Nor can one crash it. Scouting is left out, since it may read dead creatures and unused nodes,
+  // which no claim describes. The allocator's claims cover its other calls of `cells_from`.
+  claim never panics except [
+    World.count_borrowed,
+    CopyLoops.learn,
+    FreeTree.scout,
+    FreeTree.cells_from,
+  ]
+
   if executed <= @totals.executed { return }
 
   // The instructions to be run are split between those `left` in this turn and those for `later`.
@@ -187,10 +216,12 @@ pub simd fn Soup.run_until(edit self, executed: Size) uses nothing {
   later -= left
   loop {
     invariant 0 <= left <= turn_length and 0 <= later and (left == 0 or @roster.turn_at() >= 0)
+    invariant @totals.requests() <= executed - later - left
     decreases (later + left, Int(left == 0))
 
     while @run_turn(edit left) is some(request) {
       invariant 0 <= left <= turn_length and 0 <= later and (left == 0 or @roster.turn_at() >= 0)
+      invariant @totals.requests() <= executed - later - left
       decreases left
 
       @totals.executed = executed - later - left
@@ -273,7 +304,9 @@ inline fn Soup.prepare_death(edit self) {
 simd fn Soup.find_room(edit self, size: Length, answer_in: Register) -> Bool {
   proved require @roster.turn_at() >= 0
   proved require @roster.turn_holder().creature.may_make(:room(size, answer_in))
-  claim result == (@roster.turn_at() >= 0)
+  proved require @totals.requests() < @totals.executed
+  claim result == (@roster.turn_at() >= 0) and @totals.requests() <= (old @totals).requests() + 1
+  claim never panics except [FreeTree.scout, FreeTree.cells_from]
 
   ring = @world.memory.ring
   parent = @roster.turn_holder().creature.body()
@@ -312,10 +345,12 @@ inline fn Soup.bury_oldest(edit self) -> Bool {
   claim result == (@roster.turn_at() < 0) and @world.memory.ring == old @world.memory.ring
   claim @roster.turn_holder() == (old self).roster.turn_holder()
   claim @roster.living() == (old self).roster.living()[1..] and @keeps_bodies(old @world.memory)
+  claim never panics except [FreeTree.scout, FreeTree.cells_from]
 
   if @world.memory.ring.size > largest_cached { @prepare_death() }
   proof turn_is_among_living(@roster)
   proof unfold all_held(@roster.living(), @allocator.held)
+  proof each_has_a_byte(@roster.living()[1..])
   dead = copy @roster.oldest_resident().creature
   release(dead.body(), edit @world.memory, edit @allocator)
   if dead.child() is some(child) { release(child, edit @world.memory, edit @allocator) }
@@ -339,18 +374,25 @@ inline fn Soup.bury_oldest(edit self) -> Bool {
 // Dead code is wiped, so a creature that borrows code needs a living neighbour.
 inline fn release(block: Block, edit memory: Memory, edit allocator: Allocator) {
   proved require allocator.holds(block) and allocator.ring == memory.ring
+  proved require block.size < allocator.occupied
   claim memory.differs_only_in(block, old memory)
   claim allocator.held == (old allocator.held).with_item_at(block.start, 0)
   claim allocator.occupied == old allocator.occupied - block.size
+  claim never panics
 
+  proof layout.followed(allocator.layout(), allocator.smallest, block.start)
   memory.clear(block)
   allocator.release(block)
 }
 
 fn Soup.give_birth(edit self) {
   proved require @roster.turn_at() >= 0 and @roster.turn_holder().creature.may_make(:birth)
-  claim @roster.turn_at() >= 0
+  proved require @totals.requests() < @totals.executed
+  claim @roster.turn_at() >= 0 and @totals.requests() == (old @totals).requests() + 1
+  claim never panics
 
+  proof each_has_a_byte(@roster.living())
+  proof turn_is_among_living(@roster)
   spec before = @roster
   edit parent = @roster.turn_holder()
   body = parent.creature.deliver()
