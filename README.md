@@ -94,7 +94,8 @@ These are proved for every soup, ancestor and seed:
   its own, and those make up all the occupied space. The soup is never empty or over 80% full.
 - **Each placement is the one that a plain scan would choose,** of every position in every free
   block, and the allocator refuses only if nothing fits (src/layout.stet has the scan). This covers
-  the tree and both its indexes. That the soup passes it the right policy and parent is only tested.
+  the tree and both its indexes. The soup uses the policy that it was made with, and measures from
+  the creature that asked. That creature gets the block or dies waiting, unless it could never fit.
 - **A turn does just what the table of instructions says,** run one at a time, even where a copy loop
   takes large steps (src/plain_processor.stet has the table). Both are given the same mutations.
   Drawing those is only tested, and it isn't proved that a copy loop does take large steps.

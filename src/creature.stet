@@ -148,6 +148,24 @@ pub inline fn Creature.conceive(edit self, child: Block, answer_in: Register) {
   @processor.registers[answer_in] = @child_start
 }
 
+// Whether nothing has changed but that it has a child to write in full, and knows where that is.
+pub spec fn Creature.has_conceived(
+  self,
+  before: Creature,
+  child: Block,
+  answer_in: Register,
+) -> Bool {
+  @child() == child
+    and @writes_owed == child.size
+    and @body() == before.body()
+    and @copying == before.copying
+    and @processor.next == before.processor.next
+    and @processor.resume_at == before.processor.resume_at
+    and every register in 0..4 {
+      @get(register) == if register == answer_in { child.start } else { before.get(register) }
+    }
+}
+
 // Answers a request for a birth, and returns the child's block.
 pub inline fn Creature.deliver(edit self) -> Block {
   child = @child() else panic("only a creature with a child asks for a birth")

@@ -168,6 +168,8 @@ spec fn Soup.keeps_bodies(self, before: Memory) -> Bool {
 
 // Returns a blank soup with the ancestor at address 0.
 pub fn Soup.new(settings: Settings, policy: Policy) -> Soup {
+  claim result.policy == policy and result.world.reach == settings.reach
+  claim result.world.memory.ring.size == settings.size
   claim never panics
 
   ring = Ring { size: settings.size }
@@ -197,6 +199,7 @@ pub simd fn Soup.run_until(edit self, executed: Size) uses nothing {
   // No genome can stall it.
   claim terminates
   claim @totals.executed == max(executed, old @totals.executed)
+  claim @policy == old @policy
 
   // Nor can one crash it. Scouting is left out, since it may read dead creatures and unused nodes,
   // which no claim describes. The allocator's claims cover its other calls of `cells_from`.
@@ -302,9 +305,26 @@ inline fn Soup.prepare_death(edit self) {
 // oldest die until there's room, and that may include the one that asked. The last creature never
 // dies, as it has room for any child it's allowed.
 simd fn Soup.find_room(edit self, size: Length, answer_in: Register) -> Bool {
+  spec asker = (old self).roster.turn_holder().creature
   proved require @roster.turn_at() >= 0
   proved require @roster.turn_holder().creature.may_make(:room(size, answer_in))
   proved require @totals.requests() < @totals.executed
+
+  // The child is placed by the soup's policy, for the creature that asked.
+  claim before Allocator.allocate(_, policy, _, near) {
+    policy == old @policy and near == asker.body()
+  }
+
+  // Only a child that could never fit is refused. Otherwise the asker gets it, or dies waiting.
+  claim if 5 * (asker.body().size + size) > 4 * @allocator.ring.size {
+    identical(self, old self)
+  } else if result {
+    last Allocator.allocate returned placed
+      and placed is some(child)
+      and child.size == size
+      and @roster.turn_holder().creature.has_conceived(asker, child, answer_in)
+  }
+
   claim result == (@roster.turn_at() >= 0) and @totals.requests() <= (old @totals).requests() + 1
   claim never panics except [FreeTree.scout, FreeTree.cells_from]
 
