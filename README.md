@@ -101,6 +101,8 @@ These are proved for every soup, ancestor and seed:
   Drawing those is only tested, and it isn't proved that a copy loop does take large steps.
 - **A creature changes no byte outside its own unborn child.** It always gets somewhere, and never
   runs past its turn. Neither a turn nor a death changes a living creature's body.
+- **A request kills nobody while there's room for it.** A death takes the oldest, and wipes its body
+  and unborn child.
 - **No genome can stall the soup,** which always runs just the instructions that were asked for. Nor
   can one crash it, short of 2^63 borrowed instructions or 2^32 different copy loops. It's only
   tested that the scouts, which prefetch the tree in a soup of over 200,000 bytes, don't crash, and
@@ -112,8 +114,8 @@ outside input, so the same seed and policy give the same history.
 **Checked ten times in every run:** the blocks that a census lists tile the soup. The run stops if
 not. The check itself is proved, and gathering the list is only tested.
 
-**Only tested:** who runs next and for how long, when the oldest dies, that the dead are wiped, the
-lineages, the history's hash, that pausing for a census changes nothing, and the censuses and reports.
+**Only tested:** who runs next and for how long, the lineages, the history's hash, that pausing for a
+census changes nothing, and the censuses and reports.
 Whole soups match a plain version byte for byte. Those are the default run above, 12 million
 instructions in a soup of 270,001 bytes, where the tree is scouted, and small soups of damaged and
 random genomes. A soup of 1,048,576 bytes is only compared with hashes from an earlier version.

@@ -166,6 +166,12 @@ spec fn Soup.keeps_bodies(self, before: Memory) -> Bool {
   }
 }
 
+spec fn Soup.has_wiped(self, dead: Creature) -> Bool {
+  every at, byte in @world.memory.bytes {
+    if @is_in(dead.body(), at) or @is_in(dead.child(), at) { byte == 0 }
+  }
+}
+
 // Returns a blank soup with the ancestor at address 0.
 pub fn Soup.new(settings: Settings, policy: Policy) -> Soup {
   claim result.policy == policy and result.world.reach == settings.reach
@@ -325,6 +331,14 @@ simd fn Soup.find_room(edit self, size: Length, answer_in: Register) -> Bool {
       and @roster.turn_holder().creature.has_conceived(asker, child, answer_in)
   }
 
+  // Nobody dies while there's room, and no survivor's body changes.
+  claim before Soup.bury_oldest(crowded) {
+    5 * (crowded.allocator.occupied + size) > 4 * crowded.allocator.ring.size
+      or not crowded.allocator.layout().free.any(free => free >= size)
+  }
+
+  claim @keeps_bodies(old @world.memory)
+
   claim result == (@roster.turn_at() >= 0) and @totals.requests() <= (old @totals).requests() + 1
   claim never panics except [FreeTree.scout, FreeTree.cells_from]
 
@@ -334,6 +348,7 @@ simd fn Soup.find_room(edit self, size: Length, answer_in: Register) -> Bool {
 
   while @allocator.occupied + size > @capacity or not @allocator.has_room_for(size) {
     invariant @roster.turn_at() >= 0 and @roster.turn_holder() == (old self).roster.turn_holder()
+    invariant @keeps_bodies(old @world.memory)
     decreases @roster.living().size
 
     proof if @roster.living().size == 1 {
@@ -365,6 +380,7 @@ inline fn Soup.bury_oldest(edit self) -> Bool {
   claim result == (@roster.turn_at() < 0) and @world.memory.ring == old @world.memory.ring
   claim @roster.turn_holder() == (old self).roster.turn_holder()
   claim @roster.living() == (old self).roster.living()[1..] and @keeps_bodies(old @world.memory)
+  claim @has_wiped((old self).roster.living()[0].creature)
   claim never panics except [FreeTree.scout, FreeTree.cells_from]
 
   if @world.memory.ring.size > largest_cached { @prepare_death() }
@@ -396,6 +412,7 @@ inline fn release(block: Block, edit memory: Memory, edit allocator: Allocator) 
   proved require allocator.holds(block) and allocator.ring == memory.ring
   proved require block.size < allocator.occupied
   claim memory.differs_only_in(block, old memory)
+  claim every at, byte in memory.bytes { not memory.ring.covers(block, at) or byte == 0 }
   claim allocator.held == (old allocator.held).with_item_at(block.start, 0)
   claim allocator.occupied == old allocator.occupied - block.size
   claim never panics
