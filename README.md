@@ -100,9 +100,11 @@ These are proved for every soup, ancestor and seed:
   takes large steps (src/plain_processor.stet has the table). Both are given the same mutations.
   Drawing those is only tested, and it isn't proved that a copy loop does take large steps.
 - **A creature changes no byte outside its own unborn child.** It always gets somewhere, and never
-  runs past its turn. Neither a turn nor a death changes a living creature's body.
+  runs past its turn. No turn, placement, birth or death changes a living creature's body.
 - **A request kills nobody while there's room for it.** A death takes the oldest, and wipes its body
   and unborn child.
+- **A child is born into its parent's lineage,** or before the first death, into one that has its own
+  birth number.
 - **No genome can stall the soup,** which always runs just the instructions that were asked for. Nor
   can one crash it, short of 2^63 borrowed instructions or 2^32 different copy loops. It's only
   tested that the scouts, which prefetch the tree in a soup of over 200,000 bytes, don't crash, and

@@ -423,8 +423,18 @@ inline fn release(block: Block, edit memory: Memory, edit allocator: Allocator) 
 }
 
 fn Soup.give_birth(edit self) {
+  spec bearer = (old self).roster.turn_holder()
   proved require @roster.turn_at() >= 0 and @roster.turn_holder().creature.may_make(:birth)
   proved require @totals.requests() < @totals.executed
+
+  // The child becomes the youngest. It founds a lineage if nobody has died, and else inherits one.
+  claim @roster.living().last() is some(newborn)
+    and newborn.creature.body() == bearer.creature.child()
+    and newborn.generation == bearer.generation + 1
+    and newborn.lineage == if @totals.deaths == 0 { @totals.births } else { Int(bearer.lineage) }
+  claim @totals.births == old @totals.births + 1 and @totals.deaths == old @totals.deaths
+  claim @world.memory == old @world.memory
+
   claim @roster.turn_at() >= 0 and @totals.requests() == (old @totals).requests() + 1
   claim never panics
 
