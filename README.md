@@ -105,6 +105,7 @@ These are proved for every soup, ancestor and seed:
   and unborn child.
 - **A child is born into its parent's lineage,** or before the first death, into one that has its own
   birth number.
+- **The turn passes from oldest to youngest,** and a newborn waits for the next round.
 - **No genome can stall the soup,** which always runs just the instructions that were asked for. Nor
   can one crash it, short of 2^63 borrowed instructions or 2^32 different copy loops. It's only
   tested that the scouts, which prefetch the tree in a soup of over 200,000 bytes, don't crash, and
@@ -116,8 +117,9 @@ outside input, so the same seed and policy give the same history.
 **Checked ten times in every run:** the blocks that a census lists tile the soup. The run stops if
 not. The check itself is proved, and gathering the list is only tested.
 
-**Only tested:** who runs next and for how long, the lineages, the history's hash, that pausing for a
-census changes nothing, and the censuses and reports.
+**Only tested:** that the main loop gives each creature its 24 instructions and passes on each request
+as it was made, that a creature keeps its lineage for life, the totals and the history's hash, that
+pausing for a census changes nothing, and the options, censuses and reports.
 Whole soups match a plain version byte for byte. Those are the default run above, 12 million
 instructions in a soup of 270,001 bytes, where the tree is scouted, and small soups of damaged and
 random genomes. A soup of 1,048,576 bytes is only compared with hashes from an earlier version.

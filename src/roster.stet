@@ -42,8 +42,11 @@ pub spec fn Roster.turn_at(self) -> Int {
   if @place_of(@turn) == @slots.size - 1 { -1 } else { @place_of(@turn) }
 }
 
+// How many of the living were alive when this round began.
+pub spec fn Roster.round_size(self) -> Int { @place_of(@round_end) }
+
 pub spec fn Roster.is_in_order(self) -> Bool {
-  @oldest != @spare and @turn_at() < @place_of(@round_end) <= @place_of(@spare)
+  @oldest != @spare and @turn_at() < @round_size() <= @place_of(@spare)
 }
 
 pub proof fn turn_is_among_living(roster: Roster) {
@@ -72,6 +75,7 @@ pub proof fn turn_holder_changed(before: Roster, after: Roster) {
 // Returns a roster of one, whose turn it is.
 pub fn Roster.new(first: Resident) -> Roster {
   claim result.is_in_order() and result.living() == [first] and result.turn_at() == 0
+  claim result.round_size() == 1
 
   Roster { slots: [first, first] }
 }
@@ -114,6 +118,13 @@ pub inline fn Roster.pass_turn(edit self) {
   proved require @is_in_order()
   claim @is_in_order() and @living() == (old self).living() and @turn_at() >= 0
 
+  // The turn goes to the next oldest in the round, or else all the living begin a new one.
+  claim if (old self).turn_at() + 1 < (old self).round_size() {
+    @turn_at() == (old self).turn_at() + 1 and @round_size() == (old self).round_size()
+  } else {
+    @turn_at() == 0 and @round_size() == @living().size
+  }
+
   @turn = @after(@turn)
   if @turn == @round_end { (@turn, @round_end) = (@oldest, @spare) }
 }
@@ -123,7 +134,7 @@ pub inline fn Roster.remove_oldest(edit self) -> Bool {
   proved require @is_in_order() and @turn_at() >= 0 and @living().size > 1
   claim @is_in_order() and @living() == (old self).living()[1..]
   claim @turn_at() == (old self).turn_at() - 1 and @turn_holder() == (old self).turn_holder()
-  claim result == (@turn_at() == -1)
+  claim result == (@turn_at() == -1) and @round_size() == (old self).round_size() - 1
 
   had_turn = @oldest == @turn
   @oldest = @after(@oldest)
@@ -133,7 +144,7 @@ pub inline fn Roster.remove_oldest(edit self) -> Bool {
 pub inline fn Roster.add(edit self, newborn: Resident) {
   proved require @is_in_order() and @turn_at() >= 0 and @living().size <= ring.max_size
   claim @is_in_order() and @living() == (old self).living() + [newborn]
-  claim @turn_at() == (old self).turn_at()
+  claim @turn_at() == (old self).turn_at() and @round_size() == (old self).round_size()
 
   @slots[@spare] = newborn
   @spare = @after(@spare)
