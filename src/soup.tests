@@ -45,6 +45,12 @@ test "a creature with no copy loop breeds only beside one that has it" {
   expect soup.genomes() == [parasite, parasite] and soup.totals.borrowed > 50
 }
 
+// The history is the same without them, so only the speed would show that they'd been lost.
+test "the ancestor copies in large steps" {
+  soup = ran(seeded(ancestor.genome, 1000), :nearest, turn_length)
+  expect soup.roster.turn_holder().creature.copies_for(turn_length)
+}
+
 test "a child that could never fit is refused, and nobody dies for it" {
   policy = each(Policy.all)
   expect ran(seeded(ancestor.genome, 69), policy, 2000).totals.placements == 0

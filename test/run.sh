@@ -23,3 +23,8 @@ code=0
 "$PROGRAM" --ancestor xy 2> err || code=$?
 test "$code" = 2
 grep -q -- --ancestor err
+
+code=0
+"$PROGRAM" --instructions 0 >&- 2> err || code=$?
+test "$code" = 1
+grep -q 'output was lost' err
