@@ -417,7 +417,6 @@ inline fn release(block: Block, edit memory: Memory, edit allocator: Allocator) 
   claim allocator.occupied == old allocator.occupied - block.size
   claim never panics
 
-  proof layout.followed(allocator.layout(), allocator.smallest, block.start)
   memory.clear(block)
   allocator.release(block)
 }
