@@ -8,6 +8,10 @@
   prints genomes, so that a survivor of one run can seed the next.
 - **What is a lineage, when all descend from one ancestor?** Each creature that's alive when the
   soup first fills founds one, and a child belongs to the lineage of the creature that bore it.
+  Founders then differ between policies, so the report compares how many lineages survive, and not
+  which. Defining a lineage by its genome would let one be followed across policies.
+- **Must a run take only seconds whatever its options?** `--reach` has no limit, and a long one can
+  make a run take many minutes. A limit would prevent that, and rule out soups with unlimited sight.
 
 ## Rules that must always hold
 1. No two blocks overlap, whether they're free, a creature's body or an unborn child.
@@ -25,4 +29,7 @@
 - A child belongs to its parent's lineage even if it was copied from a neighbour.
 - `resume` before any `call` goes to the creature's own start. Only the latest call is remembered.
 - Policies are reported in a fixed order, and once each, however `--policy` lists them.
-- A bad option exits with 2, and lost output with 1.
+- In a run that ends before anyone has died, every creature is reported as a lineage of its own.
+- The report's means and percentages are rounded to their last digit, and a half goes up.
+- A bad option exits with 2. A report or a listing that can't be written exits with 1, and `--help`
+  with 101. A closed pipe ends the command quietly with 141.

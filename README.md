@@ -27,8 +27,9 @@ A timeline and a chart of genome sizes follow, and then each policy's largest li
 genomes and a map of who held the memory over time. You can pass any genome back as `--ancestor`.
 
 The 28-byte ancestor usually gives way to lean hosts of about 18 bytes, and to 10-byte parasites that
-call a neighbour's copy loop. One seed is an anecdote, so try several. Over seeds 1 to 20, a mean of
-6.8 lineages survived under nearest, 5.7 under lowest and 10.7 under tightest.
+call a neighbour's copy loop. One seed is an anecdote, so try several. Over seeds 1 to 200, a mean of
+7.8 lineages survived under nearest, 6.8 under lowest and 12.5 under tightest, with standard
+deviations of 5.2, 3.6 and 6.7.
 
 - Each creature that's alive when the soup first fills founds a **lineage**, and later children
   inherit their parent's. Founders differ between policies, so compare lineages within one run.
@@ -85,6 +86,9 @@ over seeds 1 to 3 on a shared 2.5 GHz Xeon, which at quiet times is nearly twice
 Creatures spend most of their time in short copy loops, and the processor runs those several laps at
 a time. It knows a loop of up to eight bytes that writes, steps both addresses and counts down
 (src/copy_loop.stet). Other code takes longer, and the history is the same either way.
+
+A search that finds no mark reads every byte within `--reach`. So with a reach as long as the default
+soup, a genome that does little else takes over ten seconds for each million instructions.
 
 ## What's proved, checked and tested
 These are proved for every soup, ancestor and seed:
