@@ -110,7 +110,7 @@ These are proved for every soup, ancestor and seed:
 - **A child is born into its parent's lineage,** or before the first death, into one that has its own
   birth number.
 - **The turn passes from oldest to youngest,** and a newborn waits for the next round.
-- **No genome can stall the soup,** which always runs just the instructions that were asked for. Nor
+- **No genome can stall the soup,** which always reaches its next census, however slowly. Nor
   can one crash it, short of 2^63 borrowed instructions or 2^32 different copy loops. It's only
   tested that the scouts, which prefetch the tree in a soup of over 200,000 bytes, don't crash, and
   that censuses and reports neither crash nor hang.
