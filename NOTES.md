@@ -1,17 +1,7 @@
 # Notes
 
 ## Open questions about the spec
-- **Which address is lowest in a circle?** A free block may run past the last address and on from 0.
-  It counts as one block, and `lowest` takes the lowest address at which the child fits, which may
-  be address 0 in the middle of that block.
-- **How is the creature "given as bytes"?** As hex on the command line, which is how the report
-  prints genomes, so that a survivor of one run can seed the next.
-- **What is a lineage, when all descend from one ancestor?** Each creature that's alive when the
-  soup first fills founds one, and a child belongs to the lineage of the creature that bore it.
-  Founders then differ between policies, so the report compares how many lineages survive, and not
-  which. Defining a lineage by its genome would let one be followed across policies.
-- **Must a run take only seconds whatever its options?** `--reach` has no limit, and a long one can
-  make a run take many minutes. A limit would prevent that, and rule out soups with unlimited sight.
+None.
 
 ## Rules that must always hold
 1. No two blocks overlap, whether they're free, a creature's body or an unborn child.
@@ -20,8 +10,18 @@
 4. The same seed and policy give the same history.
 5. A creature may read and run its neighbours' code, but writes only to its own unborn child.
 6. No genome, however mangled, can crash or stall a run.
+7. Every run in a study is just the run that its seed and policy give alone, whatever the other
+   seeds and the number of cores. Each is counted once.
+8. Each pair's higher, same and lower add up to the number of seeds, and compare only runs of the
+   same seed.
+9. A census's line in `--csv` has the figures of a run that ends at that many instructions.
 
 ## Other rules that a user would notice
+- A free block may run past the last address and on from 0. It counts as one block, and `lowest`
+  may use address 0 in the middle of it.
+- The ancestor is given as hex, which is how the report prints genomes.
+- A lineage is a founder's descendants, whatever their genomes become.
+- `--reach` has no limit, so a long one can make a run take many minutes.
 - The ancestor starts at address 0, and is refused if it would fill more than 80% of the soup.
 - A soup has at most 2^30 bytes, because addresses are kept in 32 bits.
 - A request is refused, and nobody dies, if parent and child alone would fill more than 80%. So the
@@ -30,6 +30,18 @@
 - `resume` before any `call` goes to the creature's own start. Only the latest call is remembered.
 - Policies are reported in a fixed order, and once each, however `--policy` lists them.
 - In a run that ends before anyone has died, every creature is reported as a lineage of its own.
-- The report's means and percentages are rounded to their last digit, and a half goes up.
-- A bad option exits with 2. A report or a listing that can't be written exits with 1, and `--help`
-  with 101. A closed pipe ends the command quietly with 141.
+- Means, percentages, standard deviations and p are rounded from their exact values, and a half
+  goes up. p is `<0.001` if it's below that before rounding.
+- In the reports, whole counts have commas. Seeds and numbers with decimals don't.
+- `--seeds` is 1 to 10,000, and its last seed can't be past the largest that `--seed` takes.
+  Anything else is a bad option, even with `--list`.
+- A study takes each run's figures as its own report rounds them, so runs that print alike are the
+  same. The least and the most name the lowest seed that gives them.
+- A study of one seed has `-` for its standard deviations, one of a single policy has no pairs, and
+  one of no instructions has no borrowed measure.
+- A study keeps every core busy, and holds at most one soup for each.
+- `--csv` writes its header at once, and a run's ten lines as soon as it and all before it have
+  ended. A closed pipe or lost output is noticed at the next of those writes.
+- `--list` prints only its listing, even with `--seeds` or `--csv`.
+- A bad option exits with 2. A report, a table or a listing that can't be written exits with 1, and
+  `--help` with 101. A closed pipe ends the command quietly with 141.
