@@ -11,14 +11,14 @@ pub data Run { policy: Policy, censuses: List<Census> } where censuses.size == c
 
 pub fn Run.last(self) -> read Census { @censuses[census_count - 1] }
 
-// The runs share nothing, so each gets a core of its own. `uses nothing` keeps the clock and the
-// system's random numbers out of them.
+// The runs share nothing, so each gets a core of its own.
 pub fn compare(settings: Settings, policies: [Policy], instructions: Size) -> List<Run>
     uses nothing {
   parallel.map(policies, policy => run(settings, policy, instructions))
 }
 
-fn run(settings: Settings, policy: Policy, instructions: Size) -> Run {
+// `uses nothing` keeps the clock and the system's random numbers out of a run.
+pub fn run(settings: Settings, policy: Policy, instructions: Size) -> Run uses nothing {
   var soup = Soup(settings, policy), censuses = List<Census>()
   for number in 1..=census_count {
     soup.run_until(instructions * number / census_count)

@@ -4,11 +4,13 @@ import codec
 import io
 import ./allocator { Policy }
 import ./ancestor
+import ./csv_report
 import ./experiment
 import ./instruction
 import ./report
 import ./ring { Length }
 import ./soup { Settings }
+import ./study { Study }
 
 // Evolves self-copying creatures from one seed under each placement policy, and compares the
 // results.
@@ -20,6 +22,7 @@ data Options {
   reach: Size = 100,                // how many bytes away a creature can find a mark
   ancestor: Text?,                  // the first creature's bytes, in place of the built-in one's
   policies: List<Policy>,           // run only this policy, or these
+  csv: Bool,                        // print only a table of every census, for other tools
   list: Bool,                       // print the ancestor's instructions, and run nothing
 }
 
@@ -40,18 +43,38 @@ fn Options.settings(self) -> Settings {
   Settings { size: @size, ancestor: genome, seed: @seed, mutation: @mutation, reach: @reach }
 }
 
-fn output(options: Options) -> Text {
-  if options.list { return instruction.listing(options.genome()) }
+fn Options.study(self) -> Study {
+  Study {
+    settings: @settings(),
+    seeds: 1,
+    policies: Policy.all.filter(policy => @policies.is_empty() or @policies.has(policy)),
+    instructions: @instructions,
+  }
+}
 
-  settings = options.settings()
-  policies =
-    Policy.all.filter(policy => options.policies.is_empty() or options.policies.has(policy))
-  runs = experiment.compare(settings, policies, options.instructions)
-  report.describe(settings, options.instructions, runs)
+// Writes the text at once.
+fn print(text: Str) { io.with_stdout(add => add(text)) }
+
+fn carry_out(options: Options) {
+  if options.list { return print(instruction.listing(options.genome())) }
+
+  study = options.study()
+  if options.csv {
+    print(csv_report.header)
+    study.stream(csv_report.lines, print)
+  } else {
+    runs = experiment.compare(study.settings, study.policies, study.instructions)
+    print(report.describe(study.settings, study.instructions, runs))
+  }
 }
 
 fn main() -> u8 {
-  text = output(cli.read<Options>("soup")) catch e { return cli.report(e) }
-  io.with_stdout(add => add(text)) catch e { return io.report(1, "soup: output was lost: {e}") }
+  carry_out(cli.read<Options>("soup")) catch e {
+    return match e {
+      cli.Error(mistake) => cli.report(mistake)
+      io.Error(reason) => io.report(1, "soup: output was lost: {reason}")
+    }
+  }
+
   0
 }

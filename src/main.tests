@@ -5,6 +5,10 @@ const small = "--size 2000 --instructions 40000"
 
 fn with_tool(scene: fn()) { scenarios.run(main, autostart: false, scene) }
 
+fn expect_output(arguments: Str, stdout: Str) {
+  with_tool(() => { expect run_command(arguments) == CommandResult { stdout } })
+}
+
 // Returns the cells of the report's first line that has this title.
 fn cells(arguments: Str, title: Str) -> List<Text> {
   result = run_command(arguments)
@@ -73,9 +77,47 @@ test "a bad option is refused by name" with scenarios {
 }
 
 test "a reader that goes away ends the tool with 141" with scenarios {
+  arguments = each("--list", "--csv {small}")
   with_tool(() => {
-    process = start_command("--list")
+    process = start_command(arguments)
     process.close_output()
     expect process.wait_for_exit(1m) == 141
+  })
+}
+
+test "--csv has ten censuses, even of fewer instructions" with scenarios {
+  expected = """
+    seed,policy,census,instructions,creatures,genome_bytes,distinct_genomes,lineages_founded,lineages_surviving,next_to_kin,births,deaths,borrowed,occupied_bytes,free_bytes,free_blocks,history
+    1,lowest,1,0,1,28,1,1,1,0,0,0,0,28,7,1,0000000000000000
+    1,lowest,2,1,1,28,1,1,1,0,0,0,0,28,7,1,0000000000000000
+    1,lowest,3,2,1,28,1,1,1,0,0,0,0,28,7,1,0000000000000000
+    1,lowest,4,2,1,28,1,1,1,0,0,0,0,28,7,1,0000000000000000
+    1,lowest,5,3,1,28,1,1,1,0,0,0,0,28,7,1,0000000000000000
+    1,lowest,6,4,1,28,1,1,1,0,0,0,0,28,7,1,0000000000000000
+    1,lowest,7,4,1,28,1,1,1,0,0,0,0,28,7,1,0000000000000000
+    1,lowest,8,5,1,28,1,1,1,0,0,0,0,28,7,1,0000000000000000
+    1,lowest,9,6,1,28,1,1,1,0,0,0,0,28,7,1,0000000000000000
+    1,lowest,10,7,1,28,1,1,1,0,0,0,0,28,7,1,0000000000000000
+
+    """
+
+  expect_output("--csv --size 35 --instructions 7 --policy lowest", expected)
+}
+
+// Returns the cells of each line after the header.
+fn csv_rows(arguments: Str) -> List<List<Text>> {
+  result = run_command("--csv {arguments}")
+  expect result.exit_code == 0 and result.stderr == ""
+  result.stdout.lines()[1..].map(line => line.split(',').map(cell => "{cell}"))
+}
+
+test "a census's line has the figures of a run that ends there" with scenarios {
+  options = "--size 900 --mutation 15 --seed {each(1..=3)} --policy {each(Policy.all).name}"
+  with_tool(() => {
+    rows = csv_rows("{options} --instructions 30007")
+    expect rows.size == 10
+    for row in rows {
+      expect csv_rows("{options} --instructions {row[3]}")[9][3..] == row[3..]
+    }
   })
 }

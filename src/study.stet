@@ -1,0 +1,71 @@
+// Runs several seeds in a row, each under several policies.
+import cores
+import ./allocator { Policy }
+import ./experiment { Run }
+import ./soup { Settings }
+
+pub const max_seeds = 10_000
+
+pub type SeedCount = Int where 1 <= it <= max_seeds
+
+// The settings have the first seed.
+pub data Study { settings: Settings, seeds: SeedCount, policies: List<Policy>, instructions: Size }
+  where has_seeds(settings.seed, seeds), 1 <= policies.size <= Policy.all.size
+
+// Whether the seeds go on for long enough from the first.
+pub fn has_seeds(first: u64, count: SeedCount) -> Bool {
+  claim result == (first + count - 1 <= u64.max_value())
+
+  u64(count - 1) <= u64.max_value() - first
+}
+
+pub fn Study.seed(self, at: Int) -> u64 {
+  require 0 <= at < @seeds
+
+  @settings.seed + u64(at)
+}
+
+// One run to be made, and its place in the study's order.
+data Trial { at: Int, seed: u64, policy: Policy }
+
+// Returns each seed with each policy, in order of seed.
+fn Study.trials(self) -> List<Trial> {
+  count = @policies.size
+  List.filled_by(@seeds * count, at => Trial {
+    at,
+    seed: @seed(at / count),
+    policy: @policies[at % count],
+  })
+}
+
+fn Study.run(self, trial: Trial) -> Run {
+  experiment.run(Settings { ..@settings, seed: trial.seed }, trial.policy, @instructions)
+}
+
+// Describes each run, and writes that as soon as all the runs before it have been written.
+pub fn Study.stream<E: Copy>(
+  self,
+  describe: pure fn(u64, Run) -> Text,
+  write: concurrent fn(Str) fails E,
+) {
+  // One run can take ten times as long as the next, and `:in_order` would leave cores idle then.
+  _ = cores.fold(
+    @trials(),
+    :any_order,
+    Backlog {},
+    trial => (trial.at, describe(trial.seed, @run(trial))),
+    (edit backlog, take finished) => {
+      backlog.texts[finished.0] = finished.1
+      while backlog.take_due() is some(text) { write(text) }
+    },
+  )
+}
+
+// Holds the texts of finished runs, by their positions, until it's their turn to be written.
+type Backlog { texts: Map<Int, Text> = Map(), due: Int = 0 }
+
+fn Backlog.take_due(edit self) -> Text? {
+  text = try @texts.swap_remove(@due)
+  @due += 1
+  text
+}
