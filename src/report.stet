@@ -177,13 +177,16 @@ fn columns(rows: [List<Text>]) -> Text {
   unicode.format_table(rows, [Align.left] + List.filled(rows[0].size - 1, Align.right))
 }
 
-type Tenths = Decimal(1)
+pub type Tenths = Decimal(1)
 
-fn mean(total: Int, count: Int) -> Text {
-  tenths = Tenths.from_ratio(total, count, :half_up) else panic("a mean is of one creature or more")
-  tenths.text()
+pub fn rounded_mean(total: Int, count: Int) -> Tenths {
+  Tenths.from_ratio(total, count, :half_up) else panic("a mean is of one creature or more")
 }
 
+pub fn rounded_percent(part: Int, whole: Int) -> Int? { part.mul_div(100, whole, :half_up) }
+
+fn mean(total: Int, count: Int) -> Text { rounded_mean(total, count).text() }
+
 fn percent(part: Int, whole: Int) -> Text {
-  if part.mul_div(100, whole, :half_up) is some(hundredths) { "{hundredths}%" } else { "-" }
+  if rounded_percent(part, whole) is some(hundredths) { "{hundredths}%" } else { "-" }
 }

@@ -1,7 +1,6 @@
 // Sums up figures from many runs. Every answer is worked out exactly, and rounded once.
 import ./ring
 
-pub type Tenths = Decimal(1)
 pub type Hundredths = Decimal(2)
 
 // A run's figure, in tenths. None is more than the bytes in the largest soup.

@@ -2,11 +2,11 @@
 import cores
 import ./allocator { Policy }
 import ./experiment { Run }
+import ./measure { Reading }
 import ./soup { Settings }
+import ./statistics
 
-pub const max_seeds = 10_000
-
-pub type SeedCount = Int where 1 <= it <= max_seeds
+pub type SeedCount = Int where 1 <= it <= statistics.max_figures
 
 // The settings have the first seed.
 pub data Study { settings: Settings, seeds: SeedCount, policies: List<Policy>, instructions: Size }
@@ -40,6 +40,19 @@ fn Study.trials(self) -> List<Trial> {
 
 fn Study.run(self, trial: Trial) -> Run {
   experiment.run(Settings { ..@settings, seed: trial.seed }, trial.policy, @instructions)
+}
+
+// One policy's runs, in order of seed. A run has a reading for each census.
+pub data Series { policy: Policy, runs: List<List<Reading>> }
+
+// Makes every run, and returns a series for each policy.
+pub fn Study.series(self) -> List<Series> {
+  runs = cores.map(@trials(), trial => measure.readings(@run(trial)))
+  count = @policies.size
+  List.filled_by(count, column => Series {
+    policy: @policies[column],
+    runs: List.filled_by(@seeds, row => runs[row * count + column]),
+  })
 }
 
 // Describes each run, and writes that as soon as all the runs before it have been written.

@@ -2,8 +2,8 @@ import random
 import ./ancestor
 
 fn small_study(seed: u64, seeds: SeedCount, policies: [Policy]) -> Study {
-  settings = Settings { size: 200, ancestor: ancestor.genome, seed, mutation: 10, reach: 50 }
-  Study { settings, seeds, policies, instructions: 1000 }
+  settings = Settings { size: 600, ancestor: ancestor.genome, seed, mutation: 10, reach: 50 }
+  Study { settings, seeds, policies, instructions: 6000 }
 }
 
 fn history(seed: u64, run: Run) -> Text {
@@ -39,6 +39,21 @@ test "runs are written once each and in order, however the cores take turns" {
       expect Output.all() == expected
     }
   })
+}
+
+test "a series has the runs that its policy gives alone, however the cores take turns" {
+  study = small_study(7, 3, [:lowest, :tightest])
+  expected = study.policies.map(policy => Series {
+    policy,
+    runs: [u64(7), 8, 9].map(seed => {
+      measure.readings(
+        experiment.run(Settings { ..study.settings, seed }, policy, study.instructions)
+      )
+    }),
+  })
+
+  expect expected[0].runs != expected[1].runs and expected[0].runs[0] != expected[0].runs[1]
+  simulate(only: [], () => { expect study.series() == expected })
 }
 
 test "a backlog gives up each text as soon as those before it have come" (seed: u64, count: u8) {

@@ -1,0 +1,19 @@
+import ./allocator { Policy }
+import ./ancestor
+import ./soup { Settings }
+
+test "a run's figures are those that its own report prints" (seed: u64, policy: Policy, n: u16) {
+  settings = Settings { size: 500, ancestor: ancestor.genome, seed, mutation: 10, reach: 100 }
+  instructions = n % 8000
+  run = experiment.run(settings, policy, instructions)
+  lines = report.describe(settings, instructions, [run]).lines()
+  for measure in Measure.all {
+    line = lines.first_where(line => line.starts_with(measure.title)) else panic("it has a row")
+    shown = readings(run)[9].figure(measure).map(figure => measure.text(figure)) else "-"
+    expect line.words().last() == shown
+  }
+}
+
+test "only whole counts have commas" {
+  expect Measure.genome_size.text(12_345) == "1234.5" and Measure.genomes.text(12_340) == "1,234"
+}
