@@ -10,12 +10,14 @@ import ./instruction
 import ./report
 import ./ring { Length }
 import ./soup { Settings }
-import ./study { Study }
+import ./study { SeedCount, Study }
+import ./study_report
 
 // Evolves self-copying creatures from one seed under each placement policy, and compares the
 // results.
 data Options {
   seed: u64 = 1,                    // chooses the mutations
+  seeds: SeedCount?,                // compare the policies over N seeds in a row, from --seed
   instructions: Size = 50_000_000,  // how many to execute in each run
   size: Length = 131_072,           // the soup's size in bytes
   mutation: Size = 200,             // one write in N goes wrong, or none if N is 0
@@ -24,7 +26,7 @@ data Options {
   policies: List<Policy>,           // run only this policy, or these
   csv: Bool,                        // print only a table of every census, for other tools
   list: Bool,                       // print the ancestor's instructions, and run nothing
-}
+} where study.has_seeds(seed, seeds else 1), "--seeds goes past the largest seed"
 
 Options is cli.Cli { ancestor as "--ancestor HEX", policies as "--policy" }
 
@@ -46,7 +48,7 @@ fn Options.settings(self) -> Settings {
 fn Options.study(self) -> Study {
   Study {
     settings: @settings(),
-    seeds: 1,
+    seeds: @seeds else 1,
     policies: Policy.all.filter(policy => @policies.is_empty() or @policies.has(policy)),
     instructions: @instructions,
   }
@@ -62,6 +64,8 @@ fn carry_out(options: Options) {
   if options.csv {
     print(csv_report.header)
     study.stream(csv_report.lines, print)
+  } else if options.seeds is not none {
+    print(study_report.describe(study, study.series()))
   } else {
     runs = experiment.compare(study.settings, study.policies, study.instructions)
     print(report.describe(study.settings, study.instructions, runs))

@@ -51,6 +51,7 @@ test "--list explains a genome" with scenarios {
   with_tool(() => {
     expect run_command("--list --ancestor 11F0")
       == CommandResult { stdout: "   0  11  mark 1\n   1  f0  divide\n" }
+    expect run_command("--list --seeds 10000 --csv") == run_command("--list")
     expect run_command("--list").stdout.lines().size == ancestor.genome.size
   })
 }
@@ -67,6 +68,9 @@ test "a bad option is refused by name" with scenarios {
     ("--mutation", "-1"),
     ("--reach", "-1"),
     ("--seed", "-1"),
+    ("--seeds", "0"),
+    ("--seeds", "10001"),
+    ("--seeds", "many"),
     ("--policy", "best"),
   )
 
@@ -120,4 +124,68 @@ test "a census's line has the figures of a run that ends there" with scenarios {
       expect csv_rows("{options} --instructions {row[3]}")[9][3..] == row[3..]
     }
   })
+}
+
+test "a study can't go past the largest seed" with scenarios {
+  arguments =
+    each("--seed 18446744073709551615 --seeds 2", "--seed 18446744073709541617 --seeds 10000")
+  mode = each("", "--csv", "--list")
+  with_tool(() => {
+    result = run_command("{arguments} {mode} --instructions 10")
+    expect result.exit_code == 2 and result.stdout == "" and result.stderr.contains("--seeds")
+  })
+}
+
+test "a study has two tables for each measure, and a timeline" with scenarios {
+  expected = """
+    Seeds 4 to 8, 60,000 instructions, 2,000 bytes of soup, mutation 1 in 20, reach 100
+    Ancestor of size 28: 11213079980000d652f041000000000012e4a0a4b800c84260000010
+
+    Mean genome size   mean    sd  least  seed  most  seed
+    nearest           28.56  2.67   24.9     5  32.3     4
+    tightest          29.36  1.29   27.6     6  31.2     5
+
+    Seed by seed              higher  same  lower      p
+    nearest against tightest       2     0      3  1.000
+
+    Lineages surviving  mean    sd  least  seed  most  seed
+    nearest             9.40  7.13      5     6    22     5
+    tightest            6.80  1.64      5     6     9     4
+
+    Seed by seed              higher  same  lower      p
+    nearest against tightest       1     3      1  1.000
+
+    Distinct genomes   mean    sd  least  seed  most  seed
+    nearest           29.60  0.55     29     4    30     5
+    tightest          27.20  1.92     24     6    29     8
+
+    Seed by seed              higher  same  lower      p
+    nearest against tightest       5     0      0  0.063
+
+    Borrowed instructions    mean      sd  least  seed  most  seed
+    nearest                24.60%  17.81%     5%     6   53%     5
+    tightest               26.80%  10.26%    16%     4   41%     7
+
+    Seed by seed              higher  same  lower      p
+    nearest against tightest       2     0      3  1.000
+
+                           nearest          tightest
+    Instructions    size  lineages    size  lineages
+    6,000          28.70     13.80   27.00     11.80
+    12,000         28.94     25.20   27.06     20.80
+    18,000         29.16     30.00   27.22     24.80
+    24,000         28.94     29.40   27.46     27.40
+    30,000         29.40     25.40   27.76     27.60
+    36,000         29.04     17.60   28.22     25.40
+    42,000         28.86     12.80   30.06     18.00
+    48,000         28.86     11.20   30.42     13.00
+    54,000         28.42     10.40   29.88     10.00
+    60,000         28.56      9.40   29.36      6.80
+
+    """
+
+  expect_output(
+    "--seeds 5 --seed 4 --size 2000 --instructions 60000 --mutation 20 --policy tightest --policy nearest",
+    expected,
+  )
 }

@@ -23,8 +23,13 @@ pub fn describe(settings: Settings, instructions: Size, runs: [Run]) -> Text {
 }
 
 fn heading(settings: Settings, instructions: Size) -> Text {
+  "Seed {settings.seed}, " + conditions(settings, instructions)
+}
+
+// Returns all that's needed to repeat a run, apart from its seed.
+pub fn conditions(settings: Settings, instructions: Size) -> Text {
   mutation = if settings.mutation == 0 { "off" } else { "1 in {settings.mutation.with_commas()}" }
-  "Seed {settings.seed}, {instructions.with_commas()} instructions, "
+  "{instructions.with_commas()} instructions, "
     + "{settings.size.with_commas()} bytes of soup, mutation {mutation}, "
     + "reach {settings.reach.with_commas()}\n"
     + "Ancestor of size {settings.ancestor.size}: {codec.hex(settings.ancestor)}\n"
@@ -173,7 +178,7 @@ fn mean_distance(census: Census) -> Text {
 }
 
 // Lines up a table whose first column is words, and whose others are numbers.
-fn columns(rows: [List<Text>]) -> Text {
+pub fn columns(rows: [List<Text>]) -> Text {
   unicode.format_table(rows, [Align.left] + List.filled(rows[0].size - 1, Align.right))
 }
 

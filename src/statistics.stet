@@ -17,6 +17,19 @@ pub fn mean(figures: [Figure]) -> Hundredths {
   Hundredths.units((20 * figures.sum() + figures.size) / (2 * figures.size))
 }
 
+// Returns where the least figure first comes, and where the greatest does.
+pub fn extremes(figures: [Figure]) -> (Int, Int) {
+  require figures.size >= 1
+  claim 0 <= result.0 < figures.size and 0 <= result.1 < figures.size
+  claim every figure in figures { figures[result.0] <= figure <= figures[result.1] }
+  claim not figures[..result.0].has(figures[result.0])
+  claim not figures[..result.1].has(figures[result.1])
+
+  least = figures.find_min_by(figure => figure) else never
+  most = figures.find_max_by(figure => figure) else never
+  (least, most)
+}
+
 // Returns the standard deviation of a sample, or none for a single figure. A half goes up.
 pub fn deviation(figures: [Figure]) -> Hundredths? {
   require 1 <= figures.size <= max_figures

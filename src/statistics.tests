@@ -11,6 +11,8 @@ test mean_text {
   [0, 0, 0, 3] => "0.08"
 }
 
+expect extremes([5, 2, 9, 2, 9]) == (1, 2)
+
 test deviation_text {
   [275]                     => "-"
   [7, 7, 7]                 => "0.00"
