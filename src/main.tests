@@ -189,3 +189,154 @@ test "a study has two tables for each measure, and a timeline" with scenarios {
     expected,
   )
 }
+
+test "a study of one seed and one policy has no deviations or pairs" with scenarios {
+  expected = """
+    Seeds 18446744073709551615 to 18446744073709551615, 20,000 instructions, 1,000 bytes of soup, mutation 1 in 200, reach 100
+    Ancestor of size 28: 11213079980000d652f041000000000012e4a0a4b800c84260000010
+
+    Mean genome size   mean  sd  least                  seed  most                  seed
+    lowest            27.50   -   27.5  18446744073709551615  27.5  18446744073709551615
+
+    Lineages surviving  mean  sd  least                  seed  most                  seed
+    lowest              9.00   -      9  18446744073709551615     9  18446744073709551615
+
+    Distinct genomes  mean  sd  least                  seed  most                  seed
+    lowest            6.00   -      6  18446744073709551615     6  18446744073709551615
+
+    Borrowed instructions   mean  sd  least                  seed  most                  seed
+    lowest                 4.00%   -     4%  18446744073709551615    4%  18446744073709551615
+
+                            lowest
+    Instructions    size  lineages
+    2,000          28.00      8.00
+    4,000          28.00     14.00
+    6,000          28.00     14.00
+    8,000          28.00     14.00
+    10,000         28.00     14.00
+    12,000         28.00     12.00
+    14,000         28.00     10.00
+    16,000         30.00     10.00
+    18,000         27.50      9.00
+    20,000         27.50      9.00
+
+    """
+
+  expect_output(
+    "--seeds 1 --seed 18446744073709551615 --size 1000 --instructions 20000 --policy lowest",
+    expected,
+  )
+}
+
+test "a study of no instructions has no borrowed measure" with scenarios {
+  expected = """
+    Seeds 0 to 999, 0 instructions, 100 bytes of soup, mutation off, reach 100
+    Ancestor of size 28: 11213079980000d652f041000000000012e4a0a4b800c84260000010
+
+    Mean genome size   mean    sd  least  seed  most  seed
+    lowest            28.00  0.00   28.0     0  28.0     0
+    tightest          28.00  0.00   28.0     0  28.0     0
+
+    Seed by seed             higher   same  lower      p
+    lowest against tightest       0  1,000      0  1.000
+
+    Lineages surviving  mean    sd  least  seed  most  seed
+    lowest              1.00  0.00      1     0     1     0
+    tightest            1.00  0.00      1     0     1     0
+
+    Seed by seed             higher   same  lower      p
+    lowest against tightest       0  1,000      0  1.000
+
+    Distinct genomes  mean    sd  least  seed  most  seed
+    lowest            1.00  0.00      1     0     1     0
+    tightest          1.00  0.00      1     0     1     0
+
+    Seed by seed             higher   same  lower      p
+    lowest against tightest       0  1,000      0  1.000
+
+                            lowest          tightest
+    Instructions    size  lineages    size  lineages
+    0              28.00      1.00   28.00      1.00
+    0              28.00      1.00   28.00      1.00
+    0              28.00      1.00   28.00      1.00
+    0              28.00      1.00   28.00      1.00
+    0              28.00      1.00   28.00      1.00
+    0              28.00      1.00   28.00      1.00
+    0              28.00      1.00   28.00      1.00
+    0              28.00      1.00   28.00      1.00
+    0              28.00      1.00   28.00      1.00
+    0              28.00      1.00   28.00      1.00
+
+    """
+
+  expect_output(
+    "--seeds 1000 --seed 0 --size 100 --instructions 0 --mutation 0 --policy lowest --policy tightest",
+    expected,
+  )
+}
+
+test "--csv goes by seed, then policy, then census" with scenarios {
+  expected = """
+    seed,policy,census,instructions,creatures,genome_bytes,distinct_genomes,lineages_founded,lineages_surviving,next_to_kin,births,deaths,borrowed,occupied_bytes,free_bytes,free_blocks,history
+    9,nearest,1,5000,15,441,12,15,15,0,14,0,943,821,679,1,14c1d250491a36f0
+    9,nearest,2,10001,24,681,18,24,20,0,27,4,1989,1190,310,3,6b162397b3523dc0
+    9,nearest,3,15001,26,697,23,24,15,1,41,16,2541,1157,343,8,233b28a460bf167d
+    9,nearest,4,20002,27,738,22,24,11,3,56,30,3644,1167,333,12,462f3952ce0ab5b6
+    9,nearest,5,25002,26,666,22,24,9,7,69,44,5247,1189,311,17,fac1294b554b995c
+    9,nearest,6,30003,30,713,23,24,8,13,80,51,7043,1181,319,16,709b93ff901c300c
+    9,nearest,7,35003,30,701,21,24,7,16,89,60,8913,1192,308,16,cbf7bed142c1856e
+    9,nearest,8,40004,30,763,22,24,5,12,104,75,10314,1186,314,16,88fe5cddbf40552f
+    9,nearest,9,45004,29,745,25,24,4,12,118,90,11483,1199,301,16,40096e3f3f17148e
+    9,nearest,10,50005,29,781,21,24,4,17,131,103,12684,1170,330,13,ad00d1263b90c89c
+    9,tightest,1,5000,16,468,12,16,16,0,15,0,927,842,658,1,6a40a891c3b364ef
+    9,tightest,2,10001,25,675,16,24,20,0,30,6,1879,1175,325,3,dbfed7defbd16e33
+    9,tightest,3,15001,28,740,22,24,16,1,44,17,2508,1154,346,6,d3268cc6374f456b
+    9,tightest,4,20002,29,758,23,24,13,0,53,25,2983,1187,313,7,992c0ecc0b450686
+    9,tightest,5,25002,28,730,23,24,8,4,63,36,3498,1162,338,12,a2ee308db4fbb829
+    9,tightest,6,30003,28,730,26,24,7,3,72,45,4180,1158,342,12,f36d34f15c910842
+    9,tightest,7,35003,29,762,24,24,5,5,84,56,4831,1150,350,12,4f872ce924ef6f90
+    9,tightest,8,40004,28,737,22,24,5,5,92,65,5464,1152,348,12,b0518f03c6a839a7
+    9,tightest,9,45004,27,717,17,24,5,5,105,79,5813,1166,334,14,9811d1a6288796b0
+    9,tightest,10,50005,24,644,16,24,4,7,118,95,6370,1174,326,15,06baa76864ec4b56
+    10,nearest,1,5000,13,364,6,13,13,0,12,0,4,644,856,1,4775ad99add6ba77
+    10,nearest,2,10001,21,616,15,25,16,0,34,14,518,1173,327,6,9462a97d514dd385
+    10,nearest,3,15001,22,610,17,25,15,1,43,22,1503,1167,333,9,0218fecfb5969e29
+    10,nearest,4,20002,19,610,17,25,10,3,57,39,2482,1161,339,13,a4539d3de4eaa4ba
+    10,nearest,5,25002,20,642,18,25,10,5,63,44,2938,1192,308,12,c00bee5ebdf73c7b
+    10,nearest,6,30003,23,670,20,25,8,11,69,47,3410,1192,308,10,4f45ed6f6ec5e868
+    10,nearest,7,35003,22,673,16,25,5,10,76,55,4114,1173,327,10,5098e7d40a5ae823
+    10,nearest,8,40004,20,644,15,25,5,7,87,68,4498,1173,327,9,f5f4d3a5c9031e5a
+    10,nearest,9,45004,22,644,19,25,4,10,99,78,4686,1188,312,12,e38c19a70eed7fbb
+    10,nearest,10,50005,25,682,20,25,4,10,111,87,5548,1185,315,7,25938dd8319f1862
+    10,tightest,1,5000,13,364,6,13,13,0,12,0,18,642,858,1,d6d55ff554df14f5
+    10,tightest,2,10001,22,616,14,25,16,0,32,11,517,1172,328,1,930bcdc9d608ed87
+    10,tightest,3,15001,23,640,16,25,14,0,44,22,1006,1160,340,5,32d5991d140461cf
+    10,tightest,4,20002,20,607,17,25,11,1,57,38,1622,1183,317,8,95b886224b512b20
+    10,tightest,5,25002,24,673,21,25,10,2,70,47,2466,1193,307,10,86142a485df28b4d
+    10,tightest,6,30003,28,723,23,25,9,1,84,57,3166,1181,319,12,1e1bf79ad4ad2e32
+    10,tightest,7,35003,30,752,22,25,7,4,94,65,4165,1194,306,14,81ece0f463f4b865
+    10,tightest,8,40004,26,692,23,25,7,6,101,76,5288,1163,337,17,e5902effb1e25b69
+    10,tightest,9,45004,27,708,25,25,7,7,108,82,6443,1174,326,18,c9a04e6ba5452b7e
+    10,tightest,10,50005,27,765,24,25,6,9,115,89,7527,1194,306,18,fee874131ff0e14f
+
+    """
+
+  expect_output(
+    "--seeds 2 --seed 9 --csv --size 1500 --instructions 50005 --mutation 30 --policy tightest --policy nearest",
+    expected,
+  )
+}
+
+test "each run in a study is the run that its seed and policy give alone" with scenarios {
+  options = "--size 600 --instructions 6000 --mutation 10"
+  with_tool(() => {
+    var alone = List<List<Text>>()
+    for seed in 3..8 {
+      for policy in Policy.all {
+        alone += csv_rows("{options} --seed {seed} --policy {policy.name}")
+      }
+    }
+
+    expect csv_rows("{options} --seed 3 --seeds 5") == alone
+  })
+}
