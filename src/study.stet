@@ -30,6 +30,15 @@ data Trial { at: Int, seed: u64, policy: Policy }
 
 // Returns each seed with each policy, in order of seed.
 fn Study.trials(self) -> List<Trial> {
+  claim result.size == @seeds * @policies.size
+  claim every at, trial in result { trial.at == at }
+  claim every row in 0..@seeds {
+    every column, policy in @policies {
+      result[row * @policies.size + column].seed == @settings.seed + row
+        and result[row * @policies.size + column].policy == policy
+    }
+  }
+
   count = @policies.size
   List.filled_by(@seeds * count, at => Trial {
     at,
@@ -38,8 +47,12 @@ fn Study.trials(self) -> List<Trial> {
   })
 }
 
-fn Study.run(self, trial: Trial) -> Run {
-  experiment.run(Settings { ..@settings, seed: trial.seed }, trial.policy, @instructions)
+fn Study.run(self, seed: u64, policy: Policy) -> Run {
+  experiment.run(Settings { ..@settings, seed }, policy, @instructions)
+}
+
+fn Study.readings(self, seed: u64, policy: Policy) -> List<Reading> {
+  measure.readings(@run(seed, policy))
 }
 
 // One policy's runs, in order of seed. A run has a reading for each census.
@@ -47,7 +60,14 @@ pub data Series { policy: Policy, runs: List<List<Reading>> }
 
 // Makes every run, and returns a series for each policy.
 pub fn Study.series(self) -> List<Series> {
-  runs = cores.map(@trials(), trial => measure.readings(@run(trial)))
+  claim result.size == @policies.size
+  claim every column, series in result {
+    series.policy == @policies[column]
+      and series.runs.size == @seeds
+      and every row, run in series.runs { run == @readings(@seed(row), series.policy) }
+  }
+
+  runs = cores.map(@trials(), trial => @readings(trial.seed, trial.policy))
   count = @policies.size
   List.filled_by(count, column => Series {
     policy: @policies[column],
@@ -66,7 +86,7 @@ pub fn Study.stream<E: Copy>(
     @trials(),
     :any_order,
     Backlog {},
-    trial => (trial.at, describe(trial.seed, @run(trial))),
+    trial => (trial.at, describe(trial.seed, @run(trial.seed, trial.policy))),
     (edit backlog, take finished) => {
       backlog.texts[finished.0] = finished.1
       while backlog.take_due() is some(text) { write(text) }

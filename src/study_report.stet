@@ -53,7 +53,8 @@ fn pairs(all: [Series], measure: Measure) -> Text {
   var rows: List<List<Text>> = [["Seed by seed", "higher", "same", "lower", "p"]]
   for at, first in all {
     for second in all[at + 1..] {
-      tally = sign_test.tally(figures(first, measure, last_census), figures(second, measure, last_census))
+      tally =
+        sign_test.tally(figures(first, measure, last_census), figures(second, measure, last_census))
       rows.push([
         "{first.policy.name} against {second.policy.name}",
         tally.higher.with_commas(),
@@ -74,10 +75,12 @@ fn timeline(all: [Series]) -> Text {
   ]
 
   for census, reading in all[0].runs[0] {
-    rows.push([reading.executed.with_commas()] + all.flat_map(series => [
-      statistics.mean(figures(series, :genome_size, census)).text(),
-      statistics.mean(figures(series, :lineages, census)).text(),
-    ]))
+    rows.push(
+      [reading.executed.with_commas()] + all.flat_map(series => [
+        statistics.mean(figures(series, :genome_size, census)).text(),
+        statistics.mean(figures(series, :lineages, census)).text(),
+      ])
+    )
   }
 
   columns(rows)
