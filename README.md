@@ -7,6 +7,8 @@ compares the genome sizes and lineages that survive.
     stet build -o soup
     ./soup                                                  # all three policies, in half a second
     ./soup --seed 2 --reach 48                              # another history, with shorter sight
+    ./soup --seeds 40                                       # compare the policies over 40 seeds
+    ./soup --seeds 40 --csv > censuses.csv                  # every census, for other tools
     ./soup --policy nearest --ancestor 1121307998d652f04112e4a0a4b8c8426010
     ./soup --list --ancestor 1121307998d652f04110           # what a genome's bytes mean
     ./soup --help
@@ -27,15 +29,55 @@ A timeline and a chart of genome sizes follow, and then each policy's largest li
 genomes and a map of who held the memory over time. You can pass any genome back as `--ancestor`.
 
 The 28-byte ancestor usually gives way to lean hosts of about 18 bytes, and to 10-byte parasites that
-call a neighbour's copy loop. One seed is an anecdote, so try several. Over seeds 1 to 200, a mean of
-7.8 lineages survived under nearest, 6.8 under lowest and 12.5 under tightest, with standard
-deviations of 5.2, 3.6 and 6.7.
+call a neighbour's copy loop. One seed is an anecdote, so rank the policies by a study.
 
 - Each creature that's alive when the soup first fills founds a **lineage**, and later children
   inherit their parent's. Founders differ between policies, so compare lineages within one run.
 - A **borrowed** instruction is one outside the body of the creature that ran it.
 - A creature is **next to kin** if the next one in memory is of its lineage.
 - **History** is a hash of every birth and death.
+
+## Studies
+`--seeds N` runs N seeds in a row from `--seed`, up to 10,000, under each policy. It uses every core,
+with one soup on each. `./soup --seeds 200` takes about 45 seconds on four cores. Its report has two
+tables each for mean genome size, lineages surviving, distinct genomes and borrowed instructions, and
+ends with a timeline of means. These are the two for lineages:
+
+    Lineages surviving   mean    sd  least  seed  most  seed
+    nearest              7.82  5.25      1     6    25    92
+    lowest               6.76  3.61      1   189    25    99
+    tightest            12.47  6.67      2    64    33   101
+
+    Seed by seed              higher  same  lower       p
+    nearest against lowest        95    14     91   0.826
+    nearest against tightest      50     6    144  <0.001
+    lowest against tightest       37    13    150  <0.001
+
+The first has each policy's mean and standard deviation, and the seeds of its extremes, so
+`./soup --seed 101 --policy tightest` reruns the one that kept 33 lineages. The second counts the seeds
+on which the first policy's figure was higher than the second's, the same and lower.
+
+**How to read p.** Suppose that neither policy tends to come out higher, so that each seed is a coin
+toss. Then p is how often luck alone would give a split at least this uneven, either way round. Seeds
+that tie are left out. This is the exact two-sided sign test.
+
+- A small p, say under 0.05, means that luck is a poor explanation. It would give 50 against 144 less
+  than once in a thousand studies, so tightest does tend to keep more lineages than nearest.
+- A large p means that these seeds can't tell the two apart, as with 95 against 91. It doesn't show
+  that they're alike. With five seeds or fewer, p is never under 0.05.
+- p isn't the chance that the policies are alike, and doesn't say how large a difference is. The means
+  say that. A report has up to twelve p's, so one of them will often be under 0.05 by luck.
+
+### For other tools
+`--csv`, with or without `--seeds`, prints only a header and a line for each seed, policy and census
+(1 to 10), in that order. Lines are written as runs end, so a study that you stop keeps its earlier
+seeds.
+
+    seed,policy,census,instructions,creatures,genome_bytes,distinct_genomes,lineages_founded,lineages_surviving,next_to_kin,births,deaths,borrowed,occupied_bytes,free_bytes,free_blocks,history
+    1,nearest,1,5000000,2066,56409,507,2269,626,132,15524,13459,214211,104844,26228,912,b341d2c5878a506a
+
+`genome_bytes` adds up the living bodies, and `next_to_kin` counts creatures. `instructions`, `births`,
+`deaths`, `borrowed` and `history` cover the run up to that census.
 
 ## How the soup works
 - **Turns.** In each round, the living run 24 instructions each, oldest first. A newborn waits for
@@ -87,8 +129,9 @@ Creatures spend most of their time in short copy loops, and the processor runs t
 a time. It knows a loop of up to eight bytes that writes, steps both addresses and counts down
 (src/copy_loop.stet). Other code takes longer, and the history is the same either way.
 
-A search that finds no mark reads every byte within `--reach`. So with a reach as long as the default
-soup, a genome that does little else takes over ten seconds for each million instructions.
+`--reach` has no limit, and a search that finds no mark reads every byte within it. So with a reach as
+long as the default soup, a genome that does little else takes over ten seconds for each million
+instructions.
 
 ## What's proved, checked and tested
 These are proved for every soup, ancestor and seed:
@@ -117,6 +160,19 @@ These are proved for every soup, ancestor and seed:
 
 The compiler also ensures that a run can't use the clock, the system's random numbers or any other
 outside input, so the same seed and policy give the same history.
+
+These are proved of a study:
+
+- **Its report is given one run for each seed and policy,** which is the run that those give alone.
+  That takes it as given that the library's map over cores has a plain loop's result.
+- **A pair's higher, same and lower add up to the number of figures,** and each figure is compared
+  with the one in the same place in the other policy's list.
+- **A mean or a standard deviation is the exact one, rounded with a half going up,** and the least and
+  the most are the first such in their list.
+
+Reading figures from a census, passing the right ones to each table, and p are only tested. So is
+`--csv`: that it has each run once and in order, on any number of cores, and that a census's line is
+that of a run which ends there.
 
 **Checked ten times in every run:** the blocks that a census lists tile the soup. The run stops if
 not. The check itself is proved, and gathering the list is only tested.

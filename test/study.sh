@@ -2,7 +2,7 @@
 # Runs studies with the built program, on real cores and into real pipes and files.
 set -eu
 
-# README.md shows this study.
+# This is too many instructions for an unoptimized test.
 cat > expected <<'END'
 Seeds 5 to 44, 4,000,000 instructions, 30,000 bytes of soup, mutation 1 in 200, reach 40
 Ancestor of size 28: 11213079980000d652f041000000000012e4a0a4b800c84260000010
