@@ -163,14 +163,15 @@ outside input, so the same seed and policy give the same history.
 
 These are proved of a study:
 
-- **Its report is given one run for each seed and policy,** which is the run that those give alone.
-  That takes it as given that the library's map over cores has a plain loop's result.
+- **Its report is given exactly one run for each seed and policy,** each in its right place. That
+  takes it as given that the library's map over cores has a plain loop's result.
 - **A pair's higher, same and lower add up to the number of figures,** and each figure is compared
   with the one in the same place in the other policy's list.
 - **A mean or a standard deviation is the exact one, rounded with a half going up,** and the least and
   the most are the first such in their list.
 
-Reading figures from a census, passing the right ones to each table, and p are only tested. So is
+It's only tested that a run in a study matches the one made without `--seeds`, that its figures are
+those of its own report, that each table is given the right ones, and that p is right. So is all of
 `--csv`: that it has each run once and in order, on any number of cores, and that a census's line is
 that of a run which ends there.
 
