@@ -1,7 +1,8 @@
 # Notes
 
 ## Open questions about the spec
-None.
+- Should `--plant` take creatures that fill more than 80% of the soup? The ticket doesn't say. They're
+  refused for now, as so large an ancestor is, because the soup is never more than 80% full.
 
 ## Rules that must always hold
 1. No two blocks overlap, whether they're free, a creature's body or an unborn child.
@@ -15,6 +16,8 @@ None.
 8. Each pair's higher, same and lower add up to the number of seeds, and compare only runs of the
    same seed.
 9. A census's line in `--csv` has the figures of a run that ends at that many instructions.
+10. A planted creature takes its turns, breeds and dies as any other does.
+11. Every seed and policy starts with the same creatures in the same places.
 
 ## Other rules that a user would notice
 - A free block may run past the last address and on from 0. It counts as one block, and `lowest`
@@ -23,6 +26,16 @@ None.
 - A lineage is a founder's descendants, whatever their genomes become.
 - `--reach` has no limit, so a long one can make a run take many minutes.
 - The ancestor starts at address 0, and is refused if it would fill more than 80% of the soup.
+- `--plant ADDRESS:HEX` takes decimal digits below `--size`, a colon, and bytes as for `--ancestor`.
+  Any other form is a bad option, even with `--list`.
+- By rule 1, a planted creature may touch another or the ancestor, but is refused if it would share
+  a byte. So is one that would run past the last address, since the ancestor is at 0. All of them
+  and the ancestor together may fill at most 80% of the soup. `--list` doesn't check that they fit.
+- Planted creatures start as the ancestor does, and follow it in age in the order given. All have a
+  turn in the first round, and each founds a lineage, which shows 0 under "founded by birth".
+- Planting isn't a birth or a placement, and isn't in the history. Birth numbers start at 1.
+- The reports have a line for each planted creature, in the order given. Its address and size have
+  no commas.
 - A soup has at most 2^30 bytes, because addresses are kept in 32 bits.
 - A request is refused, and nobody dies, if parent and child alone would fill more than 80%. So the
   last creature never dies, and a sterile soup runs on to the end and reports as usual.
