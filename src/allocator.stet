@@ -281,6 +281,42 @@ fn carve_across_zero(edit free: FreeTree, gap: Gap, before: Size, after: Block) 
   free.insert(after, free.next(edge))
 }
 
+// Whether a block ends by the last address, and shares no byte with an occupied one. Some block has
+// to start at address 0, so that none runs across it.
+pub spec fn Allocator.is_vacant(self, block: Block) -> Bool {
+  @layout().held_at(0) > 0
+    and block.start + block.size <= @ring.size
+    and every start, size in @held {
+      size == 0 or start + size <= block.start or block.start + block.size <= start
+    }
+}
+
+// Occupies a block that the caller has chosen, which may be in the middle of a free one.
+pub fn Allocator.occupy(edit self, block: Block) {
+  require block.size >= @smallest
+  proved require @is_vacant(block)
+  claim @held == (old @held).with_item_at(block.start, block.size)
+  claim @occupied == old @occupied + block.size
+  claim never panics
+
+  gap = @free.previous(@free.after(block.start))
+  whole = @free.block(gap)
+  spec carved = @layout().carved(whole.start, block)
+  end = block.start + block.size
+  @free.remove(gap)
+  keep_free(edit @free, whole.start, block.start)
+  keep_free(edit @free, end, whole.start + whole.size)
+  @occupied += block.size
+  @held = proof_only(carved.held)
+}
+
+// Makes a free block of the bytes from `start` up to `end`, if there are any.
+fn keep_free(edit free: FreeTree, start: Size, end: Size) {
+  if start < end {
+    free.insert(Block { start, size: end - start }, free.after(start))
+  }
+}
+
 // Frees an occupied block. It can't be the last one, since every new block needs a parent.
 pub simd fn Allocator.release(edit self, block: Block) {
   require @smallest <= block.size < @occupied

@@ -108,6 +108,36 @@ test "a long run of births and deaths matches a plain scan" (seed: u32, extra_si
   }
 }
 
+test "blocks that are occupied where the caller likes are like any others" (seed: u32, extra: u8) {
+  var rng = random.new(seed)
+  smallest = [1, 1, 2, 5, 8][rng.below(5)]
+  total = smallest + Int(extra)
+  first = Block { start: 0, size: smallest }
+  var memory = Allocator(Ring { size: total }, first, smallest), plain = PlainAllocator(total)
+  var blocks = List<Block>()
+  plain.set(first, true)
+
+  for _ in 0..100 {
+    block = Block { start: rng.below(total), size: smallest + rng.below(9) }
+    end = block.start + block.size
+    if end <= total and not plain.is_taken[block.start..end].has(true) {
+      memory.occupy(block)
+      plain.set(block, true)
+      blocks.push(block)
+    } else if not blocks.is_empty() and rng.below(2) == 0 {
+      dead = blocks.swap_remove(rng.below(blocks.size))
+      memory.release(dead)
+      plain.set(dead, false)
+    } else {
+      policy = Policy.all[rng.below(Policy.all.size)]
+      child = allocate_in_both(edit memory, edit plain, policy, block.size, first)
+      if child is some(newborn) { blocks.push(newborn) }
+    }
+
+    expect_same_space(memory, plain)
+  }
+}
+
 test "the largest memory works at its last address" {
   parent = Block { start: ring.max_size - 3, size: 2 }
   var memory = Allocator(Ring { size: ring.max_size }, parent)
