@@ -83,6 +83,11 @@ pub fn Census.of(soup: Soup) -> Census {
 // Returns the size of all the living creatures together.
 pub fn Census.genome_bytes(self) -> Int { @lineages.sum(lineage => lineage.bytes) }
 
+// Returns the birth number of a lineage's founder, or 0 if that was there from the start.
+pub fn Census.founding_birth(self, lineage: Lineage) -> Int {
+  if lineage.founder <= @totals.planted { 0 } else { lineage.founder - @totals.planted }
+}
+
 // An address and a block's size or lineage in one number, which sorts by the address.
 type Pair = Int
 

@@ -95,6 +95,14 @@ pub fn ListAllocator.allocate(edit self, policy: Policy, size: Int, parent: Bloc
   Block { start: (gap.start + offset) % @size, size }
 }
 
+pub fn ListAllocator.occupy(edit self, block: Block) {
+  at = @free.find_where(gap => gap.start <= block.start < gap.start + gap.size)
+  gap = @free.swap_remove(at else panic("the block is free"))
+  @add(gap.start, block.start - gap.start)
+  @add(block.start + block.size, gap.start + gap.size - block.start - block.size)
+  @occupied += block.size
+}
+
 pub fn ListAllocator.release(edit self, block: Block) {
   var start = block.start, size = block.size
   if @free.find_where(gap => (gap.start + gap.size) % @size == block.start) is some(at) {

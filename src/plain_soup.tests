@@ -32,7 +32,8 @@ pub data PlainSoup {
   round_end: Int = 1,   // the number of the first that waits for the next round
   executed: Int = 0,
   history: u64 = 0,
-  births: Int = -1,  // The ancestor's doesn't count.
+  arrivals: Int = 0,  // how many have ever lived
+  births: Int = 0,
   deaths: Int = 0,
   borrowed: Int = 0,
   distances: List<Int> = [],
@@ -45,6 +46,14 @@ pub fn PlainSoup.new(settings: Settings, policy: Policy) -> PlainSoup {
   body = Block { start: 0, size: settings.ancestor.size }
   var plain = PlainSoup { settings, policy, rng, bytes, space: ListAllocator(settings.size, body) }
   plain.add(body, 0, 0)
+  for plant in settings.plants {
+    planted = Block { start: plant.address, size: plant.genome.size }
+    for offset, byte in plant.genome { plain.bytes[plant.address + offset] = byte }
+    plain.space.occupy(planted)
+    plain.add(planted, 0, 0)
+  }
+
+  plain.round_end = plain.arrivals
   plain
 }
 
@@ -64,26 +73,27 @@ fn PlainSoup.read(self, block: Block) -> List<u8> {
 
 fn PlainSoup.record(edit self, bytes: [u8]) { @history = fnv.hash_64(bytes, @history) }
 
-// The oldest always dies first, so the living have the numbers from `deaths` to `births`.
+// The oldest always dies first, so the living have the numbers from `deaths` up to `arrivals`.
 fn PlainSoup.is_alive(self, number: Int) -> Bool { number >= @deaths }
 
 fn PlainSoup.add(edit self, body: Block, lineage: Int, generation: Int) {
-  @births += 1
   @living.push_back(PlainCreature {
-    number: @births,
-    lineage: if @deaths == 0 { @births } else { lineage },
+    number: @arrivals,
+    lineage: if @deaths == 0 { @arrivals } else { lineage },
     generation,
     body,
     genome: Frozen.of(@read(body)),
     next: body.start,
     resume_at: body.start,
   })
+
+  @arrivals += 1
 }
 
 pub fn PlainSoup.step(edit self) {
   if @turn_steps == 24 or not @is_alive(@turn) {
     (@turn, @turn_steps) = (@turn + 1, 0)
-    if @turn == @round_end { (@turn, @round_end) = (@deaths, @births + 1) }
+    if @turn == @round_end { (@turn, @round_end) = (@deaths, @arrivals) }
   }
 
   @turn_steps += 1
@@ -118,6 +128,7 @@ fn PlainSoup.execute(edit self, edit me: PlainCreature) {
     13 => @ask(edit me, x, y)
     14 => @write(edit me, x, y)
     15 => if me.child is some(child) and me.writes >= child.size {
+      @births += 1
       @add(child, me.lineage, me.generation + 1)
       @record(concat([u64(@executed).le_bytes(), u64(child.start).le_bytes(), @read(child)]))
       me.child = none

@@ -130,7 +130,7 @@ fn lineages(census: Census) -> Text {
       lineage.creatures.with_commas(),
       percent(lineage.creatures, census.creatures),
       mean(lineage.bytes, lineage.creatures),
-      lineage.founder.with_commas(),
+      census.founding_birth(lineage).with_commas(),
     ])
   }
 

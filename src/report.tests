@@ -102,6 +102,14 @@ test "the map letters the lineages as their table does" {
   expect map(run).lines()[0] == "|B A.| 1,000"
 }
 
+test "planted founders show birth 0, and later ones count from 1" {
+  var census = copy sample_run().last()
+  census.totals.planted = 2
+  census.lineages = List.filled_by(5, founder => Lineage { founder, creatures: 1 })
+  expect squeezed(lineages(census))[1..].map(line => "{line.last_bytes(2)}")
+    == [" 0", " 0", " 0", " 1", " 2"]
+}
+
 test "survivors past the 26th have no letter" {
   var run = sample_run()
   run.censuses[9].lineages = List.filled_by(27, founder => Lineage { founder })

@@ -2,8 +2,8 @@
 import ./creature { Creature }
 import ./ring
 
-// A lineage is known by its founder's birth number, which is 0 for the ancestor. Founders are all
-// alive at once, so there are fewer of them than the soup has bytes.
+// A lineage is known by its founder's place in order of age: 0 for the ancestor, then the planted,
+// then the born. Founders are all alive at once, so there are fewer than the soup has bytes.
 pub data Resident { creature: Creature, lineage: u32, generation: Int }
 
 // The slots are a ring, in which at least one is always spare. A round ends with the youngest that
@@ -149,6 +149,15 @@ pub inline fn Roster.add(edit self, newborn: Resident) {
   @slots[@spare] = newborn
   @spare = @after(@spare)
   if @spare == @oldest { @grow() }
+}
+
+// Gives all the living a turn in this round, even those who were added after it began.
+pub fn Roster.widen_round(edit self) {
+  proved require @is_in_order()
+  claim @is_in_order() and @living() == (old self).living() and @round_size() == @living().size
+  claim @turn_at() == (old self).turn_at()
+
+  @round_end = @spare
 }
 
 // Opens new slots before the oldest. Every slot is used as the ring turns, so doubling their number

@@ -8,6 +8,7 @@ import ./instruction { Register }
 import ./layout
 import ./memory { Memory }
 import ./mutation { Mutator }
+import ./planting { Plant }
 import ./ring { Address, Block, Length, Ring }
 import ./roster { Resident, Roster, turn_holder_changed, turn_is_among_living }
 
@@ -26,8 +27,16 @@ const lookahead = 10
 // Returns how many of a soup's bytes may be occupied.
 pub fn capacity(size: Length) -> Size { size * fullest_percent / 100 }
 
-pub data Settings { size: Length, ancestor: List<u8>, seed: u64, mutation: Size, reach: Size }
-  where 1 <= ancestor.size <= capacity(size)
+pub data Settings {
+  size: Length,
+  ancestor: List<u8>,
+  plants: List<Plant> = [],  // oldest first
+  seed: u64,
+  mutation: Size,
+  reach: Size,
+}
+  where 1 <= ancestor.size <= capacity(size) - planting.total_size(plants),
+    planting.first_overlap(plants, ancestor.size, size) is none
 
 // What has happened since the run began.
 pub data Totals {
@@ -35,6 +44,7 @@ pub data Totals {
   borrowed: Int = 0,  // instructions outside the body of the creature that ran them
   births: Int = 0,
   deaths: Int = 0,
+  planted: Size = 0,
   founders: Int = 1,
   placements: Int = 0,
   placement_distance: i128 = 0,  // the bytes between parent and child, added up
@@ -68,12 +78,15 @@ pub type Soup {
   // The allocator can place the smallest child that anyone may ask for.
   claim @allocator.smallest <= creature.smallest_genome
 
-  // Everyone who was born and hasn't died is alive, and no count outruns the instructions.
-  claim 0 <= @totals.deaths and @roster.living().size == 1 + @totals.births - @totals.deaths
+  // Everyone who has come and hasn't died is alive, and no count outruns the instructions.
+  claim 0 <= @totals.deaths and @roster.living().size == @totals.arrivals() - @totals.deaths
   claim 0 <= @totals.placements and @totals.requests() <= @totals.executed
-  claim 1 <= @totals.founders <= 1 + @totals.births
+  claim 0 <= @totals.births and 1 <= @totals.founders <= @totals.arrivals()
   claim 0 <= @totals.placement_distance <= @totals.placements * ring.max_size
   claim every resident in @roster.living() { resident.generation <= @totals.births }
+
+// How many creatures have ever lived.
+spec fn Totals.arrivals(self) -> Int { 1 + @planted + @births }
 
 // Each of these took an instruction.
 spec fn Totals.requests(self) -> Int { @births + @placements }
@@ -172,7 +185,7 @@ spec fn Soup.has_wiped(self, dead: Creature) -> Bool {
   }
 }
 
-// Returns a blank soup with the ancestor at address 0.
+// Returns a blank soup with the ancestor at address 0, and each plant at its own.
 pub fn Soup.new(settings: Settings, policy: Policy) -> Soup {
   claim result.policy == policy and result.world.reach == settings.reach
   claim result.world.memory.ring.size == settings.size
@@ -183,13 +196,16 @@ pub fn Soup.new(settings: Settings, policy: Policy) -> Soup {
   var memory = Memory(ring)
   for address, byte in settings.ancestor { memory.set(address, byte) }
 
-  Soup {
+  var smallest = min(body.size, creature.smallest_genome)
+  for plant in settings.plants { smallest = min(smallest, plant.genome.size) }
+
+  var soup = Soup {
     world: World {
       memory,
       mutator: Mutator(settings.seed, settings.mutation),
       reach: settings.reach,
     },
-    allocator: Allocator(ring, body, min(body.size, creature.smallest_genome)),
+    allocator: Allocator(ring, body, smallest),
     roster: Roster(Resident { creature: Creature(body), lineage: 0, generation: 0 }),
     totals: Totals {},
     policy,
@@ -197,6 +213,21 @@ pub fn Soup.new(settings: Settings, policy: Policy) -> Soup {
     capacity: capacity(ring.size),
     steps_left: turn_length,
   }
+
+  for plant in settings.plants { soup.plant(plant) }
+  soup
+}
+
+// Adds a creature before the run begins, as the youngest of the first round.
+fn Soup.plant(edit self, plant: Plant) {
+  body = plant.body()
+  @allocator.occupy(body)
+  for offset, byte in plant.genome { @world.memory.set(body.start + offset, byte) }
+
+  @totals.planted += 1
+  @totals.founders += 1
+  @roster.add(Resident { creature: Creature(body), lineage: u32(@totals.planted), generation: 0 })
+  @roster.widen_round()
 }
 
 // Runs until this many instructions have been executed in all. Stopping on the way, even in the
@@ -430,7 +461,8 @@ fn Soup.give_birth(edit self) {
   claim @roster.living().last() is some(newborn)
     and newborn.creature.body() == bearer.creature.child()
     and newborn.generation == bearer.generation + 1
-    and newborn.lineage == if @totals.deaths == 0 { @totals.births } else { Int(bearer.lineage) }
+    and newborn.lineage
+      == if @totals.deaths == 0 { @totals.planted + @totals.births } else { Int(bearer.lineage) }
   claim @totals.births == old @totals.births + 1 and @totals.deaths == old @totals.deaths
   claim @world.memory == old @world.memory
 
@@ -446,7 +478,7 @@ fn Soup.give_birth(edit self) {
 
   is_founder = @totals.deaths == 0
   @totals.founders += Int(is_founder)
-  lineage = if is_founder { u32(@totals.births) } else { parent.lineage }
+  lineage = if is_founder { u32(@totals.planted + @totals.births) } else { parent.lineage }
   generation = parent.generation + 1
   proof turn_is_among_living(before)
   proof turn_holder_changed(before, @roster)

@@ -196,3 +196,49 @@ test "a soup of random bytes matches the plain one" (seed: u64, policy: Policy, 
   size = (genome.size * 5).ceil_div(4) + rng.below(2 * genome.size)
   _ = compare_with_plain(Settings { size, ancestor: genome, seed, mutation: 3, reach }, policy, 500)
 }
+
+const host: List<u8> = planting.parse_genome("1121307998d652f04112e4a0a4b8c8426010") else []
+const parasite_of_host: List<u8> = host[..9] + [0x10]
+
+test "the planted all have a turn in the first round, in the order given" {
+  counter: List<u8> = List.filled(turn_length, 0xa0)  // increment a
+  plants = [900, 100, 500].map(address => Plant { address, genome: counter })
+  turns = each(0..=4)
+  soup = ran(Settings { ..seeded(counter, 1000), plants }, :nearest, turns * turn_length)
+  expect soup.portraits().map(one => (one.body.start, one.lineage, one.generation))
+    == [(0, 0, 0), (900, 1, 0), (100, 2, 0), (500, 3, 0)]
+  expect soup.portraits().map(one => Int(one.processor.registers[0]))
+    == List.filled_by(4, age => if age < turns { turn_length } else { 0 })
+  expect soup.totals == Totals { executed: turns * turn_length, planted: 3, founders: 4 }
+}
+
+test "a planted parasite breeds beside its host, and the soup matches the plain one" {
+  plants: List<Plant> = [Plant { address: 60, genome: parasite_of_host }]
+  settings = Settings { ..seeded(host, 1000), plants }
+  policy = each(Policy.all)
+  expect ran(settings, policy, 1000).genomes().count(genome => genome == parasite_of_host) > 1
+  expect compare_with_plain(settings, policy, 30_000).deaths > 100
+}
+
+// Plants hosts, parasites and crumbs wherever they fit. Many touch another, or the last address.
+fn with_random_plants(take settings: Settings, edit rng: random.Rng) -> Settings {
+  var plants = List<Plant>()
+  for _ in 0..rng.below(40) {
+    genome = [host, parasite_of_host, rng.bytes(rng.between(1, 12))][rng.below(3)]
+    beside = plants.last()?.end() else settings.ancestor.size
+    address = [rng.below(settings.size), beside, settings.size - genome.size][rng.below(3)]
+    plants.push(Plant { address, genome })
+    if planting.first_overlap(plants, settings.ancestor.size, settings.size) is not none
+        or settings.ancestor.size + planting.total_size(plants) > capacity(settings.size) {
+      _ = plants.pop()
+    }
+  }
+
+  Settings { ..settings, plants }
+}
+
+test "a soup with random plants matches the plain one" (seed: u64, policy: Policy) {
+  var rng = random.new(seed)
+  bare = seeded(host, rng.between(23, 400), rng.below(60), seed)
+  _ = compare_with_plain(with_random_plants(bare, edit rng), policy, 3000)
+}
