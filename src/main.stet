@@ -1,12 +1,12 @@
 // The command: reads the options, runs the experiment and prints its report.
 import cli
-import codec
 import io
 import ./allocator { Policy }
 import ./ancestor
 import ./csv_report
 import ./experiment
 import ./instruction
+import ./planting { Plant }
 import ./report
 import ./ring { Length }
 import ./soup { Settings }
@@ -23,26 +23,53 @@ data Options {
   mutation: Size = 200,             // one write in N goes wrong, or none if N is 0
   reach: Size = 100,                // how many bytes away a creature can find a mark
   ancestor: Text?,                  // the first creature's bytes, in place of the built-in one's
+  plants: List<Text>,               // start with one more creature, at this address
   policies: List<Policy>,           // run only this policy, or these
   csv: Bool,                        // print only a table of every census, for other tools
   list: Bool,                       // print the ancestor's instructions, and run nothing
 } where study.has_seeds(seed, seeds else 1), "--seeds goes past the largest seed"
 
-Options is cli.Cli { ancestor as "--ancestor HEX", policies as "--policy" }
+Options is cli.Cli {
+  ancestor as "--ancestor HEX", plants as "--plant ADDRESS:HEX", policies as "--policy"
+}
 
 fn Options.genome(self) -> List<u8> {
   hex = @ancestor else return ancestor.genome
-  if codec.from_hex(hex) is some(bytes) and not bytes.is_empty() { return bytes }
+  if planting.parse_genome(hex) is some(bytes) { return bytes }
   fail cli.invalid("soup", "--ancestor needs one or more bytes, of two hex digits each")
 }
 
+fn Options.planted(self) -> List<Plant> {
+  @plants.map(
+    text => planting.parse(text, @size) else fail cli.invalid(
+      "soup",
+      "--plant needs a decimal address below {@size}, a colon, and one or more bytes in hex",
+    )
+  )
+}
+
 fn Options.settings(self) -> Settings {
-  genome = @genome()
+  (genome, plants) = (@genome(), @planted())
   if genome.size > soup.capacity(@size) {
     fail cli.invalid("soup", "--size is too small: the ancestor may fill at most 80% of the soup")
   }
 
-  Settings { size: @size, ancestor: genome, seed: @seed, mutation: @mutation, reach: @reach }
+  if planting.first_overlap(plants, genome.size, @size) is some(at) {
+    fail cli.invalid("soup", "--plant at {plants[at].address} would overlap another creature")
+  }
+
+  if genome.size + planting.total_size(plants) > soup.capacity(@size) {
+    fail cli.invalid("soup", "--plant adds too much: creatures may fill at most 80% of the soup")
+  }
+
+  Settings {
+    size: @size,
+    ancestor: genome,
+    plants,
+    seed: @seed,
+    mutation: @mutation,
+    reach: @reach,
+  }
 }
 
 fn Options.study(self) -> Study {
@@ -58,7 +85,10 @@ fn Options.study(self) -> Study {
 fn print(text: Str) { io.with_stdout(add => add(text)) }
 
 fn carry_out(options: Options) {
-  if options.list { return print(instruction.listing(options.genome())) }
+  if options.list {
+    _ = options.planted()  // A bad option is refused even if it wouldn't be used.
+    return print(instruction.listing(options.genome()))
+  }
 
   study = options.study()
   if options.csv {

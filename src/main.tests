@@ -72,6 +72,7 @@ test "a bad option is refused by name" with scenarios {
     ("--seeds", "10001"),
     ("--seeds", "many"),
     ("--policy", "best"),
+    ("--plant", ""),
   )
 
   with_tool(() => {
@@ -339,4 +340,45 @@ test "each run in a study is the run that its seed and policy give alone" with s
 
     expect csv_rows("{options} --seed 3 --seeds 5") == alone
   })
+}
+
+fn expect_plant_refused(arguments: Str, reason: Str) {
+  with_tool(() => {
+    result = run_command(arguments)
+    expect result.exit_code == 2 and result.stdout == ""
+    expect result.stderr.contains("--plant {reason}")
+  })
+}
+
+test "a plant of the wrong form is refused" with scenarios {
+  arguments = each(
+    "--size 1000 --plant 1500:1121307998d652f04110",
+    "--plant 1000:60 --size 1000",
+    "--plant 60:112",
+    "--plant 1121307998d652f04110",
+    "--plant 60:11 --plant -70:11",
+  )
+
+  expect_plant_refused("{arguments} {each("", "--csv", "--seeds 2", "--list")}", "needs")
+}
+
+test "a plant that would share a byte is refused" with scenarios {
+  (plants, address) = each(
+    ("--plant 0:60", 0),
+    ("--plant 27:60", 27),
+    ("--plant 99:6060", 99),
+    ("--plant 51:60 --plant 70:60 --plant 50:6060", 50),
+  )
+
+  expect_plant_refused("--size 100 {plants} {each("", "--csv")}", "at {address} would overlap")
+}
+
+test "plants may touch each other and both ends of the ancestor, up to 80% full" with scenarios {
+  full = "--size 10 --instructions 999 --ancestor 6060 --plant 9:60 --plant 2:606060 --plant 5:6060"
+  with_tool(() => { expect cells(full, "Occupied bytes") == ["8", "8", "8"] })
+  expect_plant_refused("{full} --plant 7:60", "adds too much")
+}
+
+test "--list lists only the ancestor" with scenarios {
+  expect_output("--list --ancestor 11 --plant 60:f0 --plant 0:f0", "   0  11  mark 1\n")
 }

@@ -3,6 +3,7 @@ import codec
 import unicode { Align }
 import ./census { Census }
 import ./experiment { Run }
+import ./planting { Plant }
 import ./soup { Settings, Totals }
 
 const lineages_listed = 5
@@ -33,6 +34,11 @@ pub fn conditions(settings: Settings, instructions: Size) -> Text {
     + "{settings.size.with_commas()} bytes of soup, mutation {mutation}, "
     + "reach {settings.reach.with_commas()}\n"
     + "Ancestor of size {settings.ancestor.size}: {codec.hex(settings.ancestor)}\n"
+    + settings.plants.map(planted_line).join("")
+}
+
+fn planted_line(plant: Plant) -> Text {
+  "Planted at {plant.address}, of size {plant.genome.size}: {codec.hex(plant.genome)}\n"
 }
 
 fn summary(runs: [Run]) -> Text {
