@@ -329,7 +329,8 @@ test "--csv goes by seed, then policy, then census" with scenarios {
 }
 
 test "each run in a study is the run that its seed and policy give alone" with scenarios {
-  options = "--size 600 --instructions 6000 --mutation 10"
+  plants = each("", "--plant 300:{host} --plant 60:{parasite}")
+  options = "--size 600 --instructions 6000 --mutation 10 {plants}"
   with_tool(() => {
     var alone = List<List<Text>>()
     for seed in 3..8 {
@@ -381,4 +382,317 @@ test "plants may touch each other and both ends of the ancestor, up to 80% full"
 
 test "--list lists only the ancestor" with scenarios {
   expect_output("--list --ancestor 11 --plant 60:f0 --plant 0:f0", "   0  11  mark 1\n")
+}
+
+const host = "1121307998d652f04112e4a0a4b8c8426010"
+const long_host = "11213079980000d652f041000000000012e4a0a4b800c84260000010"
+const parasite = "1121307998d652f04110"
+
+test "a planted parasite outlasts the run only under tightest" with scenarios {
+  expected = """
+    Seed 1, 600,000 instructions, 4,000 bytes of soup, mutation off, reach 100
+    Ancestor of size 18: 1121307998d652f04112e4a0a4b8c8426010
+    Planted at 60, of size 10: 1121307998d652f04110
+
+    At the end                        nearest            lowest          tightest
+    Creatures                             143                88               179
+    Mean genome size                     18.0              18.0              15.9
+    Distinct genomes                        1                 1                 2
+    Mean generation                      49.7              45.7              41.4
+    Lineages founded                      130               140               140
+    Lineages surviving                     88                32                34
+    Living next to kin                    36%                7%               11%
+      if they were shuffled                1%                6%                9%
+    Births                              4,176             3,928             3,732
+    Deaths                              4,035             3,842             3,555
+    Mean bytes from parent                 86               968               974
+    Borrowed instructions                  0%               16%               41%
+    Occupied bytes                      3,186             3,168             3,194
+    Free bytes                            814               832               806
+    Free blocks                            32                23                44
+    History                  531024d2b8771e72  2e58db9259ad9c41  92c2292259a25135
+
+                                     nearest                      lowest                    tightest
+    Instructions    size  lineages  borrowed    size  lineages  borrowed    size  lineages  borrowed
+    60,000          18.0        88        3%    14.6        58       52%    14.5        57       52%
+    120,000         18.0        88        0%    14.5        43       43%    15.0        42       43%
+    180,000         18.0        88        0%    16.2        36       35%    13.4        39       43%
+    240,000         18.0        88        0%    16.8        35       14%    13.6        38       43%
+    300,000         18.0        88        0%    17.5        34       10%    14.4        38       43%
+    360,000         18.0        88        0%    18.0        32        3%    15.0        36       43%
+    420,000         18.0        88        0%    18.0        32        0%    15.1        35       41%
+    480,000         18.0        88        0%    18.0        32        0%    15.0        35       37%
+    540,000         18.0        88        0%    18.0        32        0%    15.7        35       31%
+    600,000         18.0        88        0%    18.0        32        0%    15.9        34       31%
+
+    Genome size  nearest                        lowest                        tightest
+    10                0%                            0%                             26%  #####
+    18              100%  ####################    100%  ####################       74%  ###############
+    other             0%                            0%                              0%
+
+    == nearest ==
+
+    Lineage  creatures  share  mean size  founded by birth
+    A                2     1%       18.0                74
+    B                2     1%       18.0                75
+    C                2     1%       18.0                76
+    D                2     1%       18.0                77
+    E                2     1%       18.0                78
+
+    Creatures  size  genome
+          143    18  1121307998d652f04112e4a0a4b8c8426010
+
+    |  ++F+++R+++++ V+IY+B+++++Q    +++++++++++++W   DEOKKSLT++ +P++ | 60,000
+    | F+++Z++++ +VA+++++J++ +++Q++++++++ + ++++ ++ ++ + E  LM+P++++  | 120,000
+    |+   +++Y++++NB+++++J+++ +++ +Q+++  ++ + +++ ++ XU+DETOLM+P+++  F| 180,000
+    |+ +YZ++RI+++ B++++ +J +   ++++ ++++++  + +++ W XU+HTTKLOC++++ +F| 240,000
+    | ++ Y  +RRV++A+N+++ +++J+++++Q  +++  ++ +++++W+X++ HDEKMC++P+++F| 300,000
+    |S ++ZYR+I  ++ + + + + ++ +++++Q++++++++++++++++++U+T+DGK  +P++S+| 360,000
+    |+ ++Z ++R+ ++VA+N  +  +++J++  ++++++   ++ + + W+X++ HDGKLCOP++SF| 420,000
+    |+  + +++ I B+V+++ ++ + +++   ++++Q+++  +++++++++X++   DGMCM++P+F| 480,000
+    |++ ++Y+ +RI+B+V++++ +++ +++ +++ ++++++ ++++  ++++X++  DEHL+++++F| 540,000
+    |PSO +ZY  IR++  A++  ++N   +J  ++  ++Q++++ ++++++++XUTKDDGH++ +FF| 600,000
+
+    == lowest ==
+
+    Lineage  creatures  share  mean size  founded by birth
+    A               12    14%       18.0                93
+    B               10    11%       18.0                92
+    C                8     9%       18.0                90
+    D                8     9%       18.0                91
+    E                7     8%       18.0                89
+
+    Creatures  size  genome
+           88    18  1121307998d652f04112e4a0a4b8c8426010
+
+    |+LA+N+COT+R.I  ...E.IEJ.A.VDQ.+TEA. ...F.S  .DX. EH D KP        | 60,000
+    |. C...E...D . ..C .+.I.+X +V  .F...LEHC....MACYDFRL+T   E       | 120,000
+    |D+P.ACE. .AKCAAGXEAUB+QELBB.V.FE+G..E.IADSCE . HXDBBEEIA        | 180,000
+    |HB+.EEGBB+CMEOAVGDCGE.DTAAB FDS+B +BABOB H GHCFAJJWGC+A         | 240,000
+    |EXG.CEFDG MNEMBD FFFGD  AOFDMNF+PWTCKHEUEG+Y DAL  ABDYPG+       | 300,000
+    |OMIKAEHCEDYXAARKDBDDIGUMGCAHJFHAEBADBBFQADD+UFC CBE GDL+        | 360,000
+    |DIX GEBFBQ F+CBBXIACILU EAIDFBNCBEB BEDJWC TUEALPLFRBYJ         | 420,000
+    |ACFFB AVIIBAAF+KFCMASDUDAMATAFC  AIEBAJ DWAEJB DEDYFEJL         | 480,000
+    |VFACBCKGOKE+DEKAMDAGMAUAFLDEUBWDGX BHDJ +GWEFAYRGDETAD          | 540,000
+    |GC+AKFAEXBHFMBAABHAKIIVMZAACU+YCBEBCNPGA EGAYLCFBFANDA          | 600,000
+
+    == tightest ==
+
+    Lineage  creatures  share  mean size  founded by birth
+    A               45    25%       10.0               111
+    B               14     8%       18.0                93
+    C               12     7%       18.0                92
+    D               10     6%       18.0                91
+    E                8     4%       18.0                86
+
+    Creatures  size  genome
+          132    18  1121307998d652f04112e4a0a4b8c8426010
+           47    10  1121307998d652f04110
+
+    |  D++NIOS++.HHG...C..HRD .YI+.NSIB  ...H.OIMVIYHTDEU CF +J      | 60,000
+    |      F.AJGY+Z..F..  TXW..JB WIR.AVC+A.CA.+ .+ D.G.BM+I.+.WI M  | 120,000
+    |    +EJR.+GDG... ..GCII...  ICWU..+TNDC SCZ KA....+DK .EHMO.XG  | 180,000
+    |     JAEGW+.+WONF.B .. MG.AQXIAW.L+XCJCW ++ .A..HA+.BJCHS .HBBE | 240,000
+    |      . RAI CHCQE WA WAIHA+CCMWW.M+ HCFCOBEA GPRI J.MGUFDH. BKE | 300,000
+    |+      .GD+KAE P.XABAWWGA DG+AAWMA+. A+++AKCGGORAY  GC L+  WBY.S| 360,000
+    |MC      YI+ .IW+WEHHW WW.WXWCWQ+AB +DBWWCVBWDBAWBBW BWA +KFZJW.J| 420,000
+    |HGIHU      DCWJMWGQC+DGYWAXNLGLAWBA.WW CCB+.+ACVGI.H.LWKWWTM++ A| 480,000
+    |ENHD       G..RJWOZGDPGUMACBAWSKHGEA.AICCGJ+AFHYWSZX   BCBBBIC..| 540,000
+    |AC  +       +CHAFDDFABBBA YIVABACAB FV CBADAAGFB+B+NFAGMEABJLJAA| 600,000
+
+    A map has a row for each census, and shows who holds evenly spaced bytes of the soup:
+    a letter or + is a lineage that survives, a dot is one that will die out, and a blank is free.
+
+    """
+
+  creatures = "--ancestor {host} --plant 60:{parasite}"
+  expect_output("--size 4000 --instructions 600000 --mutation 0 {creatures}", expected)
+}
+
+test "each plant founds a lineage, and planting isn't a birth" with scenarios {
+  expected = """
+    Seed 1, 0 instructions, 2,000 bytes of soup, mutation 1 in 200, reach 100
+    Ancestor of size 28: 11213079980000d652f041000000000012e4a0a4b800c84260000010
+    Planted at 1500, of size 28: 11213079980000d652f041000000000012e4a0a4b800c84260000010
+    Planted at 1000, of size 18: 1121307998d652f04112e4a0a4b8c8426010
+    Planted at 28, of size 1: 60
+
+    At the end                        nearest
+    Creatures                               4
+    Mean genome size                     18.8
+    Distinct genomes                        3
+    Mean generation                       0.0
+    Lineages founded                        4
+    Lineages surviving                      4
+    Living next to kin                     0%
+      if they were shuffled                0%
+    Births                                  0
+    Deaths                                  0
+    Mean bytes from parent                  -
+    Borrowed instructions                   -
+    Occupied bytes                         75
+    Free bytes                          1,925
+    Free blocks                             3
+    History                  0000000000000000
+
+                                     nearest
+    Instructions    size  lineages  borrowed
+    0               18.8         4         -
+    0               18.8         4         -
+    0               18.8         4         -
+    0               18.8         4         -
+    0               18.8         4         -
+    0               18.8         4         -
+    0               18.8         4         -
+    0               18.8         4         -
+    0               18.8         4         -
+    0               18.8         4         -
+
+    Genome size  nearest
+    1                25%  #####
+    18               25%  #####
+    28               50%  ##########
+    other             0%
+
+    == nearest ==
+
+    Lineage  creatures  share  mean size  founded by birth
+    A                1    25%       28.0                 0
+    B                1    25%       28.0                 0
+    C                1    25%       18.0                 0
+    D                1    25%        1.0                 0
+
+    Creatures  size  genome
+            2    28  11213079980000d652f041000000000012e4a0a4b800c84260000010
+            1    18  1121307998d652f04112e4a0a4b8c8426010
+            1     1  60
+
+    |A                               C               B               | 0
+    |A                               C               B               | 0
+    |A                               C               B               | 0
+    |A                               C               B               | 0
+    |A                               C               B               | 0
+    |A                               C               B               | 0
+    |A                               C               B               | 0
+    |A                               C               B               | 0
+    |A                               C               B               | 0
+    |A                               C               B               | 0
+
+    A map has a row for each census, and shows who holds evenly spaced bytes of the soup:
+    a letter or + is a lineage that survives, a dot is one that will die out, and a blank is free.
+
+    """
+
+  creatures = "--plant 1500:{long_host} --plant 1000:{host} --plant 28:60"
+  expect_output("--size 2000 --instructions 0 --policy nearest {creatures}", expected)
+}
+
+test "plants take turns and die in the order given, whatever their addresses" with scenarios {
+  expected = """
+    seed,policy,census,instructions,creatures,genome_bytes,distinct_genomes,lineages_founded,lineages_surviving,next_to_kin,births,deaths,borrowed,occupied_bytes,free_bytes,free_blocks,history
+    1,lowest,1,120,4,74,3,4,4,0,0,0,17,148,152,4,0000000000000000
+    1,lowest,2,240,4,74,3,4,4,0,0,0,41,148,152,4,0000000000000000
+    1,lowest,3,360,4,74,3,4,4,0,0,0,65,148,152,4,0000000000000000
+    1,lowest,4,480,7,120,3,7,7,0,3,0,98,158,142,4,083e9a28cacfbf77
+    1,lowest,5,600,7,120,3,7,7,0,3,0,139,204,96,4,083e9a28cacfbf77
+    1,lowest,6,720,7,120,3,7,7,0,3,0,163,240,60,4,083e9a28cacfbf77
+    1,lowest,7,840,7,120,3,7,7,0,3,0,209,240,60,4,083e9a28cacfbf77
+    1,lowest,8,960,7,112,3,8,7,0,4,1,243,214,86,6,9f4fb6609d8687a5
+    1,lowest,9,1080,7,122,3,8,6,1,5,2,267,206,94,5,973de017f0f8afa3
+    1,lowest,10,1200,7,122,3,8,6,1,5,2,308,216,84,5,973de017f0f8afa3
+
+    """
+
+  creatures =
+    "--ancestor {host} --plant 200:{host} --plant 100:{long_host} --plant 60:{parasite} --csv"
+  expect_output("--size 300 --instructions 1200 --mutation 0 --policy lowest {creatures}", expected)
+}
+
+test "a study lists its plants, and starts every run with them" with scenarios {
+  expected = """
+    Seeds 7 to 12, 60,000 instructions, 3,000 bytes of soup, mutation 1 in 200, reach 100
+    Ancestor of size 28: 11213079980000d652f041000000000012e4a0a4b800c84260000010
+    Planted at 1200, of size 18: 1121307998d652f04112e4a0a4b8c8426010
+    Planted at 1218, of size 10: 1121307998d652f04110
+
+    Mean genome size   mean    sd  least  seed  most  seed
+    nearest           13.32  0.63   12.6    12  14.1    10
+    lowest            16.23  1.56   13.2    11  17.4     9
+    tightest          15.83  1.67   12.9    11  17.5     8
+
+    Seed by seed              higher  same  lower      p
+    nearest against lowest         1     0      5  0.219
+    nearest against tightest       1     0      5  0.219
+    lowest against tightest        4     0      2  0.688
+
+    Lineages surviving   mean    sd  least  seed  most  seed
+    nearest             31.50  2.88     28     7    36     9
+    lowest              29.17  5.04     25     7    38    11
+    tightest            28.83  3.97     26     9    36    11
+
+    Seed by seed              higher  same  lower      p
+    nearest against lowest         4     0      2  0.688
+    nearest against tightest       4     1      1  0.375
+    lowest against tightest        3     1      2  1.000
+
+    Distinct genomes  mean    sd  least  seed  most  seed
+    nearest           9.17  2.93      6    11    14    10
+    lowest            8.50  2.35      7     9    13    10
+    tightest          9.50  3.94      6     8    17    10
+
+    Seed by seed              higher  same  lower      p
+    nearest against lowest         3     0      3  1.000
+    nearest against tightest       2     1      3  1.000
+    lowest against tightest        2     0      4  0.688
+
+    Borrowed instructions    mean     sd  least  seed  most  seed
+    nearest                41.50%  5.28%    35%    10   50%    12
+    lowest                 41.17%  4.12%    36%     8   47%    11
+    tightest               41.00%  6.54%    30%     8   47%    10
+
+    Seed by seed              higher  same  lower      p
+    nearest against lowest         3     1      2  1.000
+    nearest against tightest       3     0      3  1.000
+    lowest against tightest        3     1      2  1.000
+
+                           nearest            lowest          tightest
+    Instructions    size  lineages    size  lineages    size  lineages
+    6,000          12.82     45.00   14.60     38.67   14.60     38.67
+    12,000         12.63     69.00   14.15     75.33   14.15     75.33
+    18,000         12.98    105.17   13.63     86.50   13.63     86.50
+    24,000         12.85     82.50   13.85     71.83   13.85     71.83
+    30,000         13.43     66.83   14.33     59.67   14.37     59.67
+    36,000         13.37     53.33   14.95     51.83   15.00     51.67
+    42,000         14.03     42.67   15.40     40.67   15.48     39.67
+    48,000         13.85     36.17   16.48     31.33   16.30     30.33
+    54,000         14.43     32.83   16.27     31.00   15.82     29.83
+    60,000         13.32     31.50   16.23     29.17   15.83     28.83
+
+    """
+
+  creatures = "--plant 1200:{host} --plant 1218:{parasite}"
+  expect_output("--size 3000 --seed 7 --seeds 6 --instructions 60000 {creatures}", expected)
+}
+
+test "plants may be smaller than any child" with scenarios {
+  expected = """
+    seed,policy,census,instructions,creatures,genome_bytes,distinct_genomes,lineages_founded,lineages_surviving,next_to_kin,births,deaths,borrowed,occupied_bytes,free_bytes,free_blocks,history
+    1,tightest,1,2000,10,130,6,10,10,0,6,0,574,166,334,3,e0fce669b12d2b45
+    1,tightest,2,4000,12,199,5,15,12,0,11,3,843,379,121,3,a72e3df3f5607129
+    1,tightest,3,6000,15,270,8,15,8,1,24,13,1171,376,124,1,cacbbdca306b0858
+    1,tightest,4,8000,13,218,6,15,5,4,35,26,1484,388,112,5,387af4589d0b9c52
+    1,tightest,5,10000,12,200,6,15,4,0,44,36,1754,390,110,4,794ce49cc9790925
+    1,tightest,6,12000,11,198,3,15,3,3,52,45,2000,396,104,5,c60d6af85ee20440
+    1,tightest,7,14000,17,306,8,15,3,5,69,56,2072,396,104,5,6f840b34731330c4
+    1,tightest,8,16000,15,288,12,15,3,6,77,66,2224,396,104,5,711411d4395e46e9
+    1,tightest,9,18000,13,234,9,15,3,7,83,74,2802,375,125,6,89c8a93377825254
+    1,tightest,10,20000,13,233,8,15,3,1,89,80,3291,391,109,6,d2be64a9ea8250e5
+
+    """
+
+  creatures = "--ancestor 00 --plant 3:a0b0 --plant 400:{host} --plant 1:60 --csv"
+  expect_output(
+    "--size 500 --instructions 20000 --mutation 40 --policy tightest {creatures}",
+    expected,
+  )
 }
