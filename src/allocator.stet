@@ -281,37 +281,61 @@ fn carve_across_zero(edit free: FreeTree, gap: Gap, before: Size, after: Block) 
   free.insert(after, free.next(edge))
 }
 
-// Whether a block ends by the last address, and shares no byte with an occupied one. Some block has
-// to start at address 0, so that none runs across it.
-pub spec fn Allocator.is_vacant(self, block: Block) -> Bool {
-  @layout().held_at(0) > 0
-    and block.start + block.size <= @ring.size
-    and every start, size in @held {
-      size == 0 or start + size <= block.start or block.start + block.size <= start
-    }
-}
-
 // Occupies a block that the caller has chosen, which may be in the middle of a free one.
 pub fn Allocator.occupy(edit self, block: Block) {
   require block.size >= @smallest
-  proved require @is_vacant(block)
+  proved require @layout().is_vacant(block)
   claim @held == (old @held).with_item_at(block.start, block.size)
   claim @occupied == old @occupied + block.size
   claim never panics
 
-  gap = @free.previous(@free.after(block.start))
+  gap = @gap_around(block)
   whole = @free.block(gap)
-  spec carved = @layout().carved(whole.start, block)
   end = block.start + block.size
+  spec carved = @layout().carved(whole.start, block)
+  proof {
+    layout.carving_keeps_tiled(@layout(), @smallest, whole.start, block)
+    layout.followed(carved, @smallest, whole.start)
+    prove @occupied + block.size <= @ring.size
+    layout.stands_alone(@layout(), @smallest, whole.start)
+    layout.is_spaced(@layout(), @smallest, whole.start)
+    if end < whole.start + whole.size { layout.is_spaced(carved, @smallest, end) }
+  }
+
   @free.remove(gap)
   keep_free(edit @free, whole.start, block.start)
   keep_free(edit @free, end, whole.start + whole.size)
   @occupied += block.size
   @held = proof_only(carved.held)
+  prove @layout() == carved
+}
+
+fn Allocator.gap_around(self, block: Block) -> Gap {
+  proved require @layout().is_vacant(block) and block.size >= @smallest
+  claim @free.has(result) and @free.sizes.get(@free.start(result)) == @free.size(result)
+  claim @free.start(result) <= block.start
+  claim block.start + block.size <= @free.start(result) + @free.size(result) <= @ring.size
+
+  spec start = @layout().block_around(block.start)
+  proof layout.vacant_is_free(@layout(), @smallest, block)
+  proof layout.stands_alone(@layout(), @smallest, start)
+  next = @free.after(block.start)
+  gap = @free.previous(next)
+  proof describe(@free, next)
+  proof describe(@free, gap)
+  prove @free.sizes[start] > 0
+  prove gap != edge and @free.start(gap) == start
+  gap
 }
 
 // Makes a free block of the bytes from `start` up to `end`, if there are any.
 fn keep_free(edit free: FreeTree, start: Size, end: Size) {
+  proved require free.is_valid() and end <= free.sizes.size <= ring.max_size
+  proved require start >= end or free.is_clear_of(start, -1)
+  claim free.is_valid() and free.spacing() == (old free).spacing()
+  claim free.sizes
+    == if start < end { (old free.sizes).with_item_at(start, end - start) } else { old free.sizes }
+
   if start < end {
     free.insert(Block { start, size: end - start }, free.after(start))
   }

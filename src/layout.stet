@@ -134,6 +134,38 @@ pub spec fn Layout.fits(self, gap: Int, start: Int, size: Int) -> Bool {
     and @distance(gap, start) + size <= @free[gap] <= @size()
 }
 
+// Whether a block ends by the last address, and shares no byte with an occupied one. Some block has
+// to start at address 0, so that none runs across it.
+pub spec fn Layout.is_vacant(self, block: Block) -> Bool {
+  @held_at(0) > 0 and block.start + block.size <= @size() and every start, size in @held {
+    size == 0 or start + size <= block.start or block.start + block.size <= start
+  }
+}
+
+// Returns the start of the block that an address is in.
+pub spec fn Layout.block_around(self, address: Int) -> Int {
+  opaque
+
+  range_list(0, @size()).find_where(start => @covers(start, address)) else 0
+}
+
+// A vacant block lies within a single free one, since free blocks never touch.
+pub proof fn vacant_is_free(layout: Layout, smallest: Int, block: Block) {
+  gap = layout.block_around(block.start)
+
+  require layout.is_tiled(smallest), layout.is_vacant(block)
+
+  claim 0 <= gap <= block.start
+  claim block.start + block.size <= gap + layout.free_at(gap) <= layout.size()
+
+  has_one_block(layout, smallest, block.start)
+  unfold layout.block_around(block.start)
+  prove 0 <= gap < layout.size() and layout.covers(gap, block.start)
+  apart(layout, smallest, gap, 0)
+  prove gap <= block.start and layout.held[gap] == 0
+  prove layout.held[layout.end_of(gap)] > 0
+}
+
 // Returns the layout once a block has been cut from the free one at `gap`.
 pub spec fn Layout.carved(self, gap: Int, block: Block) -> Layout {
   require @fits(gap, block.start, block.size)

@@ -12,6 +12,18 @@ pub fn Memory.new(ring: Ring) -> Memory { Memory { ring, bytes: List.filled(ring
 pub fn Memory.get(self, address: Address) -> u8 { @bytes[address] }
 pub fn Memory.set(edit self, address: Address, byte: u8) { @bytes[address] = byte }
 
+// Puts bytes at the addresses from `start` on, which mustn't go past the last.
+pub fn Memory.write(edit self, start: Address, bytes: [u8]) {
+  require start + bytes.size <= @ring.size
+  claim @ring == old @ring
+  claim every at in 0..@ring.size {
+    @bytes[at]
+      == if start <= at < start + bytes.size { bytes[at - start] } else { (old @bytes)[at] }
+  }
+
+  for offset, byte in bytes { @set(start + offset, byte) }
+}
+
 pub inline fn Memory.prefetch(self, address: Int) { @bytes.prefetch(address) }
 
 // Returns the eight bytes from an address on, which mustn't go past the last.

@@ -36,6 +36,11 @@ pub spec fn stands_clear(plants: [Plant], at: Int, ancestor_size: Int, size: Int
   }
 }
 
+// Whether an address is in one of the first `count` plants.
+spec fn is_among_first(plants: [Plant], count: Int, address: Int) -> Bool {
+  any at, plant in plants { at < count and plant.address <= address < plant.end() }
+}
+
 // Returns the position of the first plant that doesn't stand clear.
 pub fn first_overlap(plants: [Plant], ancestor_size: Size, size: Length) -> Size? {
   claim every at in 0..(result else plants.size) { stands_clear(plants, at, ancestor_size, size) }
@@ -46,10 +51,26 @@ pub fn first_overlap(plants: [Plant], ancestor_size: Size, size: Length) -> Size
   // There may be tens of thousands, which is too many to compare in pairs.
   var taken = Set<Int>()
   for at, plant in plants {
+    invariant every earlier in 0..at { stands_clear(plants, earlier, ancestor_size, size) }
+    invariant every byte: Int { taken.has(byte) == is_among_first(plants, at, byte) }
+
     if plant.address < ancestor_size or plant.end() > size { return at }
     for address in plant.address..plant.end() {
+      invariant every byte in plant.address..address { not is_among_first(plants, at, byte) }
+      invariant every byte: Int {
+        taken.has(byte) == (is_among_first(plants, at, byte) or plant.address <= byte < address)
+      }
+
       if taken.has(address) { return at }
       taken.add(address)
+    }
+
+    // Two plants that overlap share the later of their first bytes.
+    prove every earlier in 0..at {
+      plants[earlier].end() <= plant.address or plant.end() <= plants[earlier].address
+    } by {
+      spec byte = max(plant.address, plants[earlier].address)
+      prove byte >= plant.end() or not is_among_first(plants, at, byte)
     }
   }
 
