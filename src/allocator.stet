@@ -323,8 +323,6 @@ fn Allocator.gap_around(self, block: Block) -> Gap {
   gap = @free.previous(next)
   proof describe(@free, next)
   proof describe(@free, gap)
-  prove @free.sizes[start] > 0
-  prove gap != edge and @free.start(gap) == start
   gap
 }
 

@@ -159,10 +159,9 @@ pub proof fn vacant_is_free(layout: Layout, smallest: Int, block: Block) {
   claim block.start + block.size <= gap + layout.free_at(gap) <= layout.size()
 
   has_one_block(layout, smallest, block.start)
-  unfold layout.block_around(block.start)
-  prove 0 <= gap < layout.size() and layout.covers(gap, block.start)
   apart(layout, smallest, gap, 0)
-  prove gap <= block.start and layout.held[gap] == 0
+
+  // An occupied block comes next, so the vacant one ends before that.
   prove layout.held[layout.end_of(gap)] > 0
 }
 

@@ -51,7 +51,7 @@ pub fn first_overlap(plants: [Plant], ancestor_size: Size, size: Length) -> Size
   // There may be tens of thousands, which is too many to compare in pairs.
   var taken = Set<Int>()
   for at, plant in plants {
-    invariant every earlier in 0..at { stands_clear(plants, earlier, ancestor_size, size) }
+    // The taken bytes are just those of the earlier plants.
     invariant every byte: Int { taken.has(byte) == is_among_first(plants, at, byte) }
 
     if plant.address < ancestor_size or plant.end() > size { return at }

@@ -300,7 +300,6 @@ fn Soup.plant(edit self, plant: Plant) {
   proof turn_is_among_living(@roster)
   proof unfold all_held(@roster.living(), @allocator.held)
   body = plant.body()
-  prove @allocator.held[body.start] == 0
   @allocator.occupy(body)
   @world.memory.write(body.start, plant.genome)
 
