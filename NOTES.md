@@ -3,6 +3,8 @@
 ## Open questions about the spec
 - Should `--plant` take creatures that fill more than 80% of the soup? The ticket doesn't say. They're
   refused for now, as so large an ancestor is, because the soup is never more than 80% full.
+- What should a plant do that would share a byte with another creature? The ticket takes any address
+  below the soup's size, but rule 1 outranks it, so such a plant is a bad option.
 
 ## Rules that must always hold
 1. No two blocks overlap, whether they're free, a creature's body or an unborn child.

@@ -37,6 +37,24 @@ call a neighbour's copy loop. One seed is an anecdote, so rank the policies by a
 - A creature is **next to kin** if the next one in memory is of its lineage.
 - **History** is a hash of every birth and death.
 
+## A host and a parasite
+`--plant ADDRESS:HEX` puts one more creature in the soup before the run begins, and may be repeated.
+Here the ancestor is an 18-byte host, and the plant is a 10-byte parasite that can't breed alone:
+
+    ./soup --size 4000 --instructions 600000 --mutation 0 \
+      --ancestor 1121307998d652f04112e4a0a4b8c8426010 --plant 60:1121307998d652f04110
+
+    Genome size  nearest                        lowest                        tightest
+    10                0%                            0%                             26%  #####
+    18              100%  ####################    100%  ####################       74%  ###############
+
+The parasite lasts longest under tightest, though in a longer run it dies out there too.
+
+Planted creatures start as the ancestor does, and each founds a lineage, which shows 0 under "founded
+by birth". The ancestor is at address 0 and is the oldest, and they follow it in the order given. Every
+seed and policy starts with the same ones. A plant is refused if it would share a byte with another
+creature, or leave the soup more than 80% full.
+
 ## Studies
 `--seeds N` runs N seeds in a row from `--seed`, up to 10,000, under each policy. It uses every core,
 with one soup on each. `./soup --seeds 200` takes about 45 seconds on four cores. Its report has two
@@ -134,11 +152,16 @@ long as the default soup, a genome that does little else takes over ten seconds 
 instructions.
 
 ## What's proved, checked and tested
-These are proved for every soup, ancestor and seed:
+These are proved for every soup, ancestor and seed, whatever is planted:
 
 - **No two blocks overlap, and free and occupied space add up to the whole soup,** after every
-  placement, birth and death. Each living creature's body and unborn child is an occupied block of
-  its own, and those make up all the occupied space. The soup is never empty or over 80% full.
+  planting, placement, birth and death. Each living creature's body and unborn child is an occupied
+  block of its own, and those make up all the occupied space. The soup is never empty or over 80% full.
+- **A soup starts with just the ancestor and then the plants,** in that order of age, under every seed
+  and policy. Each has its genome at its address, a lineage of its own and a place in the first round,
+  and is in generation 0. Planting adds nothing to the births, the placements or the history. The check
+  for overlaps finds the first plant that would share a byte, if any. Reading `--plant`, and what the
+  reports say of plants, are only tested.
 - **Each placement is the one that a plain scan would choose,** of every position in every free
   block, and the allocator refuses only if nothing fits (src/layout.stet has the scan). This covers
   the tree and both its indexes. The soup uses the policy that it was made with, and measures from
@@ -150,8 +173,8 @@ These are proved for every soup, ancestor and seed:
   runs past its turn. No turn, placement, birth or death changes a living creature's body.
 - **A request kills nobody while there's room for it.** A death takes the oldest, and wipes its body
   and unborn child.
-- **A child is born into its parent's lineage,** or before the first death, into one that has its own
-  birth number.
+- **A child is born into its parent's lineage,** or before the first death, into one that's numbered
+  by its birth, after those of the plants.
 - **The turn passes from oldest to youngest,** and a newborn waits for the next round.
 - **No genome can stall the soup,** which always reaches its next census, however slowly. Nor
   can one crash it, short of 2^63 borrowed instructions or 2^32 different copy loops. It's only
@@ -183,4 +206,5 @@ as it was made, that a creature keeps its lineage for life, the totals and the h
 pausing for a census changes nothing, and the options, censuses and reports.
 Whole soups match a plain version byte for byte. Those are the default run above, 12 million
 instructions in a soup of 270,001 bytes, where the tree is scouted, and small soups of damaged and
-random genomes. A soup of 1,048,576 bytes is only compared with hashes from an earlier version.
+random genomes and of random plants. A soup of 1,048,576 bytes is only compared with hashes from an
+earlier version.
