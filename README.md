@@ -160,22 +160,25 @@ These are proved for every soup, ancestor and seed, whatever is planted:
 - **A soup starts with just the ancestor and then the plants,** in that order of age, under every seed
   and policy. Each has its genome at its address, a lineage of its own and a place in the first round,
   and is in generation 0. Planting adds nothing to the births, the placements or the history. The check
-  for overlaps finds the first plant that would share a byte, if any. Reading `--plant`, and what the
-  reports say of plants, are only tested.
+  for overlaps finds the first plant that would share a byte, if any. It's only tested that the rest
+  of the soup starts blank.
 - **Each placement is the one that a plain scan would choose,** of every position in every free
   block, and the allocator refuses only if nothing fits (src/layout.stet has the scan). This covers
   the tree and both its indexes. The soup uses the policy that it was made with, and measures from
-  the creature that asked. That creature gets the block or dies waiting, unless it could never fit.
+  the creature that asked. That creature gets the block or dies waiting, unless it and its child
+  alone would fill more than 80% of the soup.
 - **A turn does just what the table of instructions says,** run one at a time, even where a copy loop
-  takes large steps (src/plain_processor.stet has the table). Both are given the same mutations.
-  Drawing those is only tested, and it isn't proved that a copy loop does take large steps.
-- **A creature changes no byte outside its own unborn child.** It always gets somewhere, and never
-  runs past its turn. No turn, placement, birth or death changes a living creature's body.
+  skips ahead (src/plain_processor.stet has the table). It's only tested that mutations follow
+  `--seed` and `--mutation`, and that copy loops do get that shortcut.
+- **A creature changes no byte outside its own unborn child.** No turn, placement, birth or death
+  changes a living creature's body.
 - **A request kills nobody while there's room for it.** A death takes the oldest, and wipes its body
   and unborn child.
-- **A child is born into its parent's lineage,** or before the first death, into one that's numbered
-  by its birth, after those of the plants.
-- **The turn passes from oldest to youngest,** and a newborn waits for the next round.
+- **A child born before the first death founds a lineage,** even if its parent was planted. Any later
+  child joins its parent's.
+- **The turn passes from oldest to youngest,** and a newborn waits for the next round. That's proved
+  of the queue of creatures alone. It's only tested that the soup uses the queue rightly, so that
+  nobody is skipped or runs early. No creature runs more instructions than it's given.
 - **No genome can stall the soup,** which always reaches its next census, however slowly. Nor
   can one crash it, short of 2^63 borrowed instructions or 2^32 different copy loops. It's only
   tested that the scouts, which prefetch the tree in a soup of over 200,000 bytes, don't crash, and
@@ -191,19 +194,20 @@ These are proved of a study:
 - **A pair's higher, same and lower add up to the number of figures,** and each figure is compared
   with the one in the same place in the other policy's list.
 - **A mean or a standard deviation is the exact one, rounded with a half going up,** and the least and
-  the most are the first such in their list.
+  the most are the first such in their list. These start from each run's figure as its report rounds
+  it, so the mean of borrowed instructions is a mean of whole percentages.
 
-It's only tested that a run in a study matches the one made without `--seeds`, that its figures are
-those of its own report, that each table is given the right ones, and that p is right. So is all of
-`--csv`: that it has each run once and in order, on any number of cores, and that a census's line is
-that of a run which ends there.
+It's only tested that a run in a study matches the one that its seed and policy give alone, that its
+figures are those of its own report, that each table is given the right ones, and that p is right.
+All of `--csv` is only tested too: that it has each run once and in order, on any number of cores, and
+that a census's line is that of a run which ends there.
 
 **Checked ten times in every run:** the blocks that a census lists tile the soup. The run stops if
 not. The check itself is proved, and gathering the list is only tested.
 
 **Only tested:** that the main loop gives each creature its 24 instructions and passes on each request
 as it was made, that a creature keeps its lineage for life, the totals and the history's hash, that
-pausing for a census changes nothing, and the options, censuses and reports.
+pausing for a census changes nothing, and the options (`--plant` too), censuses and reports.
 Whole soups match a plain version byte for byte. Those are the default run above, 12 million
 instructions in a soup of 270,001 bytes, where the tree is scouted, and small soups of damaged and
 random genomes and of random plants. A soup of 1,048,576 bytes is only compared with hashes from an
