@@ -696,3 +696,171 @@ test "plants may be smaller than any child" with scenarios {
     expected,
   )
 }
+
+test "a study without mutation says that it has one run, and has no p" with scenarios {
+  expected = """
+    Seeds 1 to 20, 100,000 instructions, 4,000 bytes of soup, mutation off, reach 100
+    Ancestor of size 18: 1121307998d652f04112e4a0a4b8c8426010
+    Planted at 60, of size 10: 1121307998d652f04110
+    Mutation is off, so every seed gives the same run, and there is no p.
+
+    Mean genome size   mean    sd  least  seed  most  seed
+    nearest           18.00  0.00   18.0     1  18.0     1
+    lowest            13.60  0.00   13.6     1  13.6     1
+    tightest          13.80  0.00   13.8     1  13.8     1
+
+    Seed by seed              higher  same  lower  p
+    nearest against lowest        20     0      0  -
+    nearest against tightest      20     0      0  -
+    lowest against tightest        0     0     20  -
+
+    Lineages surviving   mean    sd  least  seed  most  seed
+    nearest             88.00  0.00     88     1    88     1
+    lowest              43.00  0.00     43     1    43     1
+    tightest            47.00  0.00     47     1    47     1
+
+    Seed by seed              higher  same  lower  p
+    nearest against lowest        20     0      0  -
+    nearest against tightest      20     0      0  -
+    lowest against tightest        0     0     20  -
+
+    Distinct genomes  mean    sd  least  seed  most  seed
+    nearest           1.00  0.00      1     1     1     1
+    lowest            2.00  0.00      2     1     2     1
+    tightest          2.00  0.00      2     1     2     1
+
+    Seed by seed              higher  same  lower  p
+    nearest against lowest         0     0     20  -
+    nearest against tightest       0     0     20  -
+    lowest against tightest        0    20      0  -
+
+    Borrowed instructions    mean     sd  least  seed  most  seed
+    nearest                 2.00%  0.00%     2%     1    2%     1
+    lowest                 48.00%  0.00%    48%     1   48%     1
+    tightest               49.00%  0.00%    49%     1   49%     1
+
+    Seed by seed              higher  same  lower  p
+    nearest against lowest         0     0     20  -
+    nearest against tightest       0     0     20  -
+    lowest against tightest        0     0     20  -
+
+                           nearest            lowest          tightest
+    Instructions    size  lineages    size  lineages    size  lineages
+    10,000         17.80     66.00   12.40     70.00   12.40     70.00
+    20,000         18.00     89.00   12.10    124.00   12.10    124.00
+    30,000         18.00     88.00   12.80     99.00   12.80     99.00
+    40,000         18.00     88.00   13.40     88.00   13.40     88.00
+    50,000         18.00     88.00   12.50     73.00   12.50     73.00
+    60,000         18.00     88.00   14.60     58.00   14.50     57.00
+    70,000         18.00     88.00   13.10     58.00   12.80     57.00
+    80,000         18.00     88.00   14.50     45.00   14.40     49.00
+    90,000         18.00     88.00   14.90     45.00   14.50     49.00
+    100,000        18.00     88.00   13.60     43.00   13.80     47.00
+
+    """
+
+  creatures = "--ancestor {host} --plant 60:{parasite}"
+  expect_output("--size 4000 --instructions 100000 --mutation 0 {creatures} --seeds 20", expected)
+}
+
+test "a study without mutation says so even of one seed and one policy" with scenarios {
+  expected = """
+    Seeds 1 to 1, 30,000 instructions, 1,000 bytes of soup, mutation off, reach 100
+    Ancestor of size 28: 11213079980000d652f041000000000012e4a0a4b800c84260000010
+    Mutation is off, so every seed gives the same run, and there is no p.
+
+    Mean genome size   mean  sd  least  seed  most  seed
+    tightest          28.00   -   28.0     1  28.0     1
+
+    Lineages surviving   mean  sd  least  seed  most  seed
+    tightest            14.00   -     14     1    14     1
+
+    Distinct genomes  mean  sd  least  seed  most  seed
+    tightest          1.00   -      1     1     1     1
+
+    Borrowed instructions   mean  sd  least  seed  most  seed
+    tightest               0.00%   -     0%     1    0%     1
+
+                          tightest
+    Instructions    size  lineages
+    3,000          28.00     11.00
+    6,000          28.00     14.00
+    9,000          28.00     14.00
+    12,000         28.00     14.00
+    15,000         28.00     14.00
+    18,000         28.00     14.00
+    21,000         28.00     14.00
+    24,000         28.00     14.00
+    27,000         28.00     14.00
+    30,000         28.00     14.00
+
+    """
+
+  expect_output(
+    "--size 1000 --instructions 30000 --mutation 0 --seeds 1 --policy tightest",
+    expected,
+  )
+}
+
+test "mutation that's too rare to happen still has its p" with scenarios {
+  expected = """
+    Seeds 1 to 6, 40,000 instructions, 2,000 bytes of soup, mutation 1 in 1,000,000,000,000, reach 100
+    Ancestor of size 28: 11213079980000d652f041000000000012e4a0a4b800c84260000010
+
+    Mean genome size   mean    sd  least  seed  most  seed
+    nearest           28.00  0.00   28.0     1  28.0     1
+    lowest            28.00  0.00   28.0     1  28.0     1
+    tightest          28.00  0.00   28.0     1  28.0     1
+
+    Seed by seed              higher  same  lower      p
+    nearest against lowest         0     6      0  1.000
+    nearest against tightest       0     6      0  1.000
+    lowest against tightest        0     6      0  1.000
+
+    Lineages surviving   mean    sd  least  seed  most  seed
+    nearest             27.00  0.00     27     1    27     1
+    lowest              27.00  0.00     27     1    27     1
+    tightest            27.00  0.00     27     1    27     1
+
+    Seed by seed              higher  same  lower      p
+    nearest against lowest         0     6      0  1.000
+    nearest against tightest       0     6      0  1.000
+    lowest against tightest        0     6      0  1.000
+
+    Distinct genomes  mean    sd  least  seed  most  seed
+    nearest           1.00  0.00      1     1     1     1
+    lowest            1.00  0.00      1     1     1     1
+    tightest          1.00  0.00      1     1     1     1
+
+    Seed by seed              higher  same  lower      p
+    nearest against lowest         0     6      0  1.000
+    nearest against tightest       0     6      0  1.000
+    lowest against tightest        0     6      0  1.000
+
+    Borrowed instructions   mean     sd  least  seed  most  seed
+    nearest                0.00%  0.00%     0%     1    0%     1
+    lowest                 0.00%  0.00%     0%     1    0%     1
+    tightest               0.00%  0.00%     0%     1    0%     1
+
+    Seed by seed              higher  same  lower      p
+    nearest against lowest         0     6      0  1.000
+    nearest against tightest       0     6      0  1.000
+    lowest against tightest        0     6      0  1.000
+
+                           nearest            lowest          tightest
+    Instructions    size  lineages    size  lineages    size  lineages
+    4,000          28.00     16.00   28.00     16.00   28.00     16.00
+    8,000          28.00     28.00   28.00     28.00   28.00     28.00
+    12,000         28.00     28.00   28.00     28.00   28.00     28.00
+    16,000         28.00     27.00   28.00     27.00   28.00     27.00
+    20,000         28.00     27.00   28.00     27.00   28.00     27.00
+    24,000         28.00     27.00   28.00     27.00   28.00     27.00
+    28,000         28.00     27.00   28.00     27.00   28.00     27.00
+    32,000         28.00     27.00   28.00     27.00   28.00     27.00
+    36,000         28.00     27.00   28.00     27.00   28.00     27.00
+    40,000         28.00     27.00   28.00     27.00   28.00     27.00
+
+    """
+
+  expect_output("--size 2000 --seeds 6 --instructions 40000 --mutation 1000000000000", expected)
+}
