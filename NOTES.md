@@ -1,10 +1,7 @@
 # Notes
 
 ## Open questions about the spec
-- Should `--plant` take creatures that fill more than 80% of the soup? The ticket doesn't say. They're
-  refused for now, as so large an ancestor is, because the soup is never more than 80% full.
-- What should a plant do that would share a byte with another creature? The ticket takes any address
-  below the soup's size, but rule 1 outranks it, so such a plant is a bad option.
+None.
 
 ## Rules that must always hold
 1. No two blocks overlap, whether they're free, a creature's body or an unborn child.
@@ -54,6 +51,8 @@
   same. The least and the most name the lowest seed that gives them.
 - A study of one seed has `-` for its standard deviations, one of a single policy has no pairs, and
   one of no instructions has no borrowed measure.
+- With `--mutation 0`, the line that says there's no p comes straight after the ancestor's and the
+  plants', even in a study of one seed or one policy. The counts beside each `-` stay.
 - A study keeps every core busy, and holds at most one soup for each.
 - `--csv` writes its header at once, and a run's ten lines as soon as it and all before it have
   ended. A closed pipe or lost output is noticed at the next of those writes.

@@ -85,6 +85,9 @@ that tie are left out. This is the exact two-sided sign test.
   that they're alike. With five seeds or fewer, p is never under 0.05.
 - p isn't the chance that the policies are alike, and doesn't say how large a difference is. The means
   say that. A report has up to twelve p's, so one of them will often be under 0.05 by luck.
+- The seed only chooses mutations. So with `--mutation 0` a study is one run counted many times: the
+  report says so, and every p is `-`. **A rate too low for any write to go wrong misleads in the same
+  way,** but it still gets a p and no warning. Suspect that if every sd is 0.
 
 ### For other tools
 `--csv`, with or without `--seeds`, prints only a header and a line for each seed, policy and census

@@ -233,27 +233,28 @@ test "a study of no instructions has no borrowed measure" with scenarios {
   expected = """
     Seeds 0 to 999, 0 instructions, 100 bytes of soup, mutation off, reach 100
     Ancestor of size 28: 11213079980000d652f041000000000012e4a0a4b800c84260000010
+    Mutation is off, so every seed gives the same run, and there is no p.
 
     Mean genome size   mean    sd  least  seed  most  seed
     lowest            28.00  0.00   28.0     0  28.0     0
     tightest          28.00  0.00   28.0     0  28.0     0
 
-    Seed by seed             higher   same  lower      p
-    lowest against tightest       0  1,000      0  1.000
+    Seed by seed             higher   same  lower  p
+    lowest against tightest       0  1,000      0  -
 
     Lineages surviving  mean    sd  least  seed  most  seed
     lowest              1.00  0.00      1     0     1     0
     tightest            1.00  0.00      1     0     1     0
 
-    Seed by seed             higher   same  lower      p
-    lowest against tightest       0  1,000      0  1.000
+    Seed by seed             higher   same  lower  p
+    lowest against tightest       0  1,000      0  -
 
     Distinct genomes  mean    sd  least  seed  most  seed
     lowest            1.00  0.00      1     0     1     0
     tightest          1.00  0.00      1     0     1     0
 
-    Seed by seed             higher   same  lower      p
-    lowest against tightest       0  1,000      0  1.000
+    Seed by seed             higher   same  lower  p
+    lowest against tightest       0  1,000      0  -
 
                             lowest          tightest
     Instructions    size  lineages    size  lineages

@@ -25,6 +25,9 @@ pub fn Study.seed(self, at: Int) -> u64 {
   @settings.seed + u64(at)
 }
 
+// The seed only chooses mutations, so without them every seed gives the same run.
+pub fn Study.repeats_one_run(self) -> Bool { @settings.mutation == 0 }
+
 // One run to be made, and its place in the study's order.
 data Trial { at: Int, seed: u64, policy: Policy }
 

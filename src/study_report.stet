@@ -8,12 +8,14 @@ import ./study { Series, Study }
 
 const last_census = census_count - 1
 
+const one_run_note = "Mutation is off, so every seed gives the same run, and there is no p.\n"
+
 pub fn describe(study: Study, all: [Series]) -> Text {
   var parts: List<Text> = [heading(study)]
   for measure in Measure.all {
     if all[0].runs[0][last_census].figure(measure) is none { continue }
     parts.push(spreads(study, all, measure))
-    if all.size > 1 { parts.push(pairs(all, measure)) }
+    if all.size > 1 { parts.push(pairs(study, all, measure)) }
   }
 
   parts.push(timeline(all))
@@ -23,6 +25,7 @@ pub fn describe(study: Study, all: [Series]) -> Text {
 fn heading(study: Study) -> Text {
   "Seeds {study.seed(0)} to {study.seed(study.seeds - 1)}, "
     + report.conditions(study.settings, study.instructions)
+    + if study.repeats_one_run() { one_run_note } else { "" }
 }
 
 // Returns a figure for each seed.
@@ -49,7 +52,7 @@ fn spreads(study: Study, all: [Series], measure: Measure) -> Text {
   columns(rows)
 }
 
-fn pairs(all: [Series], measure: Measure) -> Text {
+fn pairs(study: Study, all: [Series], measure: Measure) -> Text {
   var rows: List<List<Text>> = [["Seed by seed", "higher", "same", "lower", "p"]]
   for at, first in all {
     for second in all[at + 1..] {
@@ -60,7 +63,7 @@ fn pairs(all: [Series], measure: Measure) -> Text {
         tally.higher.with_commas(),
         tally.same.with_commas(),
         tally.lower.with_commas(),
-        tally.p_text(),
+        if study.repeats_one_run() { "-" } else { tally.p_text() },
       ])
     }
   }
