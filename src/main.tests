@@ -865,3 +865,129 @@ test "mutation that's too rare to happen still has its p" with scenarios {
 
   expect_output("--size 2000 --seeds 6 --instructions 40000 --mutation 1000000000000", expected)
 }
+
+test "a study counts the runs that have stopped breeding" with scenarios {
+  expected = """
+    Seeds 1 to 12, 60,000 instructions, 300 bytes of soup, mutation 1 in 30, reach 100
+    Ancestor of size 28: 11213079980000d652f041000000000012e4a0a4b800c84260000010
+
+    Runs with  no birth in the last tenth  no death
+    nearest                            11         0
+    lowest                              9         0
+    tightest                           12         0
+
+    Mean genome size   mean     sd  least  seed  most  seed
+    nearest           32.70  12.75   14.3     7  52.0     2
+    lowest            36.48  15.78   17.0    11  74.0     1
+    tightest          29.93  13.51   15.8    11  70.0     6
+
+    Seed by seed              higher  same  lower      p
+    nearest against lowest         5     2      5  1.000
+    nearest against tightest       6     1      5  1.000
+    lowest against tightest        8     1      3  0.227
+
+    Lineages surviving  mean    sd  least  seed  most  seed
+    nearest             1.17  0.58      1     1     3     4
+    lowest              1.17  0.39      1     1     2     6
+    tightest            1.25  0.62      1     1     3     5
+
+    Seed by seed              higher  same  lower      p
+    nearest against lowest         1     9      2  1.000
+    nearest against tightest       1     9      2  1.000
+    lowest against tightest        1    10      1  1.000
+
+    Distinct genomes  mean    sd  least  seed  most  seed
+    nearest           3.00  1.41      1     5     5     1
+    lowest            3.17  1.19      2     4     5     3
+    tightest          4.42  1.68      2     6     7     2
+
+    Seed by seed              higher  same  lower      p
+    nearest against lowest         4     2      6  0.754
+    nearest against tightest       3     3      6  0.508
+    lowest against tightest        1     4      7  0.070
+
+    Borrowed instructions    mean      sd  least  seed  most  seed
+    nearest                34.58%  21.55%     2%     5   72%     8
+    lowest                 27.83%  17.28%     1%     8   59%     5
+    tightest               32.92%  19.23%     1%     6   66%     8
+
+    Seed by seed              higher  same  lower      p
+    nearest against lowest         7     0      5  0.774
+    nearest against tightest       6     0      6  1.000
+    lowest against tightest        5     0      7  0.774
+
+                           nearest            lowest          tightest
+    Instructions    size  lineages    size  lineages    size  lineages
+    6,000          28.64      1.25   28.56      1.42   31.48      1.33
+    12,000         32.28      1.17   29.15      1.17   31.62      1.25
+    18,000         32.36      1.17   30.01      1.17   30.54      1.25
+    24,000         31.18      1.17   33.93      1.17   30.67      1.25
+    30,000         35.13      1.17   32.98      1.17   29.70      1.25
+    36,000         31.92      1.17   33.65      1.17   30.32      1.25
+    42,000         31.68      1.17   35.58      1.17   29.93      1.25
+    48,000         31.60      1.17   35.93      1.17   29.93      1.25
+    54,000         31.60      1.17   36.23      1.17   29.93      1.25
+    60,000         32.70      1.17   36.48      1.17   29.93      1.25
+
+    """
+
+  expect_output("--size 300 --seeds 12 --instructions 60000 --mutation 30", expected)
+}
+
+test "a study counts the runs in which nobody has died" with scenarios {
+  expected = """
+    Seeds 1 to 10, 28,000 instructions, 3,000 bytes of soup, mutation 1 in 20, reach 100
+    Ancestor of size 28: 11213079980000d652f041000000000012e4a0a4b800c84260000010
+
+    Runs with  no birth in the last tenth  no death
+    nearest                             1         3
+    tightest                            1         6
+
+    Mean genome size   mean    sd  least  seed  most  seed
+    nearest           29.22  3.05   23.0     5  34.2     6
+    tightest          28.33  1.02   26.3     5  29.9    10
+
+    Seed by seed              higher  same  lower      p
+    nearest against tightest       6     1      3  0.508
+
+    Lineages surviving   mean    sd  least  seed  most  seed
+    nearest             39.90  6.28     31     6    50     5
+    tightest            41.40  7.89     28     4    53     9
+
+    Seed by seed              higher  same  lower      p
+    nearest against tightest       5     0      5  1.000
+
+    Distinct genomes   mean    sd  least  seed  most  seed
+    nearest           38.20  5.16     27     6    43     9
+    tightest          35.90  8.60     22     4    48     7
+
+    Seed by seed              higher  same  lower      p
+    nearest against tightest       7     0      3  0.344
+
+    Borrowed instructions    mean      sd  least  seed  most  seed
+    nearest                16.00%  12.16%     2%     3   44%     5
+    tightest               15.50%  10.72%     5%     3   35%     7
+
+    Seed by seed              higher  same  lower      p
+    nearest against tightest       5     2      3  0.727
+
+                           nearest          tightest
+    Instructions    size  lineages    size  lineages
+    2,800          28.59      8.00   27.73      7.50
+    5,600          28.54     13.70   27.80     11.90
+    8,400          28.54     19.30   27.86     17.10
+    11,200         28.74     24.20   27.81     22.00
+    14,000         28.73     29.60   27.98     25.70
+    16,800         28.77     33.10   27.91     31.30
+    19,600         29.23     40.40   27.95     35.00
+    22,400         29.30     41.40   28.01     40.10
+    25,200         29.14     42.50   28.10     40.70
+    28,000         29.22     39.90   28.33     41.40
+
+    """
+
+  expect_output(
+    "--size 3000 --seeds 10 --instructions 28000 --mutation 20 --policy tightest --policy nearest",
+    expected,
+  )
+}
