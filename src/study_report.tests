@@ -55,3 +55,27 @@ test "a study gives p only if its seeds can differ, and otherwise says that they
     expect (cells[6] == "-") == is_one_run
   }
 }
+
+// Returns the figure in one of the columns of `--csv`.
+fn cell(line: Str, title: Str) -> Int {
+  column = csv_report.header.trim().split(',').list().find(title) else panic("it's a column")
+  line.split(',').get(column)?.to_int() else panic("it's a number")
+}
+
+test "a study's runs with no late birth or no death are those that its --csv shows" (seed: u32) {
+  study = any_study(seed)
+  var expected: List<Text> = ["Runs with no birth in the last tenth no death"], total = 0
+  for policy in study.policies {
+    runs = List.filled_by(study.seeds, at => censuses(study, at, policy))
+    barren = runs.count(run => cell(run[8], "births") == cell(run[9], "births"))
+    deathless = runs.count(run => cell(run[9], "deaths") == 0)
+    expected.push("{policy.name} {barren} {deathless}")
+    total += barren + deathless
+  }
+
+  parts = describe(study, study.series()).split_text("\n\n").map(part => "{part}")
+  expect parts.count(part => part.starts_with("Runs with")) == Int(total > 0)
+  if total > 0 {
+    expect parts[1].lines().map(line => line.words().list().join(" ")) == expected
+  }
+}
