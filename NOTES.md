@@ -17,6 +17,8 @@ None.
 9. A census's line in `--csv` has the figures of a run that ends at that many instructions.
 10. A planted creature takes its turns, breeds and dies as any other does.
 11. Every seed and policy starts with the same creatures in the same places.
+12. A study's counts of runs with no birth in the last tenth, and with no death, are those that its
+    own `--csv` gives.
 
 ## Other rules that a user would notice
 - A free block may run past the last address and on from 0. It counts as one block, and `lowest`
@@ -53,6 +55,8 @@ None.
   one of no instructions has no borrowed measure.
 - With `--mutation 0`, the line that says there's no p comes straight after the ancestor's and the
   plants', even in a study of one seed or one policy. The counts beside each `-` stay.
+- The table of runs with no late birth or no death has a row for each policy in the study, even one
+  of zeros, unless every count is 0.
 - A study keeps every core busy, and holds at most one soup for each.
 - `--csv` writes its header at once, and a run's ten lines as soon as it and all before it have
   ended. A closed pipe or lost output is noticed at the next of those writes.

@@ -75,6 +75,24 @@ The first has each policy's mean and standard deviation, and the seeds of its ex
 `./soup --seed 101 --policy tightest` reruns the one that kept 33 lineages. The second counts the seeds
 on which the first policy's figure was higher than the second's, the same and lower.
 
+**Runs that may mislead.** If there are any, a table straight after the heading counts them. This one
+is from `./soup --size 1000 --seeds 100`:
+
+    Runs with  no birth in the last tenth  no death
+    nearest                             6         0
+    lowest                             16         0
+    tightest                            8         0
+
+- A run with **no birth in the last tenth** has as many births at its ninth census as at its tenth. It
+  has probably stopped breeding, so its figures describe whatever was left. Here such runs give lowest
+  a mean genome size of 20.11, against 17.36 and 17.76, though its other runs give 17.5. A larger soup
+  or a lower rate of mutation makes them rarer.
+- A run with **no death** never filled its soup. Every creature is then a lineage of its own, so
+  "Lineages surviving" is only a head count. Give it more instructions or a smaller soup.
+
+A run can be in both counts, as one of no instructions is. These runs still count in every other
+figure, so use `--csv` to leave them out.
+
 **How to read p.** Suppose that neither policy tends to come out higher, so that each seed is a coin
 toss. Then p is how often luck alone would give a split at least this uneven, either way round. Seeds
 that tie are left out. This is the exact two-sided sign test.

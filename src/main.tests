@@ -142,6 +142,10 @@ test "a study has two tables for each measure, and a timeline" with scenarios {
     Seeds 4 to 8, 60,000 instructions, 2,000 bytes of soup, mutation 1 in 20, reach 100
     Ancestor of size 28: 11213079980000d652f041000000000012e4a0a4b800c84260000010
 
+    Runs with  no birth in the last tenth  no death
+    nearest                             1         0
+    tightest                            0         0
+
     Mean genome size   mean    sd  least  seed  most  seed
     nearest           28.56  2.67   24.9     5  32.3     4
     tightest          29.36  1.29   27.6     6  31.2     5
@@ -196,6 +200,9 @@ test "a study of one seed and one policy has no deviations or pairs" with scenar
     Seeds 18446744073709551615 to 18446744073709551615, 20,000 instructions, 1,000 bytes of soup, mutation 1 in 200, reach 100
     Ancestor of size 28: 11213079980000d652f041000000000012e4a0a4b800c84260000010
 
+    Runs with  no birth in the last tenth  no death
+    lowest                              1         0
+
     Mean genome size   mean  sd  least                  seed  most                  seed
     lowest            27.50   -   27.5  18446744073709551615  27.5  18446744073709551615
 
@@ -234,6 +241,10 @@ test "a study of no instructions has no borrowed measure" with scenarios {
     Seeds 0 to 999, 0 instructions, 100 bytes of soup, mutation off, reach 100
     Ancestor of size 28: 11213079980000d652f041000000000012e4a0a4b800c84260000010
     Mutation is off, so every seed gives the same run, and there is no p.
+
+    Runs with  no birth in the last tenth  no death
+    lowest                          1,000     1,000
+    tightest                        1,000     1,000
 
     Mean genome size   mean    sd  least  seed  most  seed
     lowest            28.00  0.00   28.0     0  28.0     0

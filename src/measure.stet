@@ -14,6 +14,8 @@ pub table Measure | title: Str              | unit: Str {
 // A census can be as large as its soup, so a study keeps only this much of it.
 pub type Reading {
   pub readonly executed: Size,
+  pub readonly births: Int,
+  pub readonly deaths: Int,
   genome_size: Figure,
   lineages: Figure,
   genomes: Figure,
@@ -26,6 +28,8 @@ fn Reading.of(census: Census) -> Reading {
   totals = census.totals
   Reading {
     executed: totals.executed,
+    births: totals.births,
+    deaths: totals.deaths,
     genome_size: report.rounded_mean(census.genome_bytes(), census.creatures).units,
     lineages: 10 * census.lineages.size,
     genomes: 10 * census.distinct_genomes,

@@ -1,6 +1,6 @@
 // Writes up a study as text.
 import ./experiment { census_count }
-import ./measure { Measure }
+import ./measure { Measure, Reading }
 import ./report { columns }
 import ./sign_test
 import ./statistics { Figure }
@@ -12,6 +12,7 @@ const one_run_note = "Mutation is off, so every seed gives the same run, and the
 
 pub fn describe(study: Study, all: [Series]) -> Text {
   var parts: List<Text> = [heading(study)]
+  if warnings(all) is some(counts) { parts.push(counts) }
   for measure in Measure.all {
     if all[0].runs[0][last_census].figure(measure) is none { continue }
     parts.push(spreads(study, all, measure))
@@ -26,6 +27,25 @@ fn heading(study: Study) -> Text {
   "Seeds {study.seed(0)} to {study.seed(study.seeds - 1)}, "
     + report.conditions(study.settings, study.instructions)
     + if study.repeats_one_run() { one_run_note } else { "" }
+}
+
+fn has_stopped_breeding(run: [Reading]) -> Bool {
+  run[last_census].births == run[last_census - 1].births
+}
+
+fn has_no_death(run: [Reading]) -> Bool { run[last_census].deaths == 0 }
+
+// Counts the runs whose figures could mislead, or returns none if no policy has any.
+fn warnings(all: [Series]) -> Text? {
+  var rows: List<List<Text>> = [["Runs with", "no birth in the last tenth", "no death"]], total = 0
+  for series in all {
+    barren = series.runs.count(run => has_stopped_breeding(run))
+    deathless = series.runs.count(run => has_no_death(run))
+    rows.push([series.policy.name, barren.with_commas(), deathless.with_commas()])
+    total += barren + deathless
+  }
+
+  if total == 0 { none } else { columns(rows) }
 }
 
 // Returns a figure for each seed.
