@@ -1,4 +1,5 @@
 import random
+import tasks
 import ./plain_allocator { ListAllocator, PlainAllocator }
 
 // Builds a memory from a picture, in which a dot is a free byte, and any other is a block.
@@ -145,4 +146,55 @@ test "the largest memory works at its last address" {
   expect memory.allocate(each(Policy.all), child.size, parent) == child
   memory.release(parent)
   expect memory.free_blocks() == [parent]
+}
+
+// Returns the sizes of some free blocks, in order of address. They rise or fall in a few long
+// slopes, and each slope is a chain in the tree.
+fn sloping_sizes(edit rng: random.Rng, count: Size) -> List<Int> {
+  var sizes = List<Int>()
+  slopes = rng.between(1, 3)
+  for _ in 0..slopes {
+    var slope = List.filled_by(count / slopes, step => 1 + step)
+    if rng.below(2) == 0 { slope.reverse() }
+    sizes += slope
+  }
+
+  sizes
+}
+
+// Plants bodies between such blocks in some order, and then places and releases many children.
+fn work_on_slopes(seed: u32) {
+  var rng = random.new(seed), bodies = List<Block>(), end = 0
+  body_size = [8, 1000][rng.below(2)]  // A long one keeps the free blocks far apart.
+  for gap in sloping_sizes(edit rng, 6000) {
+    bodies.push(Block { start: end, size: body_size })
+    end += body_size + gap
+  }
+
+  var plants = copy bodies[1..]
+  match rng.below(3) {
+    0 => plants.reverse()
+    1 => rng.shuffle(edit plants)
+    else => {}
+  }
+
+  var memory = Allocator(Ring { size: end + rng.below(2) * 100_000 }, bodies[0], 8)
+  for plant in plants { memory.occupy(plant) }
+
+  free = memory.free_blocks()
+  for policy in Policy.all {
+    for at in [0, bodies.size / 2, rng.below(bodies.size), bodies.size - 1] {
+      for _ in 0..1000 {
+        child = memory.allocate(policy, rng.between(8, 30), bodies[at]) else panic("there's room")
+        memory.release(child)
+      }
+    }
+  }
+
+  expect memory.free_blocks() == free
+}
+
+// A test's processor time is counted in steps, so the verdict is the same on any machine.
+test "no layout of free blocks makes planting, placing or releasing slow" (seed: u32) {
+  tasks.isolated(limits: tasks.Limits { cpu: :total(20ms) }, () => work_on_slopes(seed))
 }
