@@ -1,0 +1,25 @@
+import random
+
+test "the next member is the one that a scan finds" (seed: u32) {
+  var rng = random.new(seed), members = List<Int>()
+  limit = [1, 64, 65, 4096, 4097, 262_144, 1_000_000][rng.below(7)]
+  var tree = BitTree(limit)
+  for _ in 0..100 {
+    if members.size > 0 and rng.below(2) == 0 {
+      tree.remove(members.swap_remove(rng.below(members.size)))
+    } else {
+      number = clustered(edit rng, limit)
+      tree.add(number)
+      members.push_unique(number)
+    }
+
+    from = clustered(edit rng, limit + 1)
+    expect tree.first_from(from) == members.filter(member => member >= from).min()
+  }
+}
+
+// Numbers come in clusters at both ends, so that they share words at every level.
+fn clustered(edit rng: random.Rng, limit: Int) -> Int {
+  offset = rng.below(min(limit, [10, 200, 10_000, limit][rng.below(4)]))
+  if rng.below(2) == 0 { offset } else { limit - 1 - offset }
+}
