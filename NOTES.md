@@ -19,6 +19,7 @@ None.
 11. Every seed and policy starts with the same creatures in the same places.
 12. A study's counts of runs with no birth in the last tenth, and with no death, are those that its
     own `--csv` gives.
+13. Free blocks live in the Cartesian tree, and no spacing of plants makes a run crawl.
 
 ## Other rules that a user would notice
 - A free block may run past the last address and on from 0. It counts as one block, and `lowest`

@@ -130,7 +130,8 @@ seeds.
 
 Free blocks live in a Cartesian tree, ordered by address and with the largest at the root, so a
 search skips every subtree that's too small. An index by address says where in the tree to start, and
-`tightest` finds its block in an index by size.
+`tightest` finds its block in an index by size. Searches climb from there, and stop at a block that
+fits, so they're quick even if the plants' spacing makes the tree one long chain.
 
 | Policy | Puts the child | On a tie |
 |-|-|-|

@@ -302,9 +302,18 @@ pub fn Allocator.occupy(edit self, block: Block) {
     if end < whole.start + whole.size { layout.is_spaced(carved, @smallest, end) }
   }
 
-  @free.remove(gap)
-  keep_free(edit @free, whole.start, block.start)
-  keep_free(edit @free, end, whole.start + whole.size)
+  // The larger part keeps its node. A new one starts as a leaf, and might have a long way to rise.
+  (before, after) = (block.start - whole.start, whole.start + whole.size - end)
+  if before + after == 0 {
+    @free.remove(gap)
+  } else if before >= after {
+    @free.shrink(gap, Block { start: whole.start, size: before })
+    keep_free(edit @free, end, end + after)
+  } else {
+    @free.shrink(gap, Block { start: end, size: after })
+    keep_free(edit @free, whole.start, block.start)
+  }
+
   @occupied += block.size
   @held = proof_only(carved.held)
   prove @layout() == carved
@@ -444,15 +453,17 @@ fn merge_outermost(
       prove blocks.free[end] == if first_block.start == end { first_block.size } else { 0 }
     }
 
-    if ring.end(last_block) == block.start {
-      free.remove(last)
-      merged = Block { start: last_block.start, size: last_block.size + merged.size }
+    // A block that grows keeps its node, unless it goes from being the first to being the last.
+    touches_behind = ring.end(last_block) == block.start
+    if first_block.start == ring.end(block) {
+      merged.size += first_block.size
+      if not touches_behind and block.start < first_block.start { return free.grow(first, merged) }
+      free.remove(first)
     }
 
-    if first_block.start == ring.end(block) {
-      proof describe(free, first)
-      free.remove(first)
-      merged.size += first_block.size
+    if touches_behind {
+      proof describe(free, last)
+      return free.grow(last, Block { start: last_block.start, size: last_block.size + merged.size })
     }
   }
 

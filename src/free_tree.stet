@@ -6,9 +6,14 @@
 //
 // Most blocks are crumbs, far from the root. So changes and searches near an address start at the
 // blocks beside it, which an index by address finds, and climb only as far as they have to.
+//
+// Blocks whose sizes rise or fall steadily form a chain, so the tree can be as deep as it's large.
+// That's why no search starts at the root, and none walks over blocks that are large enough. A path
+// of blocks that are too small is short, since they have few sizes, and ties are broken by a hash.
 part scouts, tree_rules
 
 import splitmix
+import ./bit_tree { BitTree }
 import ./ring { Address, Block, Length }
 import ./shape { Links, Shape, Span, are_smaller, has, has_or_edge, limit_of, size_of, start_of }
 import ./size_index { SizeIndex }
@@ -54,7 +59,7 @@ pub type FreeTree {
   nodes: List<Node>,
   first_unused: Gap = empty,
   cell_bits: Int where 0 <= it <= 30,
-  used_cells: List<u64>,  // a bit for each cell in which a block starts
+  used_cells: BitTree,  // those in which a block starts
   by_cell: List<Gap>,
   by_size: SizeIndex? = none,
 
@@ -74,7 +79,7 @@ pub fn FreeTree.new(limit: Length, spacing: Length) -> FreeTree {
   FreeTree {
     nodes: [Node { rank: 0 }, Node { rank: u64.max_value() }],
     cell_bits,
-    used_cells: List.filled(cells / 64 + 2, u64(0)),
+    used_cells: BitTree(cells),
     by_cell: List.filled(cells, empty),
     sizes: proof_only(List.filled(limit, Size(0))),
     starts: proof_only(List.filled(cells, Address(0))),
@@ -99,60 +104,10 @@ pub inline fn FreeTree.after(self, address: Address) -> Gap {
   proved require every at in address + 1..min(address + @spacing(), @sizes.size) { @sizes[at] == 0 }
   claim @is_first_above(result, address)
 
-  cell = (address >> @cell_bits) + 1
   proof has_cell(self, address)
-  later = @cells_from(cell)
-  if later == 0 { return @descend_after(address) }
-
-  proof next_used_cell(self, address, later)
-  @by_cell[cell + later.trailing_zeros()]
-}
-
-// Returns a bit for each of the 64 cells from this one on, which is set if a block starts there.
-inline fn FreeTree.cells_from(self, cell: Size) -> u64 {
-  claim every k in 0..64 { has_bit(result, k) == is_used(@used_cells, cell + k) }
-
-  word = cell >> 6
-  bits_from(@used_cells[word], @used_cells[word + 1], cell & 63)
-}
-
-// Returns 64 bits of a pair of words, from a bit of the lower one on.
-inline fn bits_from(low: u64, high: u64, first: Int) -> u64 {
-  require 0 <= first < 64
-  claim every k in 0..64 {
-    has_bit(result, k)
-      == if first + k < 64 { has_bit(low, first + k) } else { has_bit(high, first + k - 64) }
-  }
-
-  (low >> first) | ((high <<% 1) <<% (~first & 63))
-}
-
-// This is for when none of the next 64 cells has a block.
-fn FreeTree.descend_after(self, address: Address) -> Gap {
-  proved require @is_valid()
-  claim @is_first_above(result, address)
-
-  var found = edge, below = @root()
-  while below != empty {
-    invariant if below == empty {
-      @has_none_between(address, found)
-    } else {
-      @has(below)
-        and @model.at(below).ceiling == found
-        and start_of(@model.spans, @model.at(below).floor) <= address
-    }
-
-    decreases if below == empty { 0 } else { @model.width(below) }
-
-    proof inspect(self, below)
-    proof sizes_between(self, @model.at(below).floor, below, 1)
-    proof sizes_between(self, below, found, 1)
-    is_above = @nodes[below].start > address
-    found = if is_above { below } else { found }
-    below = @nodes[below].children[Int(not is_above)]
-  }
-
-  found
+  found = @used_cells.first_from((address >> @cell_bits) + 1)
+  proof next_used_cell(self, address, found)
+  if found is some(cell) { @by_cell[cell] } else { edge }
 }
 
 inline fn FreeTree.root(self) -> Gap { @nodes[edge].children[higher] }
@@ -193,7 +148,7 @@ inline fn FreeTree.index(edit self, gap: Gap, block: Block) {
 
   cell = block.start >> @cell_bits
   proof cell_is_unused(self, block.start)
-  set_used(edit @used_cells, cell)
+  @used_cells.add(cell)
   @by_cell[cell] = gap
   if edit @by_size is some(index) { index.add(block.size, cell) }
   @sizes = proof_only(@sizes.with_item_at(block.start, block.size))
@@ -207,26 +162,9 @@ inline fn FreeTree.unindex(edit self, gap: Gap) {
 
   cell = @start(gap) >> @cell_bits
   proof cell_is_used(self, @start(gap))
-  set_unused(edit @used_cells, cell)
+  @used_cells.remove(cell)
   if edit @by_size is some(index) { index.remove(@nodes[gap].size(), cell) }
   @sizes = proof_only(@sizes.with_item_at(@start(gap), 0))
-}
-
-inline fn set_used(edit used_cells: [u64], cell: Address) {
-  proved require cell < 64 * used_cells.size
-  claim every other in 0..1 << 31 {
-    is_used(used_cells, other) == (is_used(old used_cells, other) or other == cell)
-  }
-
-  used_cells[cell >> 6] |= u64(1) << (cell & 63)
-}
-
-inline fn set_unused(edit used_cells: [u64], cell: Address) {
-  claim every other in 0..1 << 31 {
-    is_used(used_cells, other) == (is_used(old used_cells, other) and other != cell)
-  }
-
-  used_cells[cell >> 6] &= ~(u64(1) << (cell & 63))
 }
 
 // Adds a block before `next`.
@@ -547,8 +485,8 @@ pub inline fn FreeTree.around(self, next: Gap, size: Length) -> (Gap, Gap) {
   claim @above(result.0) <= @below(next) <= @below(result.1)
   claim @has_no_room(@above(result.0), @below(result.1), size)
 
-  // A descent towards the space before `next` would end at one of the two blocks beside it, and
-  // the answers are the last two that fit on that path, one on each side. So this climbs the path.
+  // The space before `next` is in a subtree of blocks that are all too small, and the answers are
+  // the two blocks beside the largest such subtree. It hangs from one of them.
   var (above, side) = @space_before(next)
   proof inspect(self, next)
   proof inspect(self, above)
@@ -566,26 +504,23 @@ pub inline fn FreeTree.around(self, next: Gap, size: Length) -> (Gap, Gap) {
 
   proof inspect(self, above)
   proof skip(self, above, side, size)
-  var below = above, other = @nodes[above].parent
-  while other != edge and @side_of(other, below) == side {
-    invariant @has_or_edge(below) and other == @model.at(below).parent
-    invariant size_of(@model.spans, below) >= size
-    invariant if side == higher {
-      @model.at(below).ceiling == @model.at(above).ceiling
-    } else {
-      @model.at(below).floor == @model.at(above).floor
-    }
 
-    decreases @model.width(edge) - @model.width(below) + Int(below != edge)
+  // The other is next to the subtree's far end.
+  var end = above
+  while @nodes[end].children[side] != empty {
+    invariant @has_or_edge(end) and (end != edge or side == higher)
+    invariant @model.bound(end, side) == @model.bound(above, side)
+    decreases @model.width(end) + Int(end == edge)
 
-    proof inspect(self, below)
-    proof inspect(self, other)
-    (below, other) = (other, @nodes[other].parent)
+    proof inspect(self, end)
+    proof inspect(self, @nodes[end].children[side])
+    end = @nodes[end].children[side]
   }
 
-  proof inspect(self, below)
+  other = @nodes[end].neighbours[side]
+  proof bound_is_beside(self, end, side)
+  proof shape.bound_is_no_smaller(@model, above, side)
   proof inspect(self, other)
-  prove other == if side == higher { @model.at(above).ceiling } else { @model.at(above).floor }
   if side == higher { (above, other) } else { (other, above) }
 }
 
@@ -614,20 +549,21 @@ inline fn FreeTree.outermost(self, side: Side, size: Length) -> Gap {
     @has_no_room(@above(result), @sizes.size, size)
   }
 
-  var found = edge, below = @root()
+  var found = @nodes[edge].neighbours[1 - side]
   proof inspect(self, edge)
-  while @nodes[below].size() >= size {
-    invariant below == @model.child(found, if found == edge { higher } else { side })
-    invariant edge == if side == lower { @model.at(found).floor } else { @model.at(found).ceiling }
-    decreases @model.width(found) + Int(found == edge)
+  proof inspect(self, found)
+  while @nodes[found].size() < size {
+    invariant @has_or_edge(found) and @model.bound(found, side) == edge
+    invariant size_of(@model.spans, @model.child(found, if found == edge { higher } else { side }))
+      < size
+    decreases @model.width(edge) - @model.width(found) + Int(found != edge)
 
     proof inspect(self, found)
-    proof inspect(self, below)
-    (found, below) = (below, @nodes[below].children[side])
+    proof inspect(self, @nodes[found].parent)
+    found = @nodes[found].parent
   }
 
   proof inspect(self, found)
-  proof if below != empty { inspect(self, below) }
   proof skip(self, found, if found == edge { higher } else { side }, size)
   found
 }
@@ -663,7 +599,7 @@ fn FreeTree.index_by_size(edit self) {
       and index.added.size == @by_cell.size
     invariant every cell in 0..@by_cell.size {
       index.added[cell]
-        == if is_used(@used_cells, cell) and @starts[cell] < @below(gap) {
+        == if @used_cells.has(cell) and @starts[cell] < @below(gap) {
           @sizes[@starts[cell]]
         } else {
           0

@@ -30,6 +30,6 @@ pub inline fn FreeTree.scout(self, edit scouts: Scouts, address: Address) {
   @nodes.prefetch(scouts.beside)
 
   cell = (address >> @cell_bits) + 1
-  scouts.cell = u32(cell + @cells_from(cell).trailing_zeros())
+  scouts.cell = u32(cell + @used_cells.window(cell).trailing_zeros())
   @by_cell.prefetch(scouts.cell)
 }

@@ -66,6 +66,10 @@ pub spec fn Shape.child(self, node: Int, side: Int) -> Int {
 
 pub spec fn Shape.side_of(self, node: Int) -> Int { Int(@at(@at(node).parent).high == node) }
 
+pub spec fn Shape.bound(self, node: Int, side: Int) -> Int {
+  if side == lower { @at(node).floor } else { @at(node).ceiling }
+}
+
 // These return the nodes between which one of a node's subtrees lies.
 pub spec fn Shape.floor_under(self, node: Int, side: Int) -> Int {
   if side == lower { @at(node).floor } else { node }
@@ -183,6 +187,20 @@ proof fn descend(shape: Shape, top: Int, node: Int) {
   if spans[node].start != spans[top].start {
     child = shape.child(top, Int(spans[node].start > spans[top].start))
     descend(shape, child, node)
+  }
+}
+
+// A node's floor and ceiling are among its ancestors, so neither is smaller than it.
+pub proof fn bound_is_no_smaller(shape: Shape, node: Int, side: Int) {
+  require shape.is_tree(), shape.is_heap(), has_or_edge(shape.spans, node)
+  decreases shape.width(edge) - shape.width(node) + Int(node != edge)
+  claim size_of(shape.spans, shape.bound(node, side)) >= size_of(shape.spans, node)
+
+  look_at(shape, node)
+  if node != edge {
+    look_at(shape, shape.at(node).parent)
+    below_parent(shape, node, empty)
+    bound_is_no_smaller(shape, shape.at(node).parent, side)
   }
 }
 

@@ -1,5 +1,6 @@
 // One run: creatures take turns, are given room for their children, and die as memory fills.
 import ./allocator { Allocator, Policy }
+import ./bit_tree { BitTree }
 import ./copy_loop { CopyLoops }
 import ./creature { Creature, Request, World }
 import ./fingerprint
@@ -320,13 +321,8 @@ pub simd fn Soup.run_until(edit self, executed: Size) uses nothing {
   claim @policy == old @policy
 
   // Nor can one crash it. Scouting is left out, since it may read dead creatures and unused nodes,
-  // which no claim describes. The allocator's claims cover its other calls of `cells_from`.
-  claim never panics except [
-    World.count_borrowed,
-    CopyLoops.learn,
-    FreeTree.scout,
-    FreeTree.cells_from,
-  ]
+  // which no claim describes. The allocator's claims cover its other calls of `window`.
+  claim never panics except [World.count_borrowed, CopyLoops.learn, FreeTree.scout, BitTree.window]
 
   if executed <= @totals.executed { return }
 
@@ -452,7 +448,7 @@ simd fn Soup.find_room(edit self, size: Length, answer_in: Register) -> Bool {
   claim @keeps_bodies(old @world.memory)
 
   claim result == (@roster.turn_at() >= 0) and @totals.requests() <= (old @totals).requests() + 1
-  claim never panics except [FreeTree.scout, FreeTree.cells_from]
+  claim never panics except [FreeTree.scout, BitTree.window]
 
   ring = @world.memory.ring
   parent = @roster.turn_holder().creature.body()
@@ -493,7 +489,7 @@ inline fn Soup.bury_oldest(edit self) -> Bool {
   claim @roster.turn_holder() == (old self).roster.turn_holder()
   claim @roster.living() == (old self).roster.living()[1..] and @keeps_bodies(old @world.memory)
   claim @has_wiped((old self).roster.living()[0].creature)
-  claim never panics except [FreeTree.scout, FreeTree.cells_from]
+  claim never panics except [FreeTree.scout, BitTree.window]
 
   if @world.memory.ring.size > largest_cached { @prepare_death() }
   proof turn_is_among_living(@roster)

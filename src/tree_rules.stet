@@ -26,12 +26,10 @@ pub spec fn FreeTree.fits_or_edge(self, gap: Int, size: Int) -> Bool {
   gap == edge or (@has(gap) and size_of(@model.spans, gap) >= size)
 }
 
-spec fn FreeTree.has_none_between(self, address: Int, gap: Int) -> Bool {
-  @has_no_room(address + 1, @below(gap), 1)
-}
-
 pub spec fn FreeTree.is_first_above(self, gap: Int, address: Int) -> Bool {
-  @has_or_edge(gap) and limit_of(@model.spans, gap) > address and @has_none_between(address, gap)
+  @has_or_edge(gap)
+    and limit_of(@model.spans, gap) > address
+    and @has_no_room(address + 1, @below(gap), 1)
 }
 
 // Whether an address is far enough from the start of every block, but for one that's at `except`.
@@ -191,23 +189,17 @@ spec fn is_found(spans: [Span], sizes: [Size], by_cell: [Gap], bits: Int) -> Boo
     }
 }
 
-spec fn is_used(used_cells: [u64], cell: Int) -> Bool {
-  opaque
-
-  0 <= cell < 64 * used_cells.size and has_bit(used_cells[cell / 64], cell % 64)
-}
-
 // Both indexes have just the blocks in `sizes`.
 spec fn FreeTree.is_indexed(self) -> Bool {
   are_indexed(@sizes, @starts, @used_cells, @cell_bits, @by_size)
     and @starts.size == @by_cell.size
-    and @used_cells.size == @by_cell.size / 64 + 2
+    and @used_cells.limit == @by_cell.size
 }
 
 spec fn are_indexed(
   sizes: [Size],
   starts: [Address],
-  used_cells: [u64],
+  used_cells: BitTree,
   bits: Int,
   by_size: SizeIndex?,
 ) -> Bool {
@@ -219,11 +211,10 @@ spec fn are_indexed(
     and starts.size == cell_of(sizes.size - 1, bits) + 1 <= sizes.size
     and (every start in starts { start < sizes.size })
     and (every at in 0..sizes.size {
-      sizes[at] == 0
-        or (is_used(used_cells, cell_of(at, bits)) and starts.get(cell_of(at, bits)) == at)
+      sizes[at] == 0 or (used_cells.has(cell_of(at, bits)) and starts.get(cell_of(at, bits)) == at)
     })
     and (every cell in 0..1 << 31 {
-      if is_used(used_cells, cell) {
+      if used_cells.has(cell) {
         cell < starts.size and sizes[starts[cell]] > 0 and cell_of(starts[cell], bits) == cell
       }
     })
@@ -231,7 +222,7 @@ spec fn are_indexed(
       or (index.smallest == 1 << bits
         and index.added.size == starts.size
         and every cell in 0..starts.size {
-          index.added[cell] == if is_used(used_cells, cell) { sizes[starts[cell]] } else { 0 }
+          index.added[cell] == if used_cells.has(cell) { sizes[starts[cell]] } else { 0 }
         }))
 }
 
@@ -380,6 +371,17 @@ proof fn skip(tree: FreeTree, gap: Gap, side: Int, size: Int) {
   sizes_between(tree, model.floor_under(gap, side), model.ceiling_under(gap, side), size)
 }
 
+// A node with no subtree on one side has its bound on that side as its neighbour.
+proof fn bound_is_beside(tree: FreeTree, gap: Gap, side: Side) {
+  require tree.is_valid(), tree.has_or_edge(gap), gap != edge or side == higher
+  require tree.model.child(gap, side) == empty
+  claim tree.nodes[gap].neighbours[side] == tree.model.bound(gap, side)
+
+  inspect(tree, gap)
+  inspect(tree, tree.nodes[gap].neighbours[side])
+  inspect(tree, u32(tree.model.bound(gap, side)))
+}
+
 proof fn linked_around(nodes: [Node], model: Shape, gap: Gap) {
   links = model.at(gap)
 
@@ -508,7 +510,7 @@ proof fn cell_is_used(tree: FreeTree, address: Address) {
   require tree.is_indexed(), address < tree.sizes.size, tree.sizes[address] > 0
 
   claim cell == address >> tree.cell_bits and 0 <= cell < tree.starts.size
-  claim is_used(tree.used_cells, cell) and tree.starts[cell] == address
+  claim tree.used_cells.has(cell) and tree.starts[cell] == address
   claim tree.by_size is not some(index) or index.added.get(cell) == tree.sizes[address]
 }
 
@@ -517,27 +519,28 @@ proof fn cell_is_unused(tree: FreeTree, address: Address) {
 
   require tree.is_indexed(), address < tree.sizes.size, tree.is_clear_of(address, -1)
 
-  claim cell == address >> bits
-    and 0 <= cell < tree.starts.size
-    and not is_used(tree.used_cells, cell)
+  claim cell == address >> bits and 0 <= cell < tree.starts.size and not tree.used_cells.has(cell)
   claim tree.by_size is not some(index) or index.added.get(cell) == 0
 }
 
 // The next cell that's used has the next block, since no later one shares this address's cell.
-proof fn next_used_cell(tree: FreeTree, address: Address, later: u64) {
-  (bits, first) = (tree.cell_bits, (address >> tree.cell_bits) + 1)
-  cell = first + later.trailing_zeros()
+proof fn next_used_cell(tree: FreeTree, address: Address, found: Size?) {
+  bits = tree.cell_bits
 
-  require tree.is_valid(), address < tree.sizes.size, later != 0
+  require tree.is_valid(), address < tree.sizes.size
   require every at in address + 1..min(address + tree.spacing(), tree.sizes.size) {
     tree.sizes[at] == 0
   }
 
-  require every k in 0..64 { has_bit(later, k) == is_used(tree.used_cells, first + k) }
+  require tree.used_cells.is_first_from((address >> bits) + 1, found)
 
-  claim cell < tree.by_cell.size and tree.is_first_above(tree.by_cell[cell], address)
+  claim if found is some(cell) {
+    cell < tree.by_cell.size and tree.is_first_above(tree.by_cell[cell], address)
+  } else {
+    tree.is_first_above(edge, address)
+  }
 
-  start = found_in_cell(tree, cell)
+  start = if found is some(cell) { found_in_cell(tree, cell) } else { tree.sizes.size }
   if start <= address { cells_are_in_order(start, address, bits) }
   prove every at in address + 1..start { tree.sizes[at] == 0 } by {
     cells_are_in_order(address, at, bits)
@@ -547,7 +550,7 @@ proof fn next_used_cell(tree: FreeTree, address: Address, later: u64) {
 
 // Returns where the block in a used cell starts.
 spec fn found_in_cell(tree: FreeTree, cell: Int) -> Int {
-  require tree.is_valid(), 0 <= cell < 1 << 31, is_used(tree.used_cells, cell)
+  require tree.is_valid(), 0 <= cell < 1 << 31, tree.used_cells.has(cell)
   claim cell < tree.by_cell.size and tree.has(tree.by_cell[cell])
   claim 0 <= result < tree.sizes.size
     and result == tree.starts[cell] == tree.below(tree.by_cell[cell])
