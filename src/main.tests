@@ -1002,3 +1002,24 @@ test "a study counts the runs in which nobody has died" with scenarios {
     expected,
   )
 }
+
+test "hosts that are planted from dense to sparse breed and die" with scenarios {
+  expected = """
+    seed,policy,census,instructions,creatures,genome_bytes,distinct_genomes,lineages_founded,lineages_surviving,next_to_kin,births,deaths,borrowed,occupied_bytes,free_bytes,free_blocks,history
+    1,lowest,1,40000,382,6876,71,382,382,0,281,0,632,9699,10301,95,1e52b97942c7d3aa
+    1,lowest,2,80000,604,10864,130,517,493,0,527,24,2776,15985,4015,80,8f234a0f346d3f8d
+    1,lowest,3,120000,445,7992,122,517,353,0,605,261,5139,15985,4015,74,18b6a7efcc64eb7d
+    1,lowest,4,160000,454,8203,121,517,278,0,945,592,7768,15985,4015,86,1ee0035622cc4906
+    1,lowest,5,200000,671,12149,176,517,275,0,1209,639,11269,15998,4002,83,c01d92750beb64bf
+    1,lowest,6,240000,450,8134,122,517,235,1,1292,943,15459,15995,4005,92,57a307d51b67272d
+    1,lowest,7,280000,493,8825,145,517,210,1,1649,1257,19756,15991,4009,95,4e04aa97dac6f4d3
+    1,lowest,8,320000,590,10573,163,517,202,2,1821,1332,23185,15970,4030,101,e386669862237065
+    1,lowest,9,360000,462,8278,140,517,184,4,1988,1627,26614,15982,4018,110,672165db2ea463b1
+    1,lowest,10,400000,590,10592,179,517,173,5,2324,1835,30572,15986,4014,113,bc4778cceac5d188
+
+    """
+
+  plants = List.filled_by(100, at => "--plant {100 + at * (at + 1) / 2 + 18 * at}:{host}").join(" ")
+  options = "--size 20000 --instructions 400000 --mutation 60 --policy lowest --csv"
+  expect_output("{options} --ancestor {host} {plants}", expected)
+}
