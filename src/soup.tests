@@ -1,4 +1,5 @@
 import random
+import tasks
 import ./ancestor
 import ./creature { Processor }
 import ./plain_soup { PlainCreature, PlainSoup }
@@ -241,4 +242,36 @@ test "a soup with random plants matches the plain one" (seed: u64, policy: Polic
   var rng = random.new(seed)
   bare = seeded(host, rng.between(23, 400), rng.below(60), seed)
   _ = compare_with_plain(with_random_plants(bare, edit rng), policy, 3000)
+}
+
+// Returns a genome that searches in every way, often for marks that are far away or nowhere.
+fn any_searcher(edit rng: random.Rng) -> List<u8> {
+  var genome = if rng.below(2) == 0 { copy host } else { [0x60] }
+  for _ in 0..rng.between(1, 12) { genome.insert(0, u8(rng.between(0x20, 0x5f))) }
+  genome
+}
+
+// Plants a mark or a searcher in each of a few equal parts of the soup.
+fn with_far_sight(size: Length, reach: Size, edit rng: random.Rng) -> Settings {
+  parts = rng.between(1, 8)
+  var plants = List<Plant>()
+  for part in 1..parts {
+    genome = if rng.below(2) == 0 { any_searcher(edit rng) } else { [u8(rng.between(0x10, 0x1f))] }
+    plants.push(Plant { address: size * (part + 1) / parts - genome.size - rng.below(100), genome })
+  }
+
+  ancestor = any_searcher(edit rng)
+  Settings { size, ancestor, plants, seed: u64(rng.below(1000)), mutation: 20, reach }
+}
+
+// A test's processor time is counted in steps, so the verdict is the same on any machine. The limit
+// allows each instruction to read a few thousand bytes.
+test "no reach or genome makes a run slow" (seed: u32, policy: Policy) {
+  var rng = random.new(seed)
+  reach = [100, 4096, 4097, 50_000, 1 << 20, Size.max_items()][rng.below(6)]
+  settings = with_far_sight(1 << 20, reach, edit rng)
+  _ = tasks.isolated(
+    limits: tasks.Limits { cpu: :total(100ms) },
+    () => ran(settings, policy, 3000).totals,
+  )
 }
