@@ -170,3 +170,64 @@ inline fn first_in_word(level: [u64], from: Size) -> Size? {
   later = level[from >> 6] >> (from & 63)
   if later == 0 { none } else { from + later.trailing_zeros() }
 }
+
+// Whether this is the last bit that's set below `end`, or there's none.
+spec fn is_last(level: [u64], end: Int, found: Size?) -> Bool {
+  (found is not some(number) or (number < end and is_set(level, number)))
+    and every other in (found else -1) + 1..end { not is_set(level, other) }
+}
+
+// Returns the greatest member that's less than `end`.
+pub fn BitTree.last_before(self, end: Size) -> Size? {
+  proved require end <= @limit
+  claim is_last(@members, end, result)
+
+  if last_in_word(@members, end >> 6, end & 63) is some(number) { return number }
+  last_in_word(@members, try @last_word_before(end >> 6))
+}
+
+inline fn BitTree.last_word_before(self, end: Size) -> Size? {
+  proved require end < @members.size
+  claim is_last(@words, end, result)
+
+  if last_in_word(@words, end >> 6, end & 63) is some(word) { return word }
+  last_in_word(@words, try @last_region_before(end >> 6))
+}
+
+inline fn BitTree.last_region_before(self, end: Size) -> Size? {
+  proved require end < @words.size
+  claim is_last(@regions, end, result)
+
+  if last_in_word(@regions, end >> 6, end & 63) is some(region) { return region }
+  for top in reverse 0..end >> 6 {
+    invariant every other in top * 64..end { not is_set(@regions, other) }
+
+    if last_in_word(@regions, top) is some(region) { return region }
+  }
+
+  none
+}
+
+// Returns the last bit that's set among the first `count` of a word.
+inline fn last_in_word(level: [u64], word: Size, count: Size = 64) -> Size? {
+  proved require word < level.size <= 1 << 25 and count <= 64
+  claim result is not some(number)
+    or (word * 64 <= number < word * 64 + count and is_set(level, number))
+  claim every other in (result else (word * 64 - 1)) + 1..word * 64 + count {
+    not is_set(level, other)
+  }
+
+  claim if count == 64 { (result is none) == (level[word] == 0) }
+
+  word * 64 + try last_bit(level[word], count)
+}
+
+inline fn last_bit(word: u64, count: Size) -> Size? {
+  require count <= 64
+  claim result is not some(bit) or (bit < count and has_bit(word, bit))
+  claim every k in 0..64 { k >= count or k <= (result else -1) or not has_bit(word, k) }
+  claim if count == 64 { (result is none) == (word == 0) }
+
+  earlier = if count == 64 { word } else { word & ((u64(1) << count) - 1) }
+  if earlier == 0 { none } else { 63 - earlier.leading_zeros() }
+}

@@ -1,6 +1,6 @@
 import random
 
-test "the next member is the one that a scan finds" (seed: u32) {
+test "the next and the previous member are those that a scan finds" (seed: u32) {
   var rng = random.new(seed), members = List<Int>()
   limit = [1, 64, 65, 4096, 4097, 262_144, 1_000_000][rng.below(7)]
   var tree = BitTree(limit)
@@ -15,6 +15,7 @@ test "the next member is the one that a scan finds" (seed: u32) {
 
     from = clustered(edit rng, limit + 1)
     expect tree.first_from(from) == members.filter(member => member >= from).min()
+    expect tree.last_before(from) == members.filter(member => member < from).max()
   }
 }
 
