@@ -20,13 +20,13 @@ None.
 12. A study's counts of runs with no birth in the last tenth, and with no death, are those that its
     own `--csv` gives.
 13. Free blocks live in the Cartesian tree, and no spacing of plants makes a run crawl.
+14. `--reach` has no limit, and a long one doesn't make a run crawl.
 
 ## Other rules that a user would notice
 - A free block may run past the last address and on from 0. It counts as one block, and `lowest`
   may use address 0 in the middle of it.
 - The ancestor is given as hex, which is how the report prints genomes.
 - A lineage is a founder's descendants, whatever their genomes become.
-- `--reach` has no limit, so a long one can make a run take many minutes.
 - The ancestor starts at address 0, and is refused if it would fill more than 80% of the soup.
 - `--plant ADDRESS:HEX` takes decimal digits below `--size`, a colon, and bytes as for `--ancestor`.
   Any other form is a bad option, even with `--list`.

@@ -169,9 +169,10 @@ Creatures spend most of their time in short copy loops, and the processor runs t
 a time. It knows a loop of up to eight bytes that writes, steps both addresses and counts down
 (src/copy_loop.stet). Other code takes longer, and the history is the same either way.
 
-`--reach` has no limit, and a search that finds no mark reads every byte within it. So with a reach as
-long as the default soup, a genome that does little else takes over ten seconds for each million
-instructions.
+`--reach` has no limit. Up to 4,096, a search reads the bytes within reach. Beyond that the soup keeps
+an index of its marks (src/mark_index.stet), and a search takes no longer for a longer reach. Either
+way it finds the same mark, and a run takes up to about twice as long as at the default reach.
+`--size 1073741824 --reach 1073741824` takes under a second.
 
 ## What's proved, checked and tested
 These are proved for every soup, ancestor and seed, whatever is planted:
@@ -190,8 +191,9 @@ These are proved for every soup, ancestor and seed, whatever is planted:
   the creature that asked. That creature gets the block or dies waiting, unless it and its child
   alone would fill more than 80% of the soup.
 - **A turn does just what the table of instructions says,** run one at a time, even where a copy loop
-  skips ahead (src/plain_processor.stet has the table). It's only tested that mutations follow
-  `--seed` and `--mutation`, and that copy loops do get that shortcut.
+  skips ahead (src/plain_processor.stet has the table). That covers the index of marks, so a search
+  finds the closest mark at any reach. It's only tested that mutations follow `--seed` and
+  `--mutation`, and that copy loops do get that shortcut.
 - **A creature changes no byte outside its own unborn child.** No turn, placement, birth or death
   changes a living creature's body.
 - **A request kills nobody while there's room for it.** A death takes the oldest, and wipes its body
@@ -222,7 +224,8 @@ These are proved of a study:
 It's only tested that a run in a study matches the one that its seed and policy give alone, that its
 figures are those of its own report, that each table is given the right ones, and that p is right.
 All of `--csv` is only tested too: that it has each run once and in order, on any number of cores, and
-that a census's line is that of a run which ends there.
+that a census's line is that of a run which ends there. So are the counts of runs with no late birth
+or no death, which are compared with `--csv`, and that a study without mutation has no p.
 
 **Checked ten times in every run:** the blocks that a census lists tile the soup. The run stops if
 not. The check itself is proved, and gathering the list is only tested.
@@ -233,4 +236,5 @@ pausing for a census changes nothing, and the options (`--plant` too), censuses 
 Whole soups match a plain version byte for byte. Those are the default run above, 12 million
 instructions in a soup of 270,001 bytes, where the tree is scouted, and small soups of damaged and
 random genomes and of random plants. A soup of 1,048,576 bytes is only compared with hashes from an
-earlier version.
+earlier version. Speed is only tested too, on drawn reaches and genomes and on long chains of free
+blocks, against a budget of steps.

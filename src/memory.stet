@@ -1,16 +1,35 @@
 // The soup's bytes.
+import hint
 import masks
 import ./instruction
-import ./plain_search { closest, first_ahead, first_behind }
+import ./mark_index { MarkIndex, is_mark }
+import ./plain_search { closest, first_ahead, first_behind, wrap }
 import ./ring { Address, Block, Ring }
 
-pub type Memory { pub readonly ring: Ring, pub readonly bytes: List<u8> }
-  where bytes.size == ring.size
+// Reading this many bytes in each search costs less than keeping an index of the marks.
+const longest_scan = 4096
 
-pub fn Memory.new(ring: Ring) -> Memory { Memory { ring, bytes: List.filled(ring.size, u8(0)) } }
+pub type Memory { pub readonly ring: Ring, pub readonly bytes: List<u8>, marks: MarkIndex? = none }
+  where bytes.size == ring.size
+  claim @marks is not some(index) or index.describes(@bytes)
+
+// Returns a blank memory, in which searches are quick up to this reach.
+pub fn Memory.new(ring: Ring, reach: Size = 0) -> Memory {
+  marks: MarkIndex? = if min(reach, ring.size) > longest_scan { MarkIndex(ring.size) } else { none }
+  Memory { ring, bytes: List.filled(ring.size, u8(0)), marks }
+}
 
 pub fn Memory.get(self, address: Address) -> u8 { @bytes[address] }
-pub fn Memory.set(edit self, address: Address, byte: u8) { @bytes[address] = byte }
+
+pub inline fn Memory.set(edit self, address: Address, byte: u8) {
+  claim @ring == old @ring and @bytes == (old @bytes).with_item_at(address, byte)
+
+  if edit @marks is some(index) {
+    index.set(edit @bytes, address, byte)
+  } else {
+    @bytes[address] = byte
+  }
+}
 
 // Puts bytes at the addresses from `start` on, which mustn't go past the last.
 pub fn Memory.write(edit self, start: Address, bytes: [u8]) {
@@ -39,7 +58,13 @@ pub inline fn Memory.copy_few(edit self, from: Int, to: Int, count: Int) {
   }
 
   blended = blend(@word_at(from), @word_at(to), count)
-  @bytes.store_le64(to, blended)
+  if @marks is none { @bytes.store_le64(to, blended) } else { @write_few(to, blended, count) }
+}
+
+// This is kept out of the processor's loop, which mostly runs with no index.
+fn Memory.write_few(edit self, start: Int, word: u64, count: Int) {
+  hint.no_inline()
+  @write(start, word.le_bytes()[..count])
 }
 
 // Returns the lowest `count` bytes of one word, and the rest of another.
@@ -80,6 +105,7 @@ pub inline fn Memory.clear(edit self, block: Block) {
     @bytes[at] == if @ring.covers(block, at) { 0 } else { (old @bytes)[at] }
   }
 
+  if @marks is not none { return @clear_each(block) }
   if block.size > window or block.start + window > @bytes.size { return @clear_long(block) }
 
   edit seen = @bytes[block.start..block.start + window]
@@ -89,8 +115,25 @@ pub inline fn Memory.clear(edit self, block: Block) {
   }
 }
 
-fn Memory.clear_long(edit self, block: Block) {
+fn Memory.clear_each(edit self, block: Block) {
   proved require block.start < @ring.size and block.size <= @ring.size
+  claim @ring == old @ring
+  claim every at in 0..@ring.size {
+    @bytes[at] == if @ring.covers(block, at) { 0 } else { (old @bytes)[at] }
+  }
+
+  for offset in 0..block.size {
+    invariant @ring == old @ring
+    invariant every at in 0..@ring.size {
+      @bytes[at] == if wrap(at - block.start, @ring.size) < offset { 0 } else { (old @bytes)[at] }
+    }
+
+    @set(@ring.ahead(block.start, offset), 0)
+  }
+}
+
+fn Memory.clear_long(edit self, block: Block) {
+  proved require block.start < @ring.size and block.size <= @ring.size and @marks is none
   claim @ring == old @ring
   claim every at in 0..@ring.size {
     @bytes[at] == if @ring.covers(block, at) { 0 } else { (old @bytes)[at] }
@@ -171,7 +214,7 @@ pub inline fn Memory.find_closest(self, from: Address, byte: u8, reach: Size) ->
   claim result == closest(@bytes, from, byte, reach)
 
   var searched = 0
-  while window <= from - searched and from + searched + window < @bytes.size {
+  while @marks is none and window <= from - searched and from + searched + window < @bytes.size {
     behind = @steps_behind(from - searched, byte)
     ahead = @steps_ahead(from + searched, byte)
     steps = searched + min(behind, ahead)
@@ -188,6 +231,11 @@ pub inline fn Memory.find_closest(self, from: Address, byte: u8, reach: Size) ->
 simd fn Memory.find_far_ahead(self, from: Address, byte: u8, reach: Size) -> Address? {
   proved require from < @ring.size
   claim result == first_ahead(@bytes, from, byte, reach)
+
+  if @marks is some(index) and is_mark(byte) {
+    found = index.first_from(@bytes, byte, from + 1) else try index.first_from(@bytes, byte, 0)
+    return if @ring.distance(@ring.ahead(from, 1), found) < reach { found } else { none }
+  }
 
   var searched = 0
   while from + searched + window < @bytes.size {
@@ -207,6 +255,12 @@ simd fn Memory.find_far_behind(self, from: Address, byte: u8, reach: Size) -> Ad
   proved require from < @ring.size
   claim result == first_behind(@bytes, from, byte, reach)
 
+  if @marks is some(index) and is_mark(byte) {
+    found =
+      index.last_before(@bytes, byte, from) else try index.last_before(@bytes, byte, @bytes.size)
+    return if @ring.distance(@ring.ahead(found, 1), from) < reach { found } else { none }
+  }
+
   var searched = 0
   while window <= from - searched {
     steps = searched + @steps_behind(from - searched, byte)
@@ -222,7 +276,7 @@ simd fn Memory.find_far_behind(self, from: Address, byte: u8, reach: Size) -> Ad
   if tail.find_last(byte) is some(address) { address } else { start + try head.find_last(byte) }
 }
 
-// This is for a search that may cross address 0.
+// This is for a search that may cross address 0, or that has an index to use.
 fn Memory.find_closest_round(self, from: Address, byte: u8, reach: Size) -> Address? {
   proved require from < @ring.size
   claim result == closest(@bytes, from, byte, reach)

@@ -51,3 +51,39 @@ test "clearing a block of any size, anywhere, clears just that" {
     }
   }
 }
+
+test "an index of the marks changes no search, whatever is written or wiped" (seed: u32) {
+  var rng = random.new(seed)
+  ring = Ring { size: longest_scan + [1, 64, rng.between(2, 9000)][rng.below(3)] }
+  var indexed = Memory(ring, ring.size), scanned = Memory(ring)
+  expect indexed.marks is not none and scanned.marks is none
+
+  // The changes cluster round a few places, so that they share pages and undo each other.
+  middles = [0, 64 * rng.below(64), rng.below(ring.size)]
+  for _ in 0..300 {
+    places =
+      List.filled_by(3, _ => (middles[rng.below(3)] + rng.between(-9, 9)).floor_mod(ring.size))
+    (here, there, from) = (places[0], places[1], places[2])
+    (byte, count) = ([u8(0x0f), 0x10, 0x15, 0x1f, 0x20][rng.below(5)], rng.below(8))
+    (change, block) = (rng.below(4), Block { start: here, size: rng.between(1, 80) })
+    if change == 0 {
+      indexed.clear(block)
+      scanned.clear(block)
+    } else if change == 1 and max(here, there) + 8 <= ring.size {
+      indexed.copy_few(there, here, count)
+      scanned.copy_few(there, here, count)
+    } else {
+      indexed.set(here, byte)
+      scanned.set(here, byte)
+    }
+
+    // A reach of this distance only just gets to a mark at `there`.
+    edge = [ring.distance(from, there), ring.distance(there, from), ring.size][rng.below(3)]
+    reach = max(edge + rng.between(-1, 1), 0)
+    expect indexed.find_ahead(from, byte, reach) == scanned.find_ahead(from, byte, reach)
+    expect indexed.find_behind(from, byte, reach) == scanned.find_behind(from, byte, reach)
+    expect indexed.find_closest(from, byte, reach) == scanned.find_closest(from, byte, reach)
+  }
+
+  expect indexed.bytes == scanned.bytes
+}

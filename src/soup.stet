@@ -231,7 +231,7 @@ pub fn Soup.new(settings: Settings, policy: Policy) -> Soup {
 
   ring = Ring { size: settings.size }
   body = Block { start: 0, size: settings.ancestor.size }
-  var memory = Memory(ring)
+  var memory = Memory(ring, settings.reach)
   memory.write(0, settings.ancestor)
 
   var smallest = min(body.size, creature.smallest_genome)

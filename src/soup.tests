@@ -275,3 +275,16 @@ test "no reach or genome makes a run slow" (seed: u32, policy: Policy) {
     () => ran(settings, policy, 3000).totals,
   )
 }
+
+test "a soup whose marks are indexed matches the plain one" (seed: u32, policy: Policy) {
+  var rng = random.new(seed)
+  size = rng.between(4097, 5000)
+  settings = with_far_sight(size, rng.between(4097, 2 * size), edit rng)
+  _ = compare_with_plain(settings, policy, 500)
+}
+
+test "an evolving soup whose marks are indexed matches the plain one" {
+  set_time_limit(120s)
+  settings = Settings { ..seeded(ancestor.genome, 5000, 40), reach: 5000 }
+  expect compare_with_plain(settings, each(Policy.all), 200_000, stride: 5000).deaths > 200
+}
