@@ -412,7 +412,6 @@ inline fn merge_in(
   if not (touches_behind | touches_ahead) { return free.insert(block, next) }
 
   if touches_behind & touches_ahead { free.remove(next) }
-  proof describe(free, previous)
   merged = Block { start: block.start - before, size: before + block.size + after }
   free.grow(if touches_behind { previous } else { next }, merged)
 }

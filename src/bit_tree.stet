@@ -200,8 +200,6 @@ inline fn BitTree.last_region_before(self, end: Size) -> Size? {
 
   if last_in_word(@regions, end >> 6, end & 63) is some(region) { return region }
   for top in reverse 0..end >> 6 {
-    invariant every other in top * 64..end { not is_set(@regions, other) }
-
     if last_in_word(@regions, top) is some(region) { return region }
   }
 

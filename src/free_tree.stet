@@ -307,6 +307,7 @@ inline fn FreeTree.rise(edit self, gap: Gap, parent: Gap, side: Side, low: Gap, 
       high: high_half,
     })
 
+    // It stays above its own subtrees, so it's in place once it yields to its parent.
     invariant @only_links_differ(old self) and @model.tops(gap)
     decreases @model.width(edge) - @model.width(gap)
 
@@ -563,7 +564,6 @@ inline fn FreeTree.outermost(self, side: Side, size: Length) -> Gap {
     found = @nodes[found].parent
   }
 
-  proof inspect(self, found)
   proof skip(self, found, if found == edge { higher } else { side }, size)
   found
 }

@@ -191,7 +191,6 @@ pub proof fn carving_keeps_tiled(layout: Layout, smallest: Int, gap: Int, block:
 
   (after, size) = (layout.carved(gap, block), layout.size())
   end = wrap(block.start + block.size, size)
-  followed(layout, smallest, gap)
   apart(layout, smallest, gap, block.start)
   apart(layout, smallest, gap, end)
   prove after.free.sum() == layout.free.sum() - block.size
@@ -373,13 +372,10 @@ pub proof fn nearest_is_best(
   claim layout.is_best(:nearest, parent, if is_ahead { ahead } else { behind }, block)
 
   gap = if is_ahead { ahead } else { behind }
-  followed(layout, smallest, ahead)
   apart(layout, smallest, parent.start, ahead)
   apart(layout, smallest, parent.start, behind)
   (least_ahead, least_behind) =
     (layout.distance(parent_end, ahead), layout.distance(end_behind, parent.start))
-  prove layout.score(:nearest, parent, gap, block.start, block.size).first
-    <= min(least_ahead, least_behind)
   prove every other_gap in 0..size {
     every start in 0..size {
       layout.is_no_better(:nearest, parent, gap, block, other_gap, start)
@@ -436,12 +432,4 @@ pub proof fn lowest_is_best(
   }
 
   claim layout.is_best(:lowest, parent, gap, block)
-
-  prove every other_gap in 0..size {
-    every start in 0..size {
-      layout.is_no_better(:lowest, parent, gap, block, other_gap, start)
-    }
-  } by {
-    apart(layout, smallest, other_gap, last)
-  }
 }

@@ -39,8 +39,6 @@ proof fn is_listed(index: MarkIndex, bytes: [u8], mark: u8) {
   claim index.pages.size == labels and lists(index.pages[mark - first_mark], bytes, mark)
   claim every at, byte in bytes {
     byte != mark or index.pages[mark - first_mark].has(at / page_size)
-  } by {
-    prove byte != mark or is_on(bytes, at / page_size, mark)
   }
 }
 

@@ -123,7 +123,6 @@ fn Memory.clear_each(edit self, block: Block) {
   }
 
   for offset in 0..block.size {
-    invariant @ring == old @ring
     invariant every at in 0..@ring.size {
       @bytes[at] == if wrap(at - block.start, @ring.size) < offset { 0 } else { (old @bytes)[at] }
     }

@@ -196,12 +196,7 @@ pub proof fn bound_is_no_smaller(shape: Shape, node: Int, side: Int) {
   decreases shape.width(edge) - shape.width(node) + Int(node != edge)
   claim size_of(shape.spans, shape.bound(node, side)) >= size_of(shape.spans, node)
 
-  look_at(shape, node)
-  if node != edge {
-    look_at(shape, shape.at(node).parent)
-    below_parent(shape, node, empty)
-    bound_is_no_smaller(shape, shape.at(node).parent, side)
-  }
+  if node != edge { bound_is_no_smaller(shape, shape.at(node).parent, side) }
 }
 
 // A search can skip a subtree whose top is too small.
@@ -475,7 +470,6 @@ proof fn one_space(shape: Shape, parent: Int, side: Int, other: Int, address: In
   claim other == parent
     or not (shape.is_space_for(other, lower, address) or shape.is_space_for(other, higher, address))
 
-  look_at(shape, parent)
   look_at(shape, other)
   bounds_face_it(shape, other)
 }
@@ -540,6 +534,4 @@ pub proof fn node_removed(shape: Shape, gone: Int) {
     prove after.is_hung(node, lower)
     prove after.is_hung(node, higher)
   }
-
-  prove after.is_hung(edge, higher)
 }

@@ -297,7 +297,6 @@ fn Soup.plant(edit self, plant: Plant) {
   claim @allocator.occupied == old @allocator.occupied + plant.genome.size
   claim never panics
 
-  proof each_has_a_byte(@roster.living())
   proof turn_is_among_living(@roster)
   proof unfold all_held(@roster.living(), @allocator.held)
   body = plant.body()
@@ -557,7 +556,6 @@ fn Soup.give_birth(edit self) {
   @totals.founders += Int(is_founder)
   lineage = if is_founder { u32(@totals.planted + @totals.births) } else { parent.lineage }
   generation = parent.generation + 1
-  proof turn_is_among_living(before)
   proof turn_holder_changed(before, @roster)
   @roster.add(Resident { creature: Creature(body), lineage, generation })
   proof unfold all_held(before.living(), @allocator.held)

@@ -163,12 +163,6 @@ spec fn cell_of(address: Int, bits: Int) -> Int {
   address >> bits
 }
 
-proof fn cells_are_in_order(a: Int, b: Int, bits: Int) {
-  require 0 <= bits <= 30, 0 <= a <= b <= ring.max_size
-  claim 0 <= cell_of(a, bits) <= cell_of(b, bits) <= b
-  claim (cell_of(a, bits) < cell_of(b, bits)) or b < a + (1 << bits)
-}
-
 // The index by address leads from each block in `sizes` to its node, and back.
 spec fn is_found(spans: [Span], sizes: [Size], by_cell: [Gap], bits: Int) -> Bool {
   opaque
@@ -313,14 +307,6 @@ proof fn basics(tree: FreeTree, gap: Gap) {
   claim gap == edge or tree.sizes.get(spans[gap].start) == spans[gap].size
 }
 
-// Turns a fact about nodes into one about addresses.
-proof fn sizes_between(tree: FreeTree, floor: Int, ceiling: Int, size: Int) {
-  require tree.is_valid(), tree.has_or_edge(ceiling), size >= 1
-  claim if are_smaller(tree.model.spans, floor, ceiling, size) {
-    tree.has_no_room(tree.above(floor), tree.below(ceiling), size)
-  }
-}
-
 // All that's known of one node of a valid tree.
 proof fn inspect(tree: FreeTree, gap: Gap) {
   (nodes, model, spans, links) = (tree.nodes, tree.model, tree.model.spans, tree.model.at(gap))
@@ -368,7 +354,6 @@ proof fn skip(tree: FreeTree, gap: Gap, side: Int, size: Int) {
   )
 
   shape.skip_subtree(model, gap, side, size)
-  sizes_between(tree, model.floor_under(gap, side), model.ceiling_under(gap, side), size)
 }
 
 // A node with no subtree on one side has its bound on that side as its neighbour.
@@ -430,8 +415,6 @@ proof fn inspect_moving(tree: FreeTree, gap: Gap, zipper: Zipper) {
 
   shape.look_at(model, gap)
   shape.look_around(model, gap)
-  shape.look_at(model, above)
-  if high != empty { shape.look_around(model, high) }
 }
 
 // Whether the nodes are as they were, but that a child has been hung under a parent.
@@ -541,11 +524,7 @@ proof fn next_used_cell(tree: FreeTree, address: Address, found: Size?) {
   }
 
   start = if found is some(cell) { found_in_cell(tree, cell) } else { tree.sizes.size }
-  if start <= address { cells_are_in_order(start, address, bits) }
-  prove every at in address + 1..start { tree.sizes[at] == 0 } by {
-    cells_are_in_order(address, at, bits)
-    cell_is_used(tree, at)
-  }
+  prove every at in address + 1..start { tree.sizes[at] == 0 } by { cell_is_used(tree, at) }
 }
 
 // Returns where the block in a used cell starts.
@@ -575,10 +554,6 @@ proof fn tightest_cell(tree: FreeTree, size: Length, found: Size?) {
   }
 
   unfold are_indexed(tree.sizes, tree.starts, tree.used_cells, tree.cell_bits, tree.by_size)
-  if found is some(cell) {
-    start = found_in_cell(tree, cell)
-    prove every at in 0..start { cell_of(at, tree.cell_bits) <= cell }
-  }
 }
 
 proof fn room_to_insert(tree: FreeTree, address: Address, next: Gap) {
@@ -620,12 +595,4 @@ proof fn leaf_is_unlinked(
   require parent < model.links.size, has_or_edge(model.spans, parent)
   claim is_linked_around(nodes, model.with_leaf(gap, span, parent, side), gap)
   claim model.with_leaf(gap, span, parent, side).side_of(gap) == side
-
-  prove every node in 1..nodes.size {
-    if has_or_edge(model.spans, node) {
-      is_node_linked(nodes, model.with_leaf(gap, span, parent, side), gap, node)
-    }
-  } by {
-    shape.look_at(model, node)
-  }
 }
