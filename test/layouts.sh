@@ -16,7 +16,7 @@ grep -q '^History  *f1e9f44068d092fc  c242081cacc22a1c  cd2f6395cebd32f7$' thinn
 timeout 20 "$PROGRAM" --size 300000000 $(plants 20000 $host '100 + i * (40001 - i) / 2 + 18 * i') > thickening
 grep -q '^History  *a62578fee6a75c2c  8e01979c5f365ec9  26bd419995ac9fe0$' thickening
 
-# This is the longest such chain that fits in a soup, and it's the planting alone that's timed.
-timeout 10 "$PROGRAM" --size 1073741824 --instructions 0 --policy lowest \
-  $(plants 46000 60 '100 + i * (92001 - i) / 2 + i') > longest
-grep -q '^Free blocks  *46,001$' longest
+# This chain is nearly twice as long, and it's the planting alone that's timed.
+timeout 8 "$PROGRAM" --size 650000000 --instructions 0 --policy lowest \
+  $(plants 36000 60606060 '100 + i * (72001 - i) / 2 + 4 * i') > longer
+grep -q '^Free blocks  *36,001$' longer
