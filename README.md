@@ -171,7 +171,7 @@ a time. It knows a loop of up to eight bytes that writes, steps both addresses a
 
 `--reach` has no limit. Up to 4,096, a search reads the bytes within reach. Beyond that the soup keeps
 an index of its marks (src/mark_index.stet), and a search takes no longer for a longer reach. Either
-way it finds the same mark, and a run takes up to about twice as long as at the default reach.
+way it finds the same mark, and the default run takes less than twice as long at any reach.
 `--size 1073741824 --reach 1073741824` takes under a second.
 
 ## What's proved, checked and tested
