@@ -1,5 +1,4 @@
 // The soup's bytes.
-import hint
 import masks
 import ./instruction
 import ./mark_index { MarkIndex, is_mark }
@@ -57,14 +56,15 @@ pub inline fn Memory.copy_few(edit self, from: Int, to: Int, count: Int) {
     @bytes[at] == (old @bytes)[if to <= at < to + count { at - to + from } else { at }]
   }
 
+  if @marks is not none { return @copy_each(from, to, count) }
   blended = blend(@word_at(from), @word_at(to), count)
-  if @marks is none { @bytes.store_le64(to, blended) } else { @write_few(to, blended, count) }
+  @bytes.store_le64(to, blended)
 }
 
-// This is kept out of the processor's loop, which mostly runs with no index.
-fn Memory.write_few(edit self, start: Int, word: u64, count: Int) {
-  hint.no_inline()
-  @write(start, word.le_bytes()[..count])
+// The index of marks has to be told of each byte.
+fn Memory.copy_each(edit self, from: Int, to: Int, count: Int) {
+  bytes = @word_at(from).le_bytes()
+  for k in 0..count { @set(to + k, bytes[k]) }
 }
 
 // Returns the lowest `count` bytes of one word, and the rest of another.

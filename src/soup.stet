@@ -320,7 +320,7 @@ pub simd fn Soup.run_until(edit self, executed: Size) uses nothing {
   claim @policy == old @policy
 
   // Nor can one crash it. Scouting is left out, since it may read dead creatures and unused nodes,
-  // which no claim describes. The allocator's claims cover its other calls of `window`.
+  // which no claim describes. Others' claims cover the other calls of `window`.
   claim never panics except [World.count_borrowed, CopyLoops.learn, FreeTree.scout, BitTree.window]
 
   if executed <= @totals.executed { return }
