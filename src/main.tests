@@ -380,6 +380,7 @@ test "a plant that would share a byte is refused" with scenarios {
     ("--plant 0:60", 0),
     ("--plant 27:60", 27),
     ("--plant 99:6060", 99),
+    ("--plant 50:6060 --plant 51:60", 51),
     ("--plant 51:60 --plant 70:60 --plant 50:6060", 50),
   )
 
@@ -1085,4 +1086,267 @@ test "a search for a mark that's nowhere does nothing, however long its reach" w
 
   caller = "--ancestor 50505050505050505050505060"
   expect_output("--reach 131072 {caller} --instructions 2000000 --policy nearest --csv", expected)
+}
+
+test "--list explains every operation" with scenarios {
+  expected = """
+       0  07  rest
+       1  1f  mark 15
+       2  21  behind 1
+       3  3a  ahead 10
+       4  42  jump 2
+       5  50  call 0
+       6  63  resume
+       7  79  move c, b
+       8  83  add a, d
+       9  9e  subtract d, c
+      10  a7  increment b
+      11  bc  decrement d
+      12  c9  unless_0 c
+      13  d6  ask b, c
+      14  e4  write b, a
+      15  ff  divide
+
+    """
+
+  expect_output("--list --ancestor 071F213A42506379839EA7BCC9D6E4FF", expected)
+}
+
+test "a report compares the three policies as they evolve" with scenarios {
+  expected = """
+    Seed 3, 200,000 instructions, 3,000 bytes of soup, mutation 1 in 30, reach 100
+    Ancestor of size 28: 11213079980000d652f041000000000012e4a0a4b800c84260000010
+
+    At the end                        nearest            lowest          tightest
+    Creatures                              52                60                46
+    Mean genome size                     28.4              26.4              27.7
+    Distinct genomes                       39                42                36
+    Mean generation                      14.9              16.3              15.6
+    Lineages founded                       52                52                52
+    Lineages surviving                      4                 5                 4
+    Living next to kin                    62%               27%               26%
+      if they were shuffled               29%               23%               33%
+    Births                                452               475               450
+    Deaths                                401               416               405
+    Mean bytes from parent                229               726               717
+    Borrowed instructions                 16%                9%               15%
+    Occupied bytes                      2,364             2,359             2,349
+    Free bytes                            636               641               651
+    Free blocks                            26                37                30
+    History                  9c682ae05da76db1  eb9e75f1f4a94d6a  1d0edd18b1e8b164
+
+                                     nearest                      lowest                    tightest
+    Instructions    size  lineages  borrowed    size  lineages  borrowed    size  lineages  borrowed
+    20,000          27.8        48        3%    27.8        48        3%    27.8        48        3%
+    40,000          28.6        25       11%    29.2        25       12%    29.2        25       11%
+    60,000          28.3        14        7%    28.3        14       11%    28.6        13       18%
+    80,000          27.9        11       14%    29.7        11       11%    28.0        12       19%
+    100,000         24.7         9       29%    29.3         8        9%    28.4        10       23%
+    120,000         24.8         8       42%    28.1         6        5%    28.7         7       15%
+    140,000         27.4         7       17%    27.5         5        9%    27.0         6       12%
+    160,000         27.9         5       10%    26.9         5       12%    27.6         6       16%
+    180,000         29.0         4       16%    26.5         5       10%    27.4         5       17%
+    200,000         28.4         4       13%    26.4         5        9%    27.7         4       13%
+
+    Genome size  nearest            lowest              tightest
+    15                0%                2%                    0%
+    21                0%                0%                    7%  #
+    25                0%               10%  ##                0%
+    26               31%  ######       50%  ##########        2%
+    27               40%  ########      5%  #                61%  ############
+    28               23%  #####        33%  #######          26%  #####
+    44                0%                0%                    2%
+    51                0%                0%                    2%
+    52                4%  #             0%                    0%
+    56                2%                0%                    0%
+    other             0%                0%                    0%
+
+    == nearest ==
+
+    Lineage  creatures  share  mean size  founded by birth
+    A               21    40%       29.0                16
+    B               16    31%       29.1                28
+    C               11    21%       27.0                41
+    D                4     8%       27.0                39
+
+    Creatures  size  genome
+            5    28  11213079980000d652f041000000000012e4a0a4b800c84260590010
+            3    27  112130799800d652f041000000000012e4a0a4b800c842601e0410
+            2    26  11213079980000d652f04100000012e4a0a4b800c84260000010
+            2    27  11213079984f00d652f043000640000012e4a0a4b800ca42600010
+            2    28  11213079980000d652f041000000000212e4a0a4b800c84260590010
+
+    |  ..........D.........A.........          C.B. .................| 20,000
+    |  . D    ..DAD... ....A.. ........D.. C...C.B... . CB.B .... C  | 40,000
+    |CCD.D.DDD.ADAD.A.. A...........A   B     .. .....B  B.BCD.... C.| 60,000
+    |CCDDD.DDDAAD.  AA.D  ...... ..AA...A. ... .......BB ..DBD.. . CD| 80,000
+    |CBBD.DDDDADD   AA. A.... .A.A A..A.A.A.  ........BB....B . B. C | 100,000
+    |CBBD.DDDDDDDDDAAA A . .  .A.A A..  A.A  .. ....  BB.. .BB..B.CCD| 120,000
+    |BA.D.ADDDDACDDAAADAADADDAADDDA  . .B  ..  C DBB. B.. .BB   B CCD| 140,000
+    |BAADAADDADAC    DAA DDD D DDDAADDB.ABDBD B BBBBDB B.BDB..DDCAACC| 160,000
+    | C CCAADADAA  AAAA  DDDADD B    CAAABBB  BBABBBDBB  BDBDCDDCAACC| 180,000
+    |C A AAADA AAAAAAAA AA  AA ABBBBBBAAABBBBBADABBBDCBBDB ADBCCCBDC | 200,000
+
+    == lowest ==
+
+    Lineage  creatures  share  mean size  founded by birth
+    A               20    33%       26.0                41
+    B               16    27%       27.2                28
+    C               13    22%       25.8                42
+    D                6    10%       28.0                47
+    E                5     8%       25.4                39
+
+    Creatures  size  genome
+            6    26  11213079980000d652f0410658000012e4a0a4b800c842600010
+            4    28  11213079980000d652f041000080000012e4a0a4b800c842601c0010
+            4    26  112130799800d652f041400000ce12e4a0a4b808c84260000010
+            3    28  11213079980000d652f041000000000012e4a0a4ba00c84260000010
+            2    26  11213079980000d652f0410006c0000012e4a0a4b800c8426010
+
+    |C.................B.....E....C...D..D......B...EA...            | 20,000
+    |C..D.EA.B...C....BC.....E.D A.....E.DA.....B.A.EAD....          | 40,000
+    |C ...BA.B.EACD.BC.B..E..EDD.A. . . E.A.EEC... . .EBCD...C       | 60,000
+    |AB.D BB.. EACDCEC.BB.CC.ADE.AAE.B... . EAB..D.  .EBD .. CDEE    | 80,000
+    |ABADBBB..CEA E EBBDB.CBBAD.ABAE.B..  .BBAAE.D.DCBBBD     DE ..  | 100,000
+    |AEADBEBCACEABEBCBBDB.ABBAD.ABBEABBCDAABBADE.DDEEBBDDBBBB        | 120,000
+    |ACCABEBCCBBBCECABB CEAA AEBBCBEC AAEBAADACA DDEEAE C  DBE       | 140,000
+    |ACAABEBCCBEBBECACBBCECAEABBACE CBAADB CB CBA B ACEA A  BA       | 160,000
+    |CAACBCEDBBE BBAACCACD AAAB AAAAC BAD AABACBA CCBCB C EBBEE      | 180,000
+    |EA CBBEDBAAABCA ACCEDBEAAADCBBA EBABABACAAACDAABDBC  D  B  E    | 200,000
+
+    == tightest ==
+
+    Lineage  creatures  share  mean size  founded by birth
+    A               21    46%       27.0                43
+    B               14    30%       28.6                42
+    C               10    22%       27.9                16
+    D                1     2%       28.0                40
+
+    Creatures  size  genome
+            4    27  11213079980000d652f041000000ce12e4a0a4b800c8426000ca10
+            2    28  11213079980800d652f041000000000012e4a0a4b800c84260090010
+            2    28  11213079980000d652f041000000004b12e4a0a4b800c84260090010
+            2    27  112130799800d652f04100000017ce12e4a0a4ba00c84260800010
+            2    27  11213079980100d652f041000000ce12e4a0a4b800c8426000ca10
+
+    |   ..................D.......B.....B ..............A..          | 20,000
+    |    .D.... .CD....B.....D.  .......B.D.............AB.BB...     | 40,000
+    |     D  CCC...CBDCA... .D.B ....A. B.D...DD.....B..AB. ....D    | 60,000
+    |     D.BCC....BBDCA...DBA.BC.A.AD..AAB..BB . CA.B. A...B..DD..  | 80,000
+    |      .BCA.AA BC. .B..B B.B.AA.BD.AABC..BBDAAB B..B..B B..D..B  | 100,000
+    |        CCBAA.ACCABB. BABAB. A.BDC ABCBACCDDACAA.. ..B CBBBCBBBB| 120,000
+    |.        CAA . BCABC..AAAAADAC.BDCDAADAAB.ADAACAC CA.  CC BCDCBB| 140,000
+    |.BA       AAA.DABA C CAAAAAC B.AC.DAAD AB.ACAA.BCCCA.CDDC BABCB | 160,000
+    | BB       ABA.DABACBBCAAABACBBCAC. A CD AABC A.BCCC DCDDC BCCCBA| 180,000
+    |AABBC      BBBBAABAB  AAABA BCC  ABAB D AABA BAAAACA ACBBBCBCCCA| 200,000
+
+    A map has a row for each census, and shows who holds evenly spaced bytes of the soup:
+    a letter or + is a lineage that survives, a dot is one that will die out, and a blank is free.
+
+    """
+
+  expect_output("--seed 3 --size 3000 --instructions 200000 --mutation 30", expected)
+}
+
+test "with a reach of 0, the ancestor finds no mark and never breeds" with scenarios {
+  expected = """
+    seed,policy,census,instructions,creatures,genome_bytes,distinct_genomes,lineages_founded,lineages_surviving,next_to_kin,births,deaths,borrowed,occupied_bytes,free_bytes,free_blocks,history
+    1,lowest,1,500,1,28,1,1,1,0,0,0,0,28,472,1,0000000000000000
+    1,lowest,2,1000,1,28,1,1,1,0,0,0,0,28,472,1,0000000000000000
+    1,lowest,3,1500,1,28,1,1,1,0,0,0,0,28,472,1,0000000000000000
+    1,lowest,4,2000,1,28,1,1,1,0,0,0,0,28,472,1,0000000000000000
+    1,lowest,5,2500,1,28,1,1,1,0,0,0,0,28,472,1,0000000000000000
+    1,lowest,6,3000,1,28,1,1,1,0,0,0,0,28,472,1,0000000000000000
+    1,lowest,7,3500,1,28,1,1,1,0,0,0,0,28,472,1,0000000000000000
+    1,lowest,8,4000,1,28,1,1,1,0,0,0,0,28,472,1,0000000000000000
+    1,lowest,9,4500,1,28,1,1,1,0,0,0,0,28,472,1,0000000000000000
+    1,lowest,10,5000,1,28,1,1,1,0,0,0,0,28,472,1,0000000000000000
+
+    """
+
+  expect_output("--size 500 --instructions 5000 --reach 0 --policy lowest --csv", expected)
+}
+
+test "a call finds a mark that's just within a long reach, and not one just beyond it"
+    with scenarios {
+  expected = """
+    seed,policy,census,instructions,creatures,genome_bytes,distinct_genomes,lineages_founded,lineages_surviving,next_to_kin,births,deaths,borrowed,occupied_bytes,free_bytes,free_blocks,history
+    1,nearest,1,400,4,10,4,4,4,0,0,0,2,10,19990,4,0000000000000000
+    1,nearest,2,800,4,10,4,4,4,0,0,0,2,10,19990,4,0000000000000000
+    1,nearest,3,1200,4,10,4,4,4,0,0,0,2,10,19990,4,0000000000000000
+    1,nearest,4,1600,4,10,4,4,4,0,0,0,2,10,19990,4,0000000000000000
+    1,nearest,5,2000,4,10,4,4,4,0,0,0,2,10,19990,4,0000000000000000
+    1,nearest,6,2400,4,10,4,4,4,0,0,0,2,10,19990,4,0000000000000000
+    1,nearest,7,2800,4,10,4,4,4,0,0,0,2,10,19990,4,0000000000000000
+    1,nearest,8,3200,4,10,4,4,4,0,0,0,2,10,19990,4,0000000000000000
+    1,nearest,9,3600,4,10,4,4,4,0,0,0,2,10,19990,4,0000000000000000
+    1,nearest,10,4000,4,10,4,4,4,0,0,0,2,10,19990,4,0000000000000000
+
+    """
+
+  creatures = "--ancestor 5560 --plant 4097:15a060 --plant 5902:16a060 --plant 10000:5660"
+  options = "--size 20000 --instructions 4000 --policy nearest --csv --reach 4097"
+  expect_output("{options} {creatures}", expected)
+}
+
+test "a long ancestor gives way to short descendants" with scenarios {
+  expected = """
+    seed,policy,census,instructions,creatures,genome_bytes,distinct_genomes,lineages_founded,lineages_surviving,next_to_kin,births,deaths,borrowed,occupied_bytes,free_bytes,free_blocks,history
+    1,tightest,1,40000,26,1806,17,31,18,0,68,43,1180,3193,807,6,4924660434880335
+    1,tightest,2,80000,32,2218,23,31,9,2,131,100,1880,3195,805,8,a83e133c40ce3dd0
+    1,tightest,3,120000,26,1704,21,31,6,8,194,169,3421,3193,807,17,315a772d628d15bb
+    1,tightest,4,160000,89,1683,12,31,1,89,361,273,4210,3179,821,20,abbedbfa50ebebda
+    1,tightest,5,200000,90,1677,18,31,1,90,570,481,7127,3184,816,20,672f1b9a4d045773
+    1,tightest,6,240000,86,1634,14,31,1,86,754,669,9033,3190,810,26,b51429c544497720
+    1,tightest,7,280000,88,1667,11,31,1,88,953,866,9892,3182,818,24,b84f678549b06831
+    1,tightest,8,320000,92,1763,19,31,1,92,1161,1070,10704,3164,836,24,b84e12d5e695ff25
+    1,tightest,9,360000,98,1878,27,31,1,98,1375,1278,11818,3163,837,24,f29543163b574170
+    1,tightest,10,400000,110,2085,25,31,1,110,1603,1494,12539,3182,818,37,1dfe5b8c97c4ec1c
+
+    """
+
+  padded = host.trim_suffix("10") + "00".repeat(52) + "10"
+  options = "--size 4000 --instructions 400000 --mutation 150 --policy tightest --csv"
+  expect_output("{options} --ancestor {padded}", expected)
+}
+
+test "plants that fill the soup to 80% breed and die" with scenarios {
+  expected = """
+    seed,policy,census,instructions,creatures,genome_bytes,distinct_genomes,lineages_founded,lineages_surviving,next_to_kin,births,deaths,borrowed,occupied_bytes,free_bytes,free_blocks,history
+    1,nearest,1,2000,4,72,1,5,2,2,12,13,0,144,56,4,c3502f44a5eda867
+    1,nearest,2,4000,6,108,1,5,2,2,26,25,0,144,56,3,94c49b176417a0be
+    1,nearest,3,6000,4,72,1,5,2,0,40,41,0,144,56,2,6e5b89ba49ad578f
+    1,nearest,4,8000,6,108,1,5,2,2,56,55,0,144,56,3,42ac5610158e36c7
+    1,nearest,5,10000,4,72,1,5,2,0,68,69,0,144,56,2,2bd365a6a9a75f53
+    1,nearest,6,12000,4,72,1,5,2,0,84,85,0,144,56,3,5c816bcbbcd3f92e
+    1,nearest,7,14000,7,126,1,5,2,3,99,97,0,144,56,3,438bc095d14058dd
+    1,nearest,8,16000,4,72,1,5,2,0,112,113,0,144,56,2,02ea17aed90ddfd4
+    1,nearest,9,18000,5,90,1,5,2,1,128,128,0,144,56,2,7b0b3de97ec8fee6
+    1,nearest,10,20000,4,72,1,5,2,0,140,141,0,144,56,2,5dc107c93d87a5b3
+    1,lowest,1,2000,4,72,1,5,2,0,12,13,0,144,56,1,038fe38ff7115975
+    1,lowest,2,4000,6,108,1,5,2,0,26,25,0,144,56,1,de98f66762bf5ba0
+    1,lowest,3,6000,4,72,1,5,2,0,40,41,0,144,56,1,2474c7658be8ddf7
+    1,lowest,4,8000,6,108,1,5,2,2,56,55,0,144,56,1,527cef61e6150283
+    1,lowest,5,10000,4,72,1,5,2,2,68,69,0,144,56,1,c24989d7f28ccc52
+    1,lowest,6,12000,4,72,1,5,2,2,84,85,0,144,56,1,ccc2605c4ea42dd7
+    1,lowest,7,14000,7,126,1,5,2,5,99,97,0,144,56,1,6df031334b669541
+    1,lowest,8,16000,4,72,1,5,2,2,112,113,0,144,56,1,fc516851fe6c4b18
+    1,lowest,9,18000,5,90,1,5,2,3,128,128,0,144,56,1,037ebc427dcdbf5e
+    1,lowest,10,20000,4,72,1,5,2,0,140,141,0,144,56,1,5aac417efc4411ce
+    1,tightest,1,2000,4,72,1,5,2,2,12,13,0,144,56,1,27486d5b96a6bfe1
+    1,tightest,2,4000,6,108,1,5,2,2,26,25,0,144,56,1,8e6730cf56465c92
+    1,tightest,3,6000,4,72,1,5,2,2,40,41,0,144,56,1,670bade8361e9da7
+    1,tightest,4,8000,6,108,1,5,2,0,56,55,0,144,56,1,7310f533c874168b
+    1,tightest,5,10000,4,72,1,5,2,0,68,69,0,144,56,1,1996d9a7d1cf6b86
+    1,tightest,6,12000,4,72,1,5,2,2,84,85,0,144,56,1,7e82136d2800407f
+    1,tightest,7,14000,7,126,1,5,2,3,99,97,0,144,56,1,85bd24fba2033e3d
+    1,tightest,8,16000,4,72,1,5,2,2,112,113,0,144,56,1,47da65887002fcc0
+    1,tightest,9,18000,5,90,1,5,2,1,128,128,0,144,56,1,18ef0734bf9586be
+    1,tightest,10,20000,4,72,1,5,2,0,140,141,0,144,56,1,762d7c1dc37f0a06
+
+    """
+
+  hosts = "--ancestor {host} --plant 182:{host} --plant 150:{host} --plant 25:{host}"
+  filler = "--plant 43:" + "60".repeat(88)
+  expect_output("--size 200 --instructions 20000 --mutation 0 {hosts} {filler} --csv", expected)
 }
