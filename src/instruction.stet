@@ -63,11 +63,24 @@ pub proof fn digits_are_decoded(byte: u8) {
   claim target(byte) == byte % 16 / 4 and source(byte) == byte % 4
 }
 
+pub const labels = 16
+
+pub inline fn label(byte: u8) -> Int { byte % labels }
+
+// This is the mark with label 0, and the others follow it.
+pub const first_mark = 0x10
+
+pub inline fn is_mark(byte: u8) -> Bool {
+  claim result == (op(byte) is :mark)
+
+  first_mark <= byte < first_mark + labels
+}
+
 // Returns the mark that has the same label as this instruction.
 pub fn mark_for(byte: u8) -> u8 {
   claim op(result) == :mark and result % 16 == byte % 16
 
-  0x10 + byte % 16
+  first_mark + byte % labels
 }
 
 fn letter(register: Register) -> Char { Char("abcd"[register]) }
@@ -76,7 +89,7 @@ fn describe(byte: u8) -> Text {
   name = op(byte).name
   match op(byte).operands {
     :nothing => name
-    :label => "{name} {byte % 16}"
+    :label => "{name} {label(byte)}"
     :one_register => "{name} {letter(target(byte))}"
     :two_registers => "{name} {letter(target(byte))}, {letter(source(byte))}"
   }

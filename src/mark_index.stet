@@ -1,13 +1,9 @@
 // An index of where a memory's marks are, so that a search takes no longer for a longer reach.
 import ./bit_tree { BitTree }
+import ./instruction { first_mark, is_mark, label, labels }
 import ./ring { Address }
 
 const page_size = 64
-
-const first_mark = 0x10
-const labels = 16
-
-pub inline fn is_mark(byte: u8) -> Bool { first_mark <= byte < first_mark + labels }
 
 // For each label, the pages of the memory that have its mark.
 pub type MarkIndex { pages: List<BitTree> }
@@ -18,7 +14,7 @@ pub spec fn MarkIndex.describes(self, bytes: [u8]) -> Bool {
 
   @pages.size == labels
     and bytes.size <= ring.max_size
-    and every label, pages in @pages { lists(pages, bytes, first_mark + label) }
+    and every at, pages in @pages { lists(pages, bytes, first_mark + at) }
 }
 
 spec fn lists(pages: BitTree, bytes: [u8], mark: Int) -> Bool {
@@ -36,9 +32,9 @@ spec fn is_on(bytes: [u8], page: Int, mark: Int) -> Bool {
 
 proof fn is_listed(index: MarkIndex, bytes: [u8], mark: u8) {
   require index.describes(bytes), is_mark(mark)
-  claim index.pages.size == labels and lists(index.pages[mark - first_mark], bytes, mark)
+  claim index.pages.size == labels and lists(index.pages[label(mark)], bytes, mark)
   claim every at, byte in bytes {
-    byte != mark or index.pages[mark - first_mark].has(at / page_size)
+    byte != mark or index.pages[label(mark)].has(at / page_size)
   }
 }
 
@@ -59,10 +55,10 @@ pub inline fn MarkIndex.set(edit self, edit bytes: [u8], address: Address, byte:
   (page, was) = (address / page_size, bytes[address])
   bytes[address] = byte
   if is_mark(was) and first_on_page(bytes, was, page * page_size) is none {
-    @pages[was - first_mark].remove(page)
+    @pages[label(was)].remove(page)
   }
 
-  if is_mark(byte) { @pages[byte - first_mark].add(page) }
+  if is_mark(byte) { @pages[label(byte)].add(page) }
 }
 
 // Returns the first address from `from` on that holds a mark.
@@ -73,7 +69,7 @@ pub fn MarkIndex.first_from(self, bytes: [u8], mark: u8, from: Size) -> Address?
 
   proof is_listed(self, bytes, mark)
   if first_on_page(bytes, mark, from) is some(found) { return found }
-  page = try @pages[mark - first_mark].first_from(from / page_size + 1)
+  page = try @pages[label(mark)].first_from(from / page_size + 1)
   first_on_page(bytes, mark, page * page_size)
 }
 
@@ -86,7 +82,7 @@ pub fn MarkIndex.last_before(self, bytes: [u8], mark: u8, end: Size) -> Address?
   proof is_listed(self, bytes, mark)
   start = end / page_size * page_size
   if bytes[start..end].find_last(mark) is some(offset) { return start + offset }
-  page = try @pages[mark - first_mark].last_before(end / page_size)
+  page = try @pages[label(mark)].last_before(end / page_size)
   page * page_size + try bytes[page * page_size..(page + 1) * page_size].find_last(mark)
 }
 

@@ -1,7 +1,7 @@
 // The soup's bytes.
 import masks
-import ./instruction
-import ./mark_index { MarkIndex, is_mark }
+import ./instruction { is_mark }
+import ./mark_index { MarkIndex }
 import ./plain_search { closest, first_ahead, first_behind, wrap }
 import ./ring { Address, Block, Ring }
 
@@ -150,8 +150,7 @@ pub inline fn Memory.rests_from(self, from: Size) -> Size {
   claim every at in from..from + result { instruction.op(@bytes[at]) is :rest | :mark }
 
   if from + 8 > @bytes.size { return 0 }
-  rests = rests_in(@bytes.load_le64(from))
-  rests
+  rests_in(@word_at(from))
 }
 
 inline fn rests_in(word: u64) -> Size {
