@@ -178,7 +178,7 @@ spec fn is_last(level: [u64], end: Int, found: Size?) -> Bool {
 }
 
 // Returns the greatest member that's less than `end`.
-pub fn BitTree.last_before(self, end: Size) -> Size? {
+pub inline fn BitTree.last_before(self, end: Size) -> Size? {
   proved require end <= @limit
   claim is_last(@members, end, result)
 

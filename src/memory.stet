@@ -1,21 +1,18 @@
 // The soup's bytes.
-import masks
-import ./instruction { is_mark }
+import ./instruction
 import ./mark_index { MarkIndex }
-import ./plain_search { closest, first_ahead, first_behind, wrap }
+import ./plain_search { closest, first_ahead, first_behind }
 import ./ring { Address, Block, Ring }
+import ./scan { Way, window }
 
-// Reading this many bytes in each search costs less than keeping an index of the marks.
-const longest_scan = 4096
-
-pub type Memory { pub readonly ring: Ring, pub readonly bytes: List<u8>, marks: MarkIndex? = none }
+// Whatever changes the bytes tells the index of marks, which decides for itself whether to care.
+pub type Memory { pub readonly ring: Ring, pub readonly bytes: List<u8>, marks: MarkIndex }
   where bytes.size == ring.size
-  claim @marks is not some(index) or index.describes(@bytes)
+  claim @marks.describes(@bytes)
 
 // Returns a blank memory, in which searches are quick up to this reach.
 pub fn Memory.new(ring: Ring, reach: Size = 0) -> Memory {
-  marks: MarkIndex? = if min(reach, ring.size) > longest_scan { MarkIndex(ring.size) } else { none }
-  Memory { ring, bytes: List.filled(ring.size, u8(0)), marks }
+  Memory { ring, bytes: List.filled(ring.size, u8(0)), marks: MarkIndex(ring.size, reach) }
 }
 
 pub fn Memory.get(self, address: Address) -> u8 { @bytes[address] }
@@ -23,11 +20,9 @@ pub fn Memory.get(self, address: Address) -> u8 { @bytes[address] }
 pub inline fn Memory.set(edit self, address: Address, byte: u8) {
   claim @ring == old @ring and @bytes == (old @bytes).with_item_at(address, byte)
 
-  if edit @marks is some(index) {
-    index.set(edit @bytes, address, byte)
-  } else {
-    @bytes[address] = byte
-  }
+  was = @bytes[address]
+  @bytes[address] = byte
+  @marks.note_write(@bytes, address, 1, was, proof_only(old @bytes))
 }
 
 // Puts bytes at the addresses from `start` on, which mustn't go past the last.
@@ -56,15 +51,10 @@ pub inline fn Memory.copy_few(edit self, from: Int, to: Int, count: Int) {
     @bytes[at] == (old @bytes)[if to <= at < to + count { at - to + from } else { at }]
   }
 
-  if @marks is not none { return @copy_each(from, to, count) }
-  blended = blend(@word_at(from), @word_at(to), count)
+  was = @word_at(to)
+  blended = blend(@word_at(from), was, count)
   @bytes.store_le64(to, blended)
-}
-
-// The index of marks has to be told of each byte.
-fn Memory.copy_each(edit self, from: Int, to: Int, count: Int) {
-  bytes = @word_at(from).le_bytes()
-  for k in 0..count { @set(to + k, bytes[k]) }
+  @marks.note_write(@bytes, to, count, was, proof_only(old @bytes))
 }
 
 // Returns the lowest `count` bytes of one word, and the rest of another.
@@ -86,18 +76,13 @@ pub spec fn Memory.differs_only_in(self, block: Block?, before: Memory) -> Bool 
   }
 }
 
-// Returns a block's bytes up to the last address, and the rest of them, from address 0.
-pub inline fn Memory.pieces(self, block: Block) -> ([u8], [u8]) {
-  overhang = @ring.overhang(block)
-  (@bytes[block.start..block.start + block.size - overhang], @bytes[..overhang])
-}
+pub inline fn Memory.pieces(self, block: Block) -> ([u8], [u8]) { ring.pieces(@bytes, block) }
 
 pub fn Memory.read(self, block: Block) -> List<u8> {
   (head, tail) = @pieces(block)
   concat([head, tail])
 }
 
-// Most blocks fit in one window, which is cleared with no branch on their size.
 pub inline fn Memory.clear(edit self, block: Block) {
   proved require block.start < @ring.size and block.size <= @ring.size
   claim @ring == old @ring
@@ -105,42 +90,36 @@ pub inline fn Memory.clear(edit self, block: Block) {
     @bytes[at] == if @ring.covers(block, at) { 0 } else { (old @bytes)[at] }
   }
 
-  if @marks is not none { return @clear_each(block) }
-  if block.size > window or block.start + window > @bytes.size { return @clear_long(block) }
+  @marks.erase_marks(edit @bytes, block)
+  spec unmarked = @bytes
+  if block.size <= window and block.start + window <= @bytes.size {
+    clear_in_one_window(edit @bytes, block)
+  } else {
+    clear_in_pieces(edit @bytes, block)
+  }
 
-  edit seen = @bytes[block.start..block.start + window]
+  proof mark_index.only_marks_matter(@marks, unmarked, @bytes)
+}
+
+// Most blocks fit in a window, which is cleared with no branch on their size.
+inline fn clear_in_one_window(edit bytes: [u8], block: Block) {
+  proved require block.size <= window and block.start + window <= bytes.size
+  claim every at in 0..bytes.size {
+    bytes[at] == if block.start <= at < block.start + block.size { 0 } else { (old bytes)[at] }
+  }
+
+  edit seen = bytes[block.start..block.start + window]
   size = u8(block.size)
   for k in 0..window {
     seen[k] = if u8(k) < size { 0 } else { seen[k] }
   }
 }
 
-fn Memory.clear_each(edit self, block: Block) {
-  proved require block.start < @ring.size and block.size <= @ring.size
-  claim @ring == old @ring
-  claim every at in 0..@ring.size {
-    @bytes[at] == if @ring.covers(block, at) { 0 } else { (old @bytes)[at] }
-  }
-
-  for offset in 0..block.size {
-    invariant every at in 0..@ring.size {
-      @bytes[at] == if wrap(at - block.start, @ring.size) < offset { 0 } else { (old @bytes)[at] }
-    }
-
-    @set(@ring.ahead(block.start, offset), 0)
-  }
-}
-
-fn Memory.clear_long(edit self, block: Block) {
-  proved require block.start < @ring.size and block.size <= @ring.size and @marks is none
-  claim @ring == old @ring
-  claim every at in 0..@ring.size {
-    @bytes[at] == if @ring.covers(block, at) { 0 } else { (old @bytes)[at] }
-  }
-
-  overhang = @ring.overhang(block)
-  @bytes[block.start..block.start + block.size - overhang].fill(0)
-  @bytes[..overhang].fill(0)
+// A block that crosses address 0 has a piece on each side of it.
+fn clear_in_pieces(edit bytes: [u8], block: Block) {
+  overhang = Ring { size: bytes.size }.overhang(block)
+  bytes[block.start..block.start + block.size - overhang].fill(0)
+  bytes[..overhang].fill(0)
 }
 
 // Returns how many bytes from `from` on do nothing when they're run. It looks at eight at most, and
@@ -159,38 +138,18 @@ inline fn rests_in(word: u64) -> Size {
   (word & instruction.active_bits).trailing_zeros() / 8
 }
 
-// Searches compare this many bytes at once. Most end in their first window, so that part is inline.
-const window = 32
-
-// Returns how far ahead of `from` the first `byte` is, or `window + 1` if it's further than that.
-inline fn Memory.steps_ahead(self, from: Int, byte: u8) -> Int {
-  claim 1 <= result <= window + 1 and (result > window or @bytes[from + result] == byte)
-  claim every at in from + 1..from + result { @bytes[at] != byte }
-
-  seen = @bytes[from + 1..from + 1 + window]
-  masks.bitmask_x32(k => seen[k] == byte).trailing_zeros() + 1
-}
-
-// Returns how far behind `from` the last `byte` is, or `window + 1` if it's further than that.
-inline fn Memory.steps_behind(self, from: Int, byte: u8) -> Int {
-  claim 1 <= result <= window + 1 and (result > window or @bytes[from - result] == byte)
-  claim every at in from - result + 1..from { @bytes[at] != byte }
-
-  seen = @bytes[from - window..from]
-  masks.bitmask_x32(k => seen[k] == byte).leading_zeros() + 1
-}
-
-// Returns the first address that holds `byte`, of the `reach` addresses after `from`.
+// Returns the first address that holds `byte`, of the `reach` addresses after `from`. Most
+// searches end in their first window, so that's tried before anything else.
 pub inline fn Memory.find_ahead(self, from: Address, byte: u8, reach: Size) -> Address? {
   proved require from < @ring.size
   claim result == first_ahead(@bytes, from, byte, reach)
 
   if from + window < @bytes.size {
-    steps = @steps_ahead(from, byte)
+    steps = scan.steps_ahead(@bytes, from, byte)
     if steps <= min(reach, window) { return from + steps }
   }
 
-  @find_far_ahead(from, byte, reach)
+  @find_far(:ahead, from, byte, reach)
 }
 
 // Returns the last address that holds `byte`, of the `reach` addresses before `from`.
@@ -199,11 +158,11 @@ pub inline fn Memory.find_behind(self, from: Address, byte: u8, reach: Size) -> 
   claim result == first_behind(@bytes, from, byte, reach)
 
   if from >= window {
-    steps = @steps_behind(from, byte)
+    steps = scan.steps_behind(@bytes, from, byte)
     if steps <= min(reach, window) { return from - steps }
   }
 
-  @find_far_behind(from, byte, reach)
+  @find_far(:behind, from, byte, reach)
 }
 
 // Returns the closest address within reach that holds `byte`, and on a tie, the one behind.
@@ -211,75 +170,21 @@ pub inline fn Memory.find_closest(self, from: Address, byte: u8, reach: Size) ->
   proved require from < @ring.size
   claim result == closest(@bytes, from, byte, reach)
 
-  var searched = 0
-  while @marks is none and window <= from - searched and from + searched + window < @bytes.size {
-    behind = @steps_behind(from - searched, byte)
-    ahead = @steps_ahead(from + searched, byte)
-    steps = searched + min(behind, ahead)
-    if steps > reach { return none }
-    searched += window
-    if steps <= searched {
-      return if behind <= ahead { from - steps } else { from + steps }
-    }
-  }
-
-  @find_closest_round(from, byte, reach)
+  @find(:either, from, byte, reach)
 }
 
-simd fn Memory.find_far_ahead(self, from: Address, byte: u8, reach: Size) -> Address? {
+inline fn Memory.find(self, way: Way, from: Address, byte: u8, reach: Size) -> Address? {
   proved require from < @ring.size
-  claim result == first_ahead(@bytes, from, byte, reach)
+  claim result == way.first(@bytes, from, byte, reach)
 
-  if @marks is some(index) and is_mark(byte) {
-    found = index.first_from(@bytes, byte, from + 1) else try index.first_from(@bytes, byte, 0)
-    return if @ring.distance(@ring.ahead(from, 1), found) < reach { found } else { none }
-  }
-
-  var searched = 0
-  while from + searched + window < @bytes.size {
-    steps = searched + @steps_ahead(from + searched, byte)
-    if steps > reach { return none }
-    searched += window
-    if steps <= searched { return from + steps }
-  }
-
-  if reach == 0 { return none }
-  start = @ring.ahead(from, 1)
-  (head, tail) = @pieces(Block { start, size: min(reach, @ring.size) })
-  if head.find(byte) is some(offset) { start + offset } else { try tail.find(byte) }
+  if @marks.can_find(byte) { return @marks.find(@bytes, way, from, byte, reach) }
+  scan.find(@bytes, way, from, byte, reach)
 }
 
-simd fn Memory.find_far_behind(self, from: Address, byte: u8, reach: Size) -> Address? {
+// This keeps a search that goes past its first window out of the processor's loop.
+simd fn Memory.find_far(self, way: Way, from: Address, byte: u8, reach: Size) -> Address? {
   proved require from < @ring.size
-  claim result == first_behind(@bytes, from, byte, reach)
+  claim result == way.first(@bytes, from, byte, reach)
 
-  if @marks is some(index) and is_mark(byte) {
-    found =
-      index.last_before(@bytes, byte, from) else try index.last_before(@bytes, byte, @bytes.size)
-    return if @ring.distance(@ring.ahead(found, 1), from) < reach { found } else { none }
-  }
-
-  var searched = 0
-  while window <= from - searched {
-    steps = searched + @steps_behind(from - searched, byte)
-    if steps > reach { return none }
-    searched += window
-    if steps <= searched { return from - steps }
-  }
-
-  if reach == 0 { return none }
-  size = min(reach, @ring.size)
-  start = @ring.behind(from, size)
-  (head, tail) = @pieces(Block { start, size })
-  if tail.find_last(byte) is some(address) { address } else { start + try head.find_last(byte) }
-}
-
-// This is for a search that may cross address 0, or that has an index to use.
-fn Memory.find_closest_round(self, from: Address, byte: u8, reach: Size) -> Address? {
-  proved require from < @ring.size
-  claim result == closest(@bytes, from, byte, reach)
-
-  behind = @find_far_behind(from, byte, reach) else return @find_far_ahead(from, byte, reach)
-  closer = @ring.distance(@ring.ahead(behind, 1), from)
-  @find_far_ahead(from, byte, closer) else behind
+  @find(way, from, byte, reach)
 }

@@ -1,6 +1,10 @@
 import random
 
-fn holding(bytes: [u8]) -> Memory { Memory { ring: Ring { size: bytes.size }, bytes } }
+fn holding(bytes: [u8]) -> Memory {
+  var memory = Memory(Ring { size: bytes.size })
+  memory.write(0, bytes)
+  memory
+}
 
 test "a block is read and cleared across the last address" {
   var memory = holding("abcdef")
@@ -54,9 +58,9 @@ test "clearing a block of any size, anywhere, clears just that" {
 
 test "an index of the marks changes no search, whatever is written or wiped" (seed: u32) {
   var rng = random.new(seed)
-  ring = Ring { size: longest_scan + [1, 64, rng.between(2, 9000)][rng.below(3)] }
+  ring = Ring { size: mark_index.longest_scan + [1, 64, rng.between(2, 9000)][rng.below(3)] }
   var indexed = Memory(ring, ring.size), scanned = Memory(ring)
-  expect indexed.marks is not none and scanned.marks is none
+  expect indexed.marks.can_find(0x10) and not scanned.marks.can_find(0x10)
 
   // The changes cluster round a few places, so that they share pages and undo each other.
   middles = [0, 64 * rng.below(64), rng.below(ring.size)]

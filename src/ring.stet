@@ -39,6 +39,14 @@ pub fn Ring.distance(self, from: Address, to: Address) -> Address {
   @behind(to, from)
 }
 
+// Returns how many bytes lie between two addresses, going ahead from the first. If they're the
+// same, that's all the others.
+pub fn Ring.bytes_between(self, from: Address, to: Address) -> Address {
+  require from < @size, to < @size
+
+  @distance(@ahead(from, 1), to)
+}
+
 // Returns the first address after the block.
 pub fn Ring.end(self, block: Block) -> Address {
   require block.start < @size, block.size <= @size
@@ -60,3 +68,9 @@ pub spec fn Ring.covers(self, block: Block, address: Int) -> Bool {
 
 // Returns how many of the block's bytes lie past the last address, and so begin at address 0.
 pub fn Ring.overhang(self, block: Block) -> Size { max(block.start + block.size - @size, 0) }
+
+// Returns a block's bytes up to the last address, and the rest of them, from address 0.
+pub inline fn pieces(bytes: [u8], block: Block) -> ([u8], [u8]) {
+  overhang = Ring { size: bytes.size }.overhang(block)
+  (bytes[block.start..block.start + block.size - overhang], bytes[..overhang])
+}
