@@ -118,6 +118,15 @@ pub spec fn BitTree.is_first_from(self, from: Int, found: Size?) -> Bool {
   is_first(@members, from, found)
 }
 
+// Returns the least member.
+pub inline fn BitTree.first(self) -> Size? {
+  claim @is_first_from(0, result)
+
+  region = try @first_region_from(0)
+  word = try first_in_word(@words, region * 64)
+  first_in_word(@members, word * 64)
+}
+
 // Returns the least member that's at least `from`.
 pub inline fn BitTree.first_from(self, from: Size) -> Size? {
   proved require from <= @limit

@@ -13,6 +13,7 @@ test "the next and the previous member are those that a scan finds" (seed: u32) 
       members.push_unique(number)
     }
 
+    expect tree.first() == members.min()
     from = clustered(edit rng, limit + 1)
     expect tree.first_from(from) == members.filter(member => member >= from).min()
     expect tree.last_before(from) == members.filter(member => member < from).max()
