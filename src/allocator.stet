@@ -110,17 +110,28 @@ pub simd fn Allocator.allocate(edit self, policy: Policy, size: Length, parent: 
 
   block = Block { start: place.start, size }
   prove @is_place_for(place, policy, size, parent) and @layout() == (old self).layout()
-  spec gap = @free.start(place.gap)
+  @cut(place.gap, block)
+  block
+}
+
+// Occupies a block that lies within a free one.
+inline fn Allocator.cut(edit self, gap: Gap, block: Block) {
+  proved require @free.has(gap) and @layout().fits(@free.start(gap), block.start, block.size)
+  proved require block.size >= @smallest
+  claim (old @held).get(block.start) == 0
+    and @held == (old @held).with_item_at(block.start, block.size)
+  claim @occupied == old @occupied + block.size and block.size <= @ring.size
+
+  spec start = @free.start(gap)
   proof layout.is_tiled_for_less(@layout(), @smallest, @free.spacing())
-  proof layout.carving_keeps_tiled(@layout(), @smallest, gap, block)
-  spec carved = @layout().carved(gap, block)
-  carve(edit @free, @ring, place.gap, block, proof_only(@held))
-  proof layout.followed(carved, @smallest, gap)
-  prove @occupied + size <= @ring.size
-  @occupied += size
+  proof layout.carving_keeps_tiled(@layout(), @smallest, start, block)
+  spec carved = @layout().carved(start, block)
+  carve(edit @free, @ring, gap, block, proof_only(@held))
+  proof layout.followed(carved, @smallest, start)
+  prove @occupied + block.size <= @ring.size
+  @occupied += block.size
   @held = proof_only(carved.held)
   prove @layout() == carved
-  block
 }
 
 // Where a new block will start, and the free block that it's cut from.
@@ -135,16 +146,8 @@ spec fn Allocator.is_place_for(
 ) -> Bool {
   block = Block { start: place.start, size }
   @free.has(place.gap)
-    and can_be_cut(@layout(), @free.start(place.gap), block)
+    and @layout().fits(@free.start(place.gap), block.start, size)
     and @layout().is_best(policy, parent, @free.start(place.gap), block)
-}
-
-// A block is cut from one end of a free one, or at address 0.
-spec fn can_be_cut(blocks: Layout, gap: Int, block: Block) -> Bool {
-  blocks.fits(gap, block.start, block.size)
-    and (block.start == gap
-      or block.start == 0
-      or blocks.distance(gap, block.start) + block.size == blocks.free[gap])
 }
 
 inline fn Allocator.start_of(self, gap: Gap) -> Place { Place { gap, start: @free.start(gap) } }
@@ -231,15 +234,13 @@ inline fn carve(
 ) {
   spec blocks = Layout { free: old free.sizes, held }
   proved require is_tree_of(free, ring, held) and block.size >= free.spacing()
-  proved require free.has(gap) and can_be_cut(blocks, free.start(gap), block)
+  proved require free.has(gap) and blocks.fits(free.start(gap), block.start, block.size)
   claim free.is_valid() and free.spacing() == (old free).spacing()
   claim free.sizes == blocks.carved((old free).start(gap), block).free
 
   proof describe(free, gap)
   proof layout.stands_alone(blocks, free.spacing(), free.start(gap))
   whole = free.block(gap)
-  if whole.size == block.size { return free.remove(gap) }
-
   before = ring.distance(whole.start, block.start)
   after = whole.size - before - block.size
   end = ring.end(block)
@@ -250,35 +251,25 @@ inline fn carve(
     if after > 0 { layout.is_spaced(carved, free.spacing(), end) }
   }
 
-  if after > 0 and end <= whole.start {
-    return carve_across_zero(edit free, gap, before, Block { start: end, size: after })
-  }
+  // The larger part keeps the node, since a new one starts as a leaf and might have far to rise. A
+  // part past address 0 can't, as it goes from being the last block to being the first.
+  keeps_after = after > before and end > whole.start
+  (start, kept) = if keeps_after { (end, after) } else { (whole.start, before) }
+  if kept == 0 { free.remove(gap) } else { free.shrink(gap, Block { start, size: kept }) }
 
-  start = if before > 0 { whole.start } else { end }
-  free.shrink(gap, Block { start, size: before + after })
+  rest = before + after - kept
+  if rest > 0 {
+    add_free(edit free, Block { start: if keeps_after { whole.start } else { end }, size: rest })
+  }
 }
 
-// Leaves a free block past address 0, which is the first, though it's cut from the last.
-fn carve_across_zero(edit free: FreeTree, gap: Gap, before: Size, after: Block) {
-  proved require free.is_valid() and free.has(gap) and before < free.size(gap)
-  proved require free.start(gap) < free.sizes.size
-    and free.is_clear_of(free.start(gap), free.start(gap))
-  proved require after.start < free.start(gap) and free.has_no_room(0, after.start + 1, 1)
-  proved require free.is_clear_of(after.start, if before > 0 { -1 } else { free.start(gap) })
+fn add_free(edit free: FreeTree, block: Block) {
+  proved require free.is_valid() and block.start < free.sizes.size <= ring.max_size
+  proved require free.is_clear_of(block.start, -1)
   claim free.is_valid() and free.spacing() == (old free).spacing()
-  claim free.sizes == (old free.sizes)
-    .with_item_at((old free).start(gap), before)
-    .with_item_at(after.start, after.size)
+  claim free.sizes == (old free.sizes).with_item_at(block.start, block.size)
 
-  if before > 0 {
-    free.shrink(gap, Block { start: free.start(gap), size: before })
-  } else {
-    free.remove(gap)
-  }
-
-  proof describe(free, edge)
-  proof describe(free, free.next(edge))
-  free.insert(after, free.next(edge))
+  free.insert(block, free.after(block.start))
 }
 
 // Occupies a block that the caller has chosen, which may be in the middle of a free one.
@@ -289,34 +280,7 @@ pub fn Allocator.occupy(edit self, block: Block) {
   claim @occupied == old @occupied + block.size
   claim never panics
 
-  gap = @gap_around(block)
-  whole = @free.block(gap)
-  end = block.start + block.size
-  spec carved = @layout().carved(whole.start, block)
-  proof {
-    layout.carving_keeps_tiled(@layout(), @smallest, whole.start, block)
-    layout.followed(carved, @smallest, whole.start)
-    prove @occupied + block.size <= @ring.size
-    layout.stands_alone(@layout(), @smallest, whole.start)
-    layout.is_spaced(@layout(), @smallest, whole.start)
-    if end < whole.start + whole.size { layout.is_spaced(carved, @smallest, end) }
-  }
-
-  // The larger part keeps its node. A new one starts as a leaf, and might have a long way to rise.
-  (before, after) = (block.start - whole.start, whole.start + whole.size - end)
-  if before + after == 0 {
-    @free.remove(gap)
-  } else if before >= after {
-    @free.shrink(gap, Block { start: whole.start, size: before })
-    keep_free(edit @free, end, end + after)
-  } else {
-    @free.shrink(gap, Block { start: end, size: after })
-    keep_free(edit @free, whole.start, block.start)
-  }
-
-  @occupied += block.size
-  @held = proof_only(carved.held)
-  prove @layout() == carved
+  @cut(@gap_around(block), block)
 }
 
 fn Allocator.gap_around(self, block: Block) -> Gap {
@@ -333,19 +297,6 @@ fn Allocator.gap_around(self, block: Block) -> Gap {
   proof describe(@free, next)
   proof describe(@free, gap)
   gap
-}
-
-// Makes a free block of the bytes from `start` up to `end`, if there are any.
-fn keep_free(edit free: FreeTree, start: Size, end: Size) {
-  proved require free.is_valid() and end <= free.sizes.size <= ring.max_size
-  proved require start >= end or free.is_clear_of(start, -1)
-  claim free.is_valid() and free.spacing() == (old free).spacing()
-  claim free.sizes
-    == if start < end { (old free.sizes).with_item_at(start, end - start) } else { old free.sizes }
-
-  if start < end {
-    free.insert(Block { start, size: end - start }, free.after(start))
-  }
 }
 
 // Frees an occupied block. It can't be the last one, since every new block needs a parent.
