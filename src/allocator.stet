@@ -253,7 +253,7 @@ inline fn carve(
 
   // The larger part keeps the node, since a new one starts as a leaf and might have far to rise. A
   // part past address 0 can't, as it goes from being the last block to being the first.
-  keeps_after = after > before and end > whole.start
+  keeps_after = (after > before) & (end > whole.start)
   (start, kept) = if keeps_after { (end, after) } else { (whole.start, before) }
   if kept == 0 { free.remove(gap) } else { free.shrink(gap, Block { start, size: kept }) }
 
@@ -327,101 +327,58 @@ spec fn can_merge(free: FreeTree, ring: Ring, block: Block, held: [Size], behind
     and Layout { free: free.sizes, held }.has_free_behind(block.start, behind)
 }
 
+// Makes one free block of an occupied one and any that it touches.
 inline fn merge_in(
   edit free: FreeTree,
   ring: Ring,
   block: Block,
   held: ProofOnly<List<Size>>,
-  behind: ProofOnly<Size>,
+  free_behind: ProofOnly<Size>,
 ) {
   spec blocks = Layout { free: old free.sizes, held }
-  proved require can_merge(free, ring, block, held, behind)
+  proved require can_merge(free, ring, block, held, free_behind)
   claim free.is_valid() and free.spacing() == (old free).spacing()
-  claim free.sizes == blocks.released(block.start, behind).free
+  claim free.sizes == blocks.released(block.start, free_behind).free
 
-  proof layout.stands_alone(blocks, free.spacing(), block.start)
-  next = free.after(block.start)
-  previous = free.previous(next)
-  proof describe(free, next)
-  proof describe(free, previous)
-  prove free.above(previous) <= block.start
-  if previous == edge or next == edge {
-    return merge_outermost(edit free, ring, block, held, behind)
-  }
-
-  touches_behind = free.start(previous) + free.size(previous) == block.start
-  touches_ahead = block.start + block.size == free.start(next)
-  before = Int(touches_behind) * free.size(previous)
-  after = Int(touches_ahead) * free.size(next)
-  proof {
-    layout.stands_alone(blocks, free.spacing(), free.start(previous))
-    prove before == behind and after == blocks.free[block.start + block.size]
-    layout.releasing_keeps_tiled(blocks, free.spacing(), block.start, behind)
-    layout.is_spaced(blocks.released(block.start, behind), free.spacing(), block.start - before)
-  }
-
-  if not (touches_behind | touches_ahead) { return free.insert(block, next) }
-
-  if touches_behind & touches_ahead { free.remove(next) }
-  merged = Block { start: block.start - before, size: before + block.size + after }
-  free.grow(if touches_behind { previous } else { next }, merged)
-}
-
-// Frees a block that's above or below every free one, and so may touch one across address 0.
-fn merge_outermost(
-  edit free: FreeTree,
-  ring: Ring,
-  block: Block,
-  held: ProofOnly<List<Size>>,
-  behind: ProofOnly<Size>,
-) {
-  spec blocks = Layout { free: old free.sizes, held }
-  proved require can_merge(free, ring, block, held, behind)
-  proved require free.has_no_room(0, block.start, 1) or free.has_no_room(block.start, ring.size, 1)
-  claim free.is_valid() and free.spacing() == (old free).spacing()
-  claim free.sizes == blocks.released(block.start, behind).free
-
-  spec (start, end) = (wrap(block.start - behind, ring.size), blocks.end_of(block.start))
+  spec (start, end) = (wrap(block.start - free_behind, ring.size), blocks.end_of(block.start))
   proof {
     layout.stands_alone(blocks, free.spacing(), block.start)
-    layout.releasing_keeps_tiled(blocks, free.spacing(), block.start, behind)
-    layout.is_spaced(blocks.released(block.start, behind), free.spacing(), start)
+    layout.releasing_keeps_tiled(blocks, free.spacing(), block.start, free_behind)
+    layout.is_spaced(blocks.released(block.start, free_behind), free.spacing(), start)
   }
 
-  var merged = copy block
-  if free.largest_size() > 0 {
-    (last, first) = (free.previous(edge), free.next(edge))
-    proof describe(free, edge)
-    proof describe(free, last)
-    proof describe(free, first)
-    prove last != edge and first != edge
-    (last_block, first_block) = (free.block(last), free.block(first))
-    proof {
-      layout.apart(blocks, free.spacing(), start, last_block.start)
-      layout.apart(blocks, free.spacing(), end, first_block.start)
-      prove behind == if ring.end(last_block) == block.start { last_block.size } else { 0 }
-      prove blocks.free[end] == if first_block.start == end { first_block.size } else { 0 }
+  next = free.after(block.start)
+  var behind = free.previous(next), ahead = next
+  var low: Int = block.start, high = block.start + block.size
+
+  // If a side has no free block, the neighbour there is across address 0, and so a lap away.
+  if behind == edge { (behind, low) = (free.previous(edge), low + ring.size) }
+  if ahead == edge { (ahead, high) = (free.next(edge), high - ring.size) }
+  proof {
+    describe(free, edge)
+    describe(free, next)
+    describe(free, behind)
+    describe(free, ahead)
+    if behind != edge {
+      layout.apart(blocks, free.spacing(), start, free.start(behind))
     }
 
-    // A block that grows keeps its node, unless it goes from being the first to being the last.
-    touches_behind = ring.end(last_block) == block.start
-    if first_block.start == ring.end(block) {
-      merged.size += first_block.size
-      if not touches_behind and block.start < first_block.start { return free.grow(first, merged) }
-      free.remove(first)
-    }
-
-    if touches_behind {
-      proof describe(free, last)
-      return free.grow(last, Block { start: last_block.start, size: last_block.size + merged.size })
-    }
+    if ahead != edge { layout.apart(blocks, free.spacing(), end, free.start(ahead)) }
   }
 
-  prove merged.start == start and merged.size == behind + block.size + blocks.free[end]
-  prove free.sizes == blocks.free.with_item_at(start, 0).with_item_at(end, 0)
-  proof describe(free, edge)
-  proof describe(free, free.next(edge))
-  prove free.next(edge) != edge or free.largest_size() == 0
-  is_first = free.largest_size() > 0 and merged.start < free.block(free.next(edge)).start
-  free.insert(merged, if is_first { free.next(edge) } else { edge })
+  touches_behind = (behind != edge) & (free.start(behind) + free.size(behind) == low)
+  touches_ahead = (ahead != edge) & (free.start(ahead) == high)
+  before = Int(touches_behind) * free.size(behind)
+  after = Int(touches_ahead) * free.size(ahead)
+  prove before == free_behind and after == blocks.free[end]
+  merged = Block {
+    start: if touches_behind { free.start(behind) } else { block.start },
+    size: before + block.size + after,
+  }
+
+  // A neighbour grows into the merged block. One that's ahead across address 0 can't, as it would
+  // go from being the first block to being the last. `next` is then `edge`, as if none touched.
+  grown = if touches_behind { behind } else if touches_ahead { next } else { edge }
+  if touches_ahead & (grown != ahead) { free.remove(ahead) }
+  if grown == edge { free.insert(merged, next) } else { free.grow(grown, merged) }
 }
