@@ -71,9 +71,7 @@ pub inline fn Allocator.scout(self, edit scouts: Scouts, address: Address) {
   @free.scout(edit scouts, address)
 }
 
-// Returns the free blocks, in order of address.
-pub fn Allocator.free_blocks(self) -> List<Block> { @free.blocks() }
-
+// Passes on the free blocks, in order of address.
 pub fn Allocator.each_free_block(self, visit: fn(Block)) { @free.each_block(visit) }
 
 // Occupies a block for a child of `parent`. Returns none if no free block is large enough.

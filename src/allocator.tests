@@ -2,6 +2,13 @@ import random
 import tasks
 import ./plain_allocator { ListAllocator, PlainAllocator }
 
+// Returns the free blocks, in order of address.
+pub fn free_blocks(memory: Allocator) -> List<Block> {
+  var blocks = List<Block>()
+  memory.each_free_block(block => blocks.push(block))
+  blocks
+}
+
 // Builds a memory from a picture, in which a dot is a free byte, and any other is a block.
 fn pictured(picture: Str) -> Allocator {
   first = Block { start: 0, size: 1 }
@@ -59,8 +66,8 @@ fn allocate_in_both(
 }
 
 fn expect_same_space(memory: Allocator, plain: PlainAllocator) {
-  expect memory.free_blocks() == plain.free_blocks() and memory.occupied == plain.occupied()
-  expect memory.free_blocks().sum(block => block.size) + memory.occupied == memory.ring.size
+  expect free_blocks(memory) == plain.free_blocks() and memory.occupied == plain.occupied()
+  expect free_blocks(memory).sum(block => block.size) + memory.occupied == memory.ring.size
 }
 
 test "every request in every memory of up to 7 bytes matches a plain scan" {
@@ -145,7 +152,7 @@ test "the largest memory works at its last address" {
   child = Block { start: ring.max_size - 1, size: ring.max_size - 2 }
   expect memory.allocate(each(Policy.all), child.size, parent) == child
   memory.release(parent)
-  expect memory.free_blocks() == [parent]
+  expect free_blocks(memory) == [parent]
 }
 
 // Returns the sizes of some free blocks, in order of address. They rise or fall in a few long
@@ -181,7 +188,7 @@ fn work_on_slopes(seed: u32) {
   var memory = Allocator(Ring { size: end + rng.below(2) * 100_000 }, bodies[0], 8)
   for plant in plants { memory.occupy(plant) }
 
-  free = memory.free_blocks()
+  free = free_blocks(memory)
   for policy in Policy.all {
     for at in [0, bodies.size / 2, rng.below(bodies.size), bodies.size - 1] {
       for _ in 0..1000 {
@@ -191,7 +198,7 @@ fn work_on_slopes(seed: u32) {
     }
   }
 
-  expect memory.free_blocks() == free
+  expect free_blocks(memory) == free
 }
 
 // A test's processor time is counted in steps, so the verdict is the same on any machine.

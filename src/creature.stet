@@ -114,7 +114,7 @@ pub inline fn Creature.child(self) -> Block? {
   if @child_size == 0 { none } else { Block { start: Int(@child_start), size: Int(@child_size) } }
 }
 
-// Returns the processor, and how many more writes the child needs.
+// Returns the processor, and how many more writes the child needs. This is only for tests.
 pub fn Creature.state(self, world: World) -> (Processor, Size) {
   var stopped = copy self
   if @copying.steps > 0 { stopped.stop_copying(world) }

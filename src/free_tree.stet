@@ -626,9 +626,3 @@ pub fn FreeTree.each_block(self, visit: fn(Block)) {
     gap = @next(gap)
   }
 }
-
-pub fn FreeTree.blocks(self) -> List<Block> {
-  var blocks = List<Block>()
-  @each_block(block => blocks.push(block))
-  blocks
-}

@@ -1,5 +1,11 @@
 import random
 
+fn FreeTree.blocks(self) -> List<Block> {
+  var blocks = List<Block>()
+  @each_block(block => blocks.push(block))
+  blocks
+}
+
 // Checks the links and the heap order below a node, adds the subtree's blocks to a list from left
 // to right, and returns its height.
 fn FreeTree.walk(self, gap: Gap, parent: Gap, edit blocks: List<Block>) -> Int {

@@ -54,6 +54,7 @@ pub fn Ring.end(self, block: Block) -> Address {
   @ahead(block.start, block.size)
 }
 
+// This is only for tests.
 pub fn Ring.is_inside(self, address: Address, block: Block) -> Bool {
   claim result == @covers(block, address)
 

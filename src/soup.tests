@@ -143,13 +143,13 @@ fn compare_with_plain(
     for _ in 0..stride { plain.step() }
 
     expect soup.world.memory.read(Block { start: 0, size: settings.size }) == plain.bytes
-    expect soup.allocator.free_blocks() == plain.space.free_blocks()
+    expect allocator.free_blocks(soup.allocator) == plain.space.free_blocks()
     expect soup.allocator.occupied == plain.space.occupied
     expect soup.portraits() == plain.living.map(Portrait.of_plain)
 
     // Nobody has written to a living creature, or to free memory.
     expect soup.genomes() == plain.living.map(one => copy one.genome[..])
-    expect soup.allocator.free_blocks()
+    expect allocator.free_blocks(soup.allocator)
       .all(gap => soup.world.memory.read(gap).all(byte => byte == 0))
   }
 
