@@ -1,6 +1,6 @@
 import ./allocator { Policy }
 import ./ancestor
-import ./soup { Settings }
+import ./soup_settings { Settings }
 
 fn tiles_ten(blocks: [(Address, Int)]) -> Bool {
   tiles(Ring { size: 10 }, blocks.map(((start, size)) => pair(start, size)))

@@ -2,7 +2,8 @@
 import parallel
 import ./allocator { Policy }
 import ./census { Census }
-import ./soup { Settings, Soup }
+import ./soup { Soup }
+import ./soup_settings { Settings }
 
 pub const census_count = 10
 

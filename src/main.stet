@@ -9,7 +9,7 @@ import ./instruction
 import ./planting { Plant }
 import ./report
 import ./ring { Length }
-import ./soup { Settings }
+import ./soup_settings { Settings, capacity }
 import ./study { SeedCount, Study }
 import ./study_report
 
@@ -50,7 +50,7 @@ fn Options.planted(self) -> List<Plant> {
 
 fn Options.settings(self) -> Settings {
   (genome, plants) = (@genome(), @planted())
-  if genome.size > soup.capacity(@size) {
+  if genome.size > capacity(@size) {
     fail cli.invalid("soup", "--size is too small: the ancestor may fill at most 80% of the soup")
   }
 
@@ -58,7 +58,7 @@ fn Options.settings(self) -> Settings {
     fail cli.invalid("soup", "--plant at {plants[at].address} would overlap another creature")
   }
 
-  if genome.size + planting.total_size(plants) > soup.capacity(@size) {
+  if genome.size + planting.total_size(plants) > capacity(@size) {
     fail cli.invalid("soup", "--plant adds too much: creatures may fill at most 80% of the soup")
   }
 

@@ -1,6 +1,6 @@
 import ./allocator { Policy }
 import ./ancestor
-import ./soup { Settings }
+import ./soup_settings { Settings }
 
 test "a run's figures are those that its own report prints" (seed: u64, policy: Policy, n: u16) {
   settings = Settings { size: 500, ancestor: ancestor.genome, seed, mutation: 10, reach: 100 }

@@ -5,7 +5,7 @@ import random
 import ./allocator { Policy }
 import ./plain_allocator { ListAllocator }
 import ./ring { Block }
-import ./soup { Settings }
+import ./soup_settings { Settings }
 
 pub data PlainCreature {
   number: Int,

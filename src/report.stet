@@ -4,7 +4,8 @@ import unicode { Align }
 import ./census { Census }
 import ./experiment { Run }
 import ./planting { Plant }
-import ./soup { Settings, Totals }
+import ./soup { Totals }
+import ./soup_settings { Settings }
 
 const lineages_listed = 5
 const longest_bar = 20

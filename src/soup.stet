@@ -1,4 +1,6 @@
 // One run: creatures take turns, are given room for their children, and die as memory fills.
+part soup_rules, soup_start
+
 import ./allocator { Allocator, Policy }
 import ./bit_tree { BitTree }
 import ./copy_loop { CopyLoops }
@@ -12,32 +14,16 @@ import ./mutation { Mutator }
 import ./planting { Plant }
 import ./ring { Address, Block, Length, Ring }
 import ./roster { Resident, Roster, turn_holder_changed, turn_is_among_living }
+import ./soup_settings { Settings, capacity }
 
 // Every creature gets the same number of instructions in a turn, so a quick copier breeds sooner.
 const turn_length = 24
-
-// A full soup would offer each child a single gap, and leave the policies nothing to choose from.
-const fullest_percent = 80
 
 // Scouting the free tree costs more than it saves in a soup of up to this many bytes.
 const largest_cached = 200_000
 
 // How many turns or deaths ahead to prefetch.
 const lookahead = 10
-
-// Returns how many of a soup's bytes may be occupied.
-pub fn capacity(size: Length) -> Size { size * fullest_percent / 100 }
-
-pub data Settings {
-  size: Length,
-  ancestor: List<u8>,
-  plants: List<Plant> = [],  // oldest first
-  seed: u64,
-  mutation: Size,
-  reach: Size,
-}
-  where 1 <= ancestor.size <= capacity(size) - planting.total_size(plants),
-    planting.first_overlap(plants, ancestor.size, size) is none
 
 // What has happened since the run began.
 pub data Totals {
@@ -85,231 +71,6 @@ pub type Soup {
   claim 0 <= @totals.births and 1 <= @totals.founders <= @totals.arrivals()
   claim 0 <= @totals.placement_distance <= @totals.placements * ring.max_size
   claim every resident in @roster.living() { resident.generation <= @totals.births }
-
-// How many creatures have ever lived.
-spec fn Totals.arrivals(self) -> Int { 1 + @planted + @births }
-
-// Each of these took an instruction.
-spec fn Totals.requests(self) -> Int { @births + @placements }
-
-spec fn all_suit(living: [Resident], world: World) -> Bool {
-  every resident in living { resident.creature.suits(world) }
-}
-
-spec fn bytes_of(creature: Creature) -> Int {
-  creature.body().size + (creature.child()?.size else 0)
-}
-
-proof fn each_has_a_byte(living: [Resident]) {
-  claim living.size <= living.sum(resident => bytes_of(resident.creature))
-}
-
-spec fn is_held(creature: Creature, held: [Size]) -> Bool {
-  held.get(creature.body().start) == creature.body().size
-    and (creature.child() is not some(child)
-      or (held.get(child.start) == child.size and child.start != creature.body().start))
-}
-
-spec fn has_block_at(creature: Creature, start: Int) -> Bool {
-  creature.body().start == start or (creature.child() is some(child) and child.start == start)
-}
-
-spec fn share_no_block(a: Creature, b: Creature) -> Bool {
-  not has_block_at(a, b.body().start)
-    and (b.child() is not some(child) or not has_block_at(a, child.start))
-}
-
-spec fn all_held(living: [Resident], held: [Size]) -> Bool {
-  opaque
-
-  (every resident in living { is_held(resident.creature, held) }) and every i, a in living {
-    every j, b in living { i == j or share_no_block(a.creature, b.creature) }
-  }
-}
-
-spec fn Soup.is_in(self, block: Block?, address: Int) -> Bool {
-  block is some(held) and @world.memory.ring.covers(held, address)
-}
-
-// No byte is in two creatures, or in both a body and an unborn child, or in free space and either.
-pub proof fn creatures_never_overlap(soup: Soup, i: Int, j: Int, address: Address) {
-  (living, blocks) = (soup.roster.living(), soup.allocator.layout())
-
-  require 0 <= i < living.size, 0 <= j < living.size, address < soup.world.memory.ring.size
-
-  claim not (soup.is_in(living[i].creature.body(), address)
-    and soup.is_in(living[j].creature.child(), address))
-  claim i == j
-    or not (soup.is_in(living[i].creature.body(), address)
-      and soup.is_in(living[j].creature.body(), address))
-  claim i == j
-    or not (soup.is_in(living[i].creature.child(), address)
-      and soup.is_in(living[j].creature.child(), address))
-  claim every gap in 0..blocks.size() {
-    if blocks.free[gap] > 0 and blocks.covers(gap, address) {
-      not soup.is_in(living[i].creature.body(), address)
-        and not soup.is_in(living[i].creature.child(), address)
-    }
-  } by {
-    layout.apart(blocks, soup.allocator.smallest, gap, living[i].creature.body().start)
-    if living[i].creature.child() is some(child) {
-      layout.apart(blocks, soup.allocator.smallest, gap, child.start)
-    }
-  }
-
-  unfold all_held(living, soup.allocator.held)
-  (a, b) = (living[i].creature, living[j].creature)
-  prove is_held(a, soup.allocator.held) and is_held(b, soup.allocator.held)
-  prove i == j or share_no_block(a, b)
-  layout.apart(blocks, soup.allocator.smallest, a.body().start, b.body().start)
-  if b.child() is some(other) {
-    layout.apart(blocks, soup.allocator.smallest, a.body().start, other.start)
-    if a.child() is some(child) {
-      layout.apart(blocks, soup.allocator.smallest, child.start, other.start)
-    }
-  }
-}
-
-// Whether every living creature's body has the bytes that it had before.
-spec fn Soup.keeps_bodies(self, before: Memory) -> Bool {
-  @world.memory.ring == before.ring and every resident in @roster.living() {
-    every at in 0..before.ring.size {
-      not before.ring.covers(resident.creature.body(), at)
-        or @world.memory.bytes[at] == before.bytes[at]
-    }
-  }
-}
-
-spec fn Soup.has_wiped(self, dead: Creature) -> Bool {
-  every at, byte in @world.memory.bytes {
-    if @is_in(dead.body(), at) or @is_in(dead.child(), at) { byte == 0 }
-  }
-}
-
-spec fn is_founder(resident: Resident, body: Block, age: Int) -> Bool {
-  resident.creature == Creature(body) and resident.lineage == age and resident.generation == 0
-}
-
-// Whether the living are the ancestor and then the first `count` plants, each of which founds a
-// lineage and has a turn to come in this round, and nothing else has happened.
-spec fn Soup.starts_with(self, settings: Settings, count: Size) -> Bool {
-  require count <= settings.plants.size
-
-  living = @roster.living()
-  living.size == 1 + count
-    and @roster.turn_at() == 0
-    and @roster.round_size() == living.size
-    and @totals == Totals { planted: count, founders: 1 + count }
-    and is_founder(living[0], Block { start: 0, size: settings.ancestor.size }, 0)
-    and every at in 0..count {
-      is_founder(living[1 + at], settings.plants[at].body(), 1 + at)
-    }
-}
-
-spec fn Soup.has_bytes(self, start: Int, genome: [u8]) -> Bool {
-  every at in start..start + genome.size { @world.memory.bytes.get(at) == genome[at - start] }
-}
-
-// Whether the bytes of the ancestor and the first `count` plants are at their addresses.
-spec fn Soup.has_genomes(self, settings: Settings, count: Size) -> Bool {
-  require count <= settings.plants.size
-
-  @has_bytes(0, settings.ancestor) and every at in 0..count {
-    @has_bytes(settings.plants[at].address, settings.plants[at].genome)
-  }
-}
-
-// Returns a blank soup with the ancestor at address 0, and each plant at its own.
-pub fn Soup.new(settings: Settings, policy: Policy) -> Soup {
-  claim result.policy == policy and result.world.reach == settings.reach
-  claim result.world.memory.ring.size == settings.size
-
-  // Whatever the seed and the policy, it starts with just the creatures that were asked for.
-  claim result.starts_with(settings, settings.plants.size)
-  claim result.has_genomes(settings, settings.plants.size)
-  claim never panics
-
-  ring = Ring { size: settings.size }
-  body = Block { start: 0, size: settings.ancestor.size }
-  var memory = Memory(ring, settings.reach)
-  memory.write(0, settings.ancestor)
-
-  var smallest = min(body.size, creature.smallest_genome)
-  for at, plant in settings.plants {
-    invariant 1 <= smallest <= min(body.size, creature.smallest_genome)
-    invariant every earlier in 0..at { smallest <= settings.plants[earlier].genome.size }
-
-    smallest = min(smallest, plant.genome.size)
-  }
-
-  var soup = Soup {
-    world: World {
-      memory,
-      mutator: Mutator(settings.seed, settings.mutation),
-      reach: settings.reach,
-    },
-    allocator: Allocator(ring, body, smallest),
-    roster: Roster(Resident { creature: Creature(body), lineage: 0, generation: 0 }),
-    totals: Totals {},
-    policy,
-    scouts_births: policy is :nearest and ring.size > largest_cached,
-    capacity: capacity(ring.size),
-    steps_left: turn_length,
-  }
-
-  spec plants = settings.plants
-  prove every at in 0..plants.size { planting.stands_clear(plants, at, body.size, ring.size) }
-  for at, plant in settings.plants {
-    invariant soup.starts_with(settings, at)
-    invariant soup.has_genomes(settings, at)
-    invariant soup.allocator.ring == ring and soup.allocator.smallest == smallest
-    invariant soup.allocator.occupied + plants[at..].sum(later => later.genome.size)
-      <= capacity(ring.size)
-    invariant every later in at..plants.size {
-      soup.allocator.layout().is_vacant(plants[later].body())
-    }
-
-    soup.plant(plant)
-  }
-
-  soup
-}
-
-// Adds a creature before the run begins, as the youngest of the first round.
-fn Soup.plant(edit self, plant: Plant) {
-  proved require @allocator.layout().is_vacant(plant.body())
-  proved require @allocator.smallest <= plant.genome.size <= @capacity - @allocator.occupied
-  proved require @totals.deaths == 0 and @roster.turn_at() == 0
-
-  claim @roster.living().last() is some(newest)
-    and is_founder(newest, plant.body(), @totals.planted)
-    and @roster.living() == (old self).roster.living() + [newest]
-  claim @roster.turn_at() == 0 and @roster.round_size() == @roster.living().size
-  claim @totals == Totals {
-    ..old @totals,
-    planted: old @totals.planted + 1,
-    founders: old @totals.founders + 1,
-  }
-
-  claim @has_bytes(plant.address, plant.genome)
-  claim @world.memory.differs_only_in(plant.body(), old @world.memory)
-  claim @allocator.held == (old @allocator.held).with_item_at(plant.address, plant.genome.size)
-  claim @allocator.occupied == old @allocator.occupied + plant.genome.size
-  claim never panics
-
-  proof turn_is_among_living(@roster)
-  proof unfold all_held(@roster.living(), @allocator.held)
-  body = plant.body()
-  @allocator.occupy(body)
-  @world.memory.write(body.start, plant.genome)
-
-  @totals.planted += 1
-  @totals.founders += 1
-  @roster.add(Resident { creature: Creature(body), lineage: u32(@totals.planted), generation: 0 })
-  @roster.widen_round()
-  proof turn_is_among_living(@roster)
-  prove all_held(@roster.living(), @allocator.held)
-}
 
 // Runs until this many instructions have been executed in all. Stopping on the way, even in the
 // middle of a turn, doesn't change the history.
@@ -552,9 +313,9 @@ fn Soup.give_birth(edit self) {
   body = parent.creature.deliver()
   @totals.births += 1
 
-  is_founder = @totals.deaths == 0
-  @totals.founders += Int(is_founder)
-  lineage = if is_founder { u32(@totals.planted + @totals.births) } else { parent.lineage }
+  founds_lineage = @totals.deaths == 0
+  @totals.founders += Int(founds_lineage)
+  lineage = if founds_lineage { u32(@totals.planted + @totals.births) } else { parent.lineage }
   generation = parent.generation + 1
   proof turn_holder_changed(before, @roster)
   @roster.add(Resident { creature: Creature(body), lineage, generation })

@@ -3,7 +3,7 @@ import cores
 import ./allocator { Policy }
 import ./experiment { Run }
 import ./measure { Reading }
-import ./soup { Settings }
+import ./soup_settings { Settings }
 import ./statistics
 
 pub type SeedCount = Int where 1 <= it <= statistics.max_figures

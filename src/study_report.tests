@@ -3,7 +3,7 @@ import ./allocator { Policy }
 import ./ancestor
 import ./csv_report
 import ./planting { Plant }
-import ./soup { Settings }
+import ./soup_settings { Settings }
 
 // Returns a small study. Its soups may fill or not, and may breed to the end or not.
 fn any_study(seed: u32) -> Study {
