@@ -9,6 +9,7 @@ import ./mutation { Mutator }
 import ./plain_processor { Machine, Registers, Status, only_the_child_changes, pass_rests }
 import ./plain_search { wrap }
 import ./ring { Address, Block, Length, Ring, Word }
+import ./scan
 
 // Without a least size, the soup fills with crumbs that can't breed but still take turns.
 pub const smallest_genome = 8
@@ -132,8 +133,10 @@ pub inline fn Creature.prefetch(self, memory: Memory, budget: Size) {
     return memory.prefetch(@get(instruction.a) - @copying.writes)
   }
 
-  memory.prefetch(Int(@start) - 31)
-  memory.prefetch(Int(@start) + 33)
+  // Otherwise it may start again, and search a window each way from just after its first mark.
+  after_mark = Int(@start) + 1
+  memory.prefetch(after_mark - scan.window)
+  memory.prefetch(after_mark + scan.window)
   memory.prefetch(@child_start)
 }
 

@@ -108,9 +108,12 @@ pub inline fn Roster.oldest_resident(self) -> read Resident { @slots[@oldest] }
 pub inline fn Roster.soon_to_run(self, turns: Size) -> read Creature? { @ahead(@turn + turns) }
 pub inline fn Roster.soon_to_die(self, deaths: Size) -> read Creature? { @ahead(@oldest + deaths) }
 
-// The slots are read in order, but too slowly for the processor to fetch them by itself.
+// The slots are read in order, but too slowly for the processor to fetch them by itself. So each is
+// fetched this many turns or deaths before it's read, which gives it time to arrive.
+const slot_lookahead = 12
+
 inline fn Roster.ahead(self, slot: Size) -> read Creature? {
-  @slots.prefetch(slot + 12)
+  @slots.prefetch(slot + slot_lookahead)
   (try @slots.get(slot)).creature
 }
 

@@ -6,24 +6,19 @@ import ./bit_tree { BitTree }
 import ./copy_loop { CopyLoops }
 import ./creature { Creature, Request, World }
 import ./fingerprint
-import ./free_tree { FreeTree, Scouts }
+import ./free_tree { FreeTree }
 import ./instruction { Register }
 import ./layout
 import ./memory { Memory }
 import ./mutation { Mutator }
 import ./planting { Plant }
+import ./prefetcher { Prefetcher }
 import ./ring { Address, Block, Length, Ring }
 import ./roster { Resident, Roster, turn_holder_changed, turn_is_among_living }
 import ./soup_settings { Settings, capacity }
 
 // Every creature gets the same number of instructions in a turn, so a quick copier breeds sooner.
 const turn_length = 24
-
-// Scouting the free tree costs more than it saves in a soup of up to this many bytes.
-const largest_cached = 200_000
-
-// How many turns or deaths ahead to prefetch.
-const lookahead = 10
 
 // What has happened since the run began.
 pub data Totals {
@@ -45,9 +40,7 @@ pub type Soup {
   pub readonly totals: Totals,
   policy: Policy,
   capacity: Size,
-  scouts_births: Bool,  // Only `nearest` looks for room beside the parent.
-  birth_scouts: Scouts = Scouts(),
-  death_scouts: [Scouts; 2] = [Scouts(); 2],  // for bodies, and for unborn children
+  prefetcher: Prefetcher,
   steps_left: Size,  // in this turn, beyond those that `run_until` was asked for
 }
   claim @world.memory.ring.size >= 2 and @roster.is_in_order()
@@ -114,7 +107,7 @@ pub simd fn Soup.run_until(edit self, executed: Size) uses nothing {
     if later == 0 { break }
     @roster.pass_turn()
     proof turn_is_among_living(@roster)
-    @prepare_turn()
+    @prefetcher.before_turn(@roster, @world.memory, @allocator, turn_length)
     left = turn_length
     later -= turn_length
     if later < 0 {
@@ -155,24 +148,6 @@ inline fn Soup.run_turn(edit self, edit left: Int) -> Request? {
   }
 
   request
-}
-
-// A large soup doesn't fit in the processor's cache, so these fetch what's needed a little later.
-inline fn Soup.prepare_turn(edit self) {
-  coming = @roster.soon_to_run(lookahead) else return
-  coming.prefetch(@world.memory, turn_length)
-  if @scouts_births and not coming.copies_for(turn_length) {
-    @allocator.scout(edit @birth_scouts, coming.body().start)
-  }
-}
-
-inline fn Soup.prepare_death(edit self) {
-  doomed = @roster.soon_to_die(lookahead) else return
-  for at, start in doomed.starts() {
-    @world.memory.prefetch(start)
-    @world.memory.prefetch(start + 31)
-    @allocator.scout(edit @death_scouts[at], start)
-  }
 }
 
 // Places a child for the creature whose turn it is, and returns whether that's still alive. The
@@ -251,7 +226,7 @@ inline fn Soup.bury_oldest(edit self) -> Bool {
   claim @has_wiped((old self).roster.living()[0].creature)
   claim never panics except [FreeTree.scout, BitTree.window]
 
-  if @world.memory.ring.size > largest_cached { @prepare_death() }
+  @prefetcher.before_death(@roster, @world.memory, @allocator)
   proof turn_is_among_living(@roster)
   proof unfold all_held(@roster.living(), @allocator.held)
   proof each_has_a_byte(@roster.living()[1..])

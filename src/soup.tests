@@ -180,7 +180,7 @@ test "a soup that's large enough to be scouted matches the plain one" {
   set_time_limit(600s)
   settings = seeded(ancestor.genome, 270_001, 200)
   totals = compare_with_plain(settings, each(Policy.all), 12_000_000, stride: 500_000)
-  expect settings.size > largest_cached and totals.deaths > 5 * totals.founders
+  expect settings.size > prefetcher.largest_cached and totals.deaths > 5 * totals.founders
 }
 
 test "a soup of damaged ancestors matches the plain one" (seed: u64, policy: Policy, reach: u8) {

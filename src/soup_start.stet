@@ -68,7 +68,7 @@ pub fn Soup.new(settings: Settings, policy: Policy) -> Soup {
     roster: Roster(Resident { creature: Creature(body), lineage: 0, generation: 0 }),
     totals: Totals {},
     policy,
-    scouts_births: policy is :nearest and ring.size > largest_cached,
+    prefetcher: Prefetcher(ring.size, policy),
     capacity: capacity(ring.size),
     steps_left: turn_length,
   }
