@@ -34,7 +34,10 @@ spec fn Creature.is_ready_to_copy(self, world: World) -> Bool {
 }
 
 // This keeps a count of steps within a byte. A longer copy is made in several parts.
-const most_laps = 255 / copy_loop.longest_lap
+const most_laps = 255 / longest_lap
+
+// Writes are made together only if none of them goes wrong, and they fit in one copy of a word.
+inline fn World.most_writes_at_once(self) -> Size { min(@mutator.clean_writes, most_copied) }
 
 // Starts on the copy loop whose write is at `here`, if there is one, and its next laps need no
 // care: they stay clear of the last address and the zone's end, their writes all fall in the child
@@ -85,7 +88,8 @@ inline fn Creature.start_copying(edit self, here: Address, zone: Zone, edit worl
     is_borrowed: zone.is_borrowed,
   }
 
-  prove @copying.steps == if lap == 6 { laps * 6 - 1 } else { laps * 7 - 1 }
+  prove @copying.steps
+    == if lap == shortest_lap { laps * shortest_lap - 1 } else { laps * longest_lap - 1 }
   prove every position in 0..lap { @laps(world).times(position) == laps }
   prove @laps(world).position() == 0
   prove @laps(world).are_alike(@stored(world, 0))
@@ -108,7 +112,7 @@ inline fn Creature.copy_on(edit self, edit world: World, edit left: Int) {
   (writes, later) = (Int(@copying.writes), shape.laps_in(after))
   count = max(writes - later, 0)
   prove count == @laps(world).writes_in(steps)
-  if count > min(world.mutator.clean_writes, 7)
+  if count > world.most_writes_at_once()
       or not shape.matches(world.memory.word_at(@processor.next - 1)) {
     left -= @copy_until_interrupted(edit world, proof_only(left))
     return
@@ -135,7 +139,7 @@ inline fn Creature.take_steps(
   proved require @suits(world) and @is_copying() and 0 <= steps <= min(@copying.steps, left)
   proved require @laps(world).shape.matches(world.memory.word_at(@processor.next - 1))
   proved require from == @laps(world).shape.from.register and to == @laps(world).shape.to.register
-  proved require count == @laps(world).writes_in(steps) <= min(world.mutator.clean_writes, 7)
+  proved require count == @laps(world).writes_in(steps) <= world.most_writes_at_once()
   claim @suits(world) and world.follows(old world) and @processor == old @processor
   claim @body() == (old self).body() and @child() == (old self).child()
   claim @copying.id == old @copying.id and @laps(world) == (old self).laps(old world).after(steps)
@@ -161,7 +165,7 @@ inline fn Creature.take_steps(
 fn Creature.copy_until_interrupted(edit self, edit world: World, left: ProofOnly<Int>) -> Int {
   proved require @suits(world) and @is_copying() and left > 0
   proved require not @laps(world).shape.matches(world.memory.word_at(@processor.next - 1))
-    or @laps(world).writes_in(min(@copying.steps, left)) > min(world.mutator.clean_writes, 7)
+    or @laps(world).writes_in(min(@copying.steps, left)) > world.most_writes_at_once()
   claim @machine(world, left - result, none).finish()
     == (old self).machine(old world, left, none).finish()
   claim @suits(world) and world.follows(old world) and not @is_copying()
@@ -171,7 +175,7 @@ fn Creature.copy_until_interrupted(edit self, edit world: World, left: ProofOnly
   shape = copy world.loops.get(@copying.id)
   var steps = 0
   if shape.matches(world.memory.word_at(@processor.next - 1)) {
-    count = min(world.mutator.clean_writes, 7)
+    count = world.most_writes_at_once()
     steps = @copying.steps - ((@copying.writes - count) * shape.lap - 1)
     prove 0 <= steps < min(@copying.steps, left)
         and @laps(world).writes_in(steps) == count

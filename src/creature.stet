@@ -1,10 +1,10 @@
 // A creature, and the processor that runs its instructions.
 part copying
 
-import ./copy_loop { CopyLoops, LoopId, match_is_the_loop }
+import ./copy_loop { CopyLoops, LoopId, longest_lap, match_is_the_loop, shortest_lap }
 import ./instruction { Register, mark_for, source, target }
 import ./laps { Laps, large_step, stay_alike }
-import ./memory { Memory }
+import ./memory { Memory, most_copied }
 import ./mutation { Mutator }
 import ./plain_processor { Machine, Registers, Status, only_the_child_changes, pass_rests }
 import ./plain_search { wrap }

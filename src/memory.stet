@@ -18,7 +18,9 @@ pub fn Memory.new(ring: Ring, reach: Size = 0) -> Memory {
 pub fn Memory.get(self, address: Address) -> u8 { @bytes[address] }
 
 pub inline fn Memory.set(edit self, address: Address, byte: u8) {
+  proved require address < @ring.size
   claim @ring == old @ring and @bytes == (old @bytes).with_item_at(address, byte)
+  claim never panics
 
   was = @bytes[address]
   @bytes[address] = byte
@@ -42,14 +44,19 @@ pub inline fn Memory.prefetch(self, address: Int) { @bytes.prefetch(address) }
 // Returns the eight bytes from an address on, which mustn't go past the last.
 pub inline fn Memory.word_at(self, address: Int) -> u64 { @bytes.load_le64(address) }
 
-// Copies fewer than eight bytes, with no branch on how many. Both addresses have to be at least
-// eight bytes from the end.
+// A copy blends two words under a mask, and no shift makes the mask for all eight of their bytes.
+pub const most_copied = 7
+
+// Copies a few bytes, with no branch on how many.
 pub inline fn Memory.copy_few(edit self, from: Int, to: Int, count: Int) {
-  require 0 <= count < 8
+  require 0 <= count <= most_copied
+  proved require 0 <= from <= @bytes.size - 8 and 0 <= to <= @bytes.size - 8
   claim @ring == old @ring
   claim every at in 0..@bytes.size {
     @bytes[at] == (old @bytes)[if to <= at < to + count { at - to + from } else { at }]
   }
+
+  claim never panics
 
   was = @word_at(to)
   blended = blend(@word_at(from), was, count)
@@ -59,7 +66,7 @@ pub inline fn Memory.copy_few(edit self, from: Int, to: Int, count: Int) {
 
 // Returns the lowest `count` bytes of one word, and the rest of another.
 inline fn blend(low: u64, high: u64, count: Int) -> u64 {
-  require 0 <= count < 8
+  require 0 <= count <= most_copied
   claim every k in 0..8 {
     byte_of(result, k) == byte_of(if k < count { low } else { high }, k)
   }
@@ -143,6 +150,7 @@ inline fn rests_in(word: u64) -> Size {
 pub inline fn Memory.find_ahead(self, from: Address, byte: u8, reach: Size) -> Address? {
   proved require from < @ring.size
   claim result == first_ahead(@bytes, from, byte, reach)
+  claim never panics
 
   if from + window < @bytes.size {
     steps = scan.steps_ahead(@bytes, from, byte)
@@ -156,6 +164,7 @@ pub inline fn Memory.find_ahead(self, from: Address, byte: u8, reach: Size) -> A
 pub inline fn Memory.find_behind(self, from: Address, byte: u8, reach: Size) -> Address? {
   proved require from < @ring.size
   claim result == first_behind(@bytes, from, byte, reach)
+  claim never panics
 
   if from >= window {
     steps = scan.steps_behind(@bytes, from, byte)
@@ -169,6 +178,7 @@ pub inline fn Memory.find_behind(self, from: Address, byte: u8, reach: Size) -> 
 pub inline fn Memory.find_closest(self, from: Address, byte: u8, reach: Size) -> Address? {
   proved require from < @ring.size
   claim result == closest(@bytes, from, byte, reach)
+  claim never panics
 
   @find(:either, from, byte, reach)
 }
