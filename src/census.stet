@@ -1,7 +1,9 @@
 // Counts what's alive in a soup at one moment.
 import sorted/numbers
-import ./ring { Address, Block, Ring }
+import ./ring { Block, Ring }
 import ./soup { Soup, Totals }
+import ./tagged_address { Tagged, tag_of, tagged }
+import ./tiling
 
 const genomes_kept = 5
 const map_width = 64
@@ -26,57 +28,23 @@ pub data Census {
 
 // Panics if any byte of the soup is lost or is in two blocks.
 pub fn Census.of(soup: Soup) -> Census {
-  memory = soup.world.memory
-  var pairs = List<Pair>(), free_bytes = 0
-  soup.allocator.each_free_block(block => {
-    pairs.push(pair(block.start, block.size))
-    free_bytes += block.size
-  })
+  if not tiling.is_whole(soup) { panic("the blocks don't tile the soup") }
 
-  free_blocks = pairs.size
-  pairs.reserve_exact(2 * soup.roster.size())
-  var map = List<Int?>.filled(map_width, none)
-  for resident in soup.roster.residents() {
-    for block in [resident.creature.body(), resident.creature.child()] {
-      held = block else continue
-      pairs.push(pair(held.start, held.size))
-      paint(edit map, memory.ring, held, resident.lineage)
-    }
-  }
-
-  numbers.sort_ints(edit pairs)
-  if not tiles(memory.ring, pairs) { panic("the blocks don't tile the soup") }
-
-  pairs.clear()
-  var generations = 0, creatures_by_size = Map<Int, Int>()
-  var lineages = Map<Int, Lineage>(), genomes = Map<List<u8>, Int>()
-  for resident in soup.roster.residents() {
-    body = resident.creature.body()
-    pairs.push(pair(body.start, resident.lineage))
-    generations += resident.generation
-    creatures_by_size.increment(body.size)
-    (head, tail) = memory.pieces(body)
-    if tail.is_empty() { genomes.increment(head) } else { genomes.increment(memory.read(body)) }
-
-    edit lineage = lineages.get_or_insert(resident.lineage, Lineage { founder: resident.lineage })
-    lineage.creatures += 1
-    lineage.bytes += body.size
-  }
-
-  numbers.sort_ints(edit pairs)
+  (free_blocks, free_bytes) = free_space(soup)
+  genomes = count_genomes(soup)
   Census {
     totals: soup.totals,
     creatures: soup.roster.size(),
-    generations,
-    creatures_by_size,
-    lineages: lineages.values().sorted_by(lineage => (-lineage.creatures, lineage.founder)),
+    generations: total_generations(soup),
+    creatures_by_size: count_sizes(genomes),
+    lineages: count_lineages(soup),
     distinct_genomes: genomes.size,
     commonest_genomes: commonest(genomes),
-    beside_kin: count_beside_kin(pairs),
+    beside_kin: count_beside_kin(soup),
     occupied_bytes: soup.allocator.occupied,
     free_bytes,
     free_blocks,
-    map,
+    map: map_of(soup),
   }
 }
 
@@ -88,51 +56,64 @@ pub fn Census.founding_birth(self, lineage: Lineage) -> Int {
   if lineage.founder <= @totals.planted { 0 } else { lineage.founder - @totals.planted }
 }
 
-// An address and a block's size or lineage in one number, which sorts by the address.
-type Pair = Int
+// Returns how many free blocks there are, and how many bytes they have.
+fn free_space(soup: Soup) -> (Int, Int) {
+  var blocks = 0, bytes = 0
+  soup.allocator.each_free_block(block => {
+    blocks += 1
+    bytes += block.size
+  })
 
-const pair_base = 1 << 32
-
-fn pair(address: Address, detail: Int) -> Pair { address * pair_base + detail }
-fn detail_of(pair: Pair) -> Int { pair % pair_base }
-fn block_of(pair: Pair) -> Block { Block { start: pair / pair_base, size: detail_of(pair) } }
-
-// Whether each block begins where the one before it ends, and they go round the circle exactly
-// once.
-fn tiles(ring: Ring, blocks: [Pair]) -> Bool {
-  claim if result { blocks.sum(detail_of) == ring.size }
-  claim if result {
-    every address in 0..ring.size {
-      every i in 0..blocks.size {
-        every j in 0..i {
-          not (ring.covers(block_of(blocks[i]), address)
-            and ring.covers(block_of(blocks[j]), address))
-        }
-      }
-    }
-  }
-
-  first = block_of(blocks.first() else return false)
-  var end: Int = first.start
-  for at, pair in blocks {
-    // The blocks so far lie between the first one's start and `end`, so the next is clear of them.
-    invariant every i in 0..at {
-      first.start <= block_of(blocks[i]).start and end_of(blocks[i]) <= end
-    }
-
-    invariant every i in 0..at {
-      every j in 0..i { end_of(blocks[j]) <= block_of(blocks[i]).start }
-    }
-
-    block = block_of(pair)
-    if block.start != end or block.start >= ring.size { return false }
-    end += block.size
-  }
-
-  end == first.start + ring.size
+  (blocks, bytes)
 }
 
-spec fn end_of(pair: Pair) -> Int { block_of(pair).start + block_of(pair).size }
+fn total_generations(soup: Soup) -> Int {
+  var total = 0
+  for resident in soup.roster.residents() { total += resident.generation }
+  total
+}
+
+// Returns the largest first.
+fn count_lineages(soup: Soup) -> List<Lineage> {
+  var lineages = Map<Int, Lineage>()
+  for resident in soup.roster.residents() {
+    edit lineage = lineages.get_or_insert(resident.lineage, Lineage { founder: resident.lineage })
+    lineage.creatures += 1
+    lineage.bytes += resident.creature.body().size
+  }
+
+  lineages.values().sorted_by(lineage => (-lineage.creatures, lineage.founder))
+}
+
+// Returns how many creatures have each genome, in order of their oldest.
+fn count_genomes(soup: Soup) -> Map<List<u8>, Int> {
+  memory = soup.world.memory
+  var genomes = Map<List<u8>, Int>()
+  for resident in soup.roster.residents() {
+    body = resident.creature.body()
+    (head, tail) = memory.pieces(body)
+    if tail.is_empty() { genomes.increment(head) } else { genomes.increment(memory.read(body)) }
+  }
+
+  genomes
+}
+
+fn count_sizes(genomes: Map<List<u8>, Int>) -> Map<Int, Int> {
+  var sizes = Map<Int, Int>()
+  for bytes, creatures in genomes { sizes.get_or_insert(bytes.size, 0) += creatures }
+  sizes
+}
+
+fn map_of(soup: Soup) -> List<Int?> {
+  ring = soup.world.memory.ring
+  var map = List<Int?>.filled(map_width, none)
+  for resident in soup.roster.residents() {
+    paint(edit map, ring, resident.creature.body(), resident.lineage)
+    if resident.creature.child() is some(child) { paint(edit map, ring, child, resident.lineage) }
+  }
+
+  map
+}
 
 // Gives a lineage the cells of the map whose addresses are in a block. The cells, like the block,
 // may go on round the circle a second time.
@@ -157,14 +138,20 @@ fn commonest(genomes: Map<List<u8>, Int>) -> List<Genome> {
   ranked
 }
 
-// The bodies have their lineages, and are in order of address.
-fn count_beside_kin(bodies: [Pair]) -> Int {
-  if bodies.size == 1 { return 0 }
+fn count_beside_kin(soup: Soup) -> Int {
+  if soup.roster.size() == 1 { return 0 }
 
-  var count = 0, previous = detail_of(bodies[bodies.size - 1])
-  for body in bodies {
-    count += Int(detail_of(body) == previous)
-    previous = detail_of(body)
+  var lineages = List<Tagged>()
+  lineages.reserve_exact(soup.roster.size())
+  for resident in soup.roster.residents() {
+    lineages.push(tagged(resident.creature.body().start, resident.lineage))
+  }
+
+  numbers.sort_ints(edit lineages)
+  var count = 0, previous = tag_of(lineages[lineages.size - 1])
+  for lineage in lineages {
+    count += Int(tag_of(lineage) == previous)
+    previous = tag_of(lineage)
   }
 
   count

@@ -2,22 +2,6 @@ import ./allocator { Policy }
 import ./ancestor
 import ./soup_settings { Settings }
 
-fn tiles_ten(blocks: [(Address, Int)]) -> Bool {
-  tiles(Ring { size: 10 }, blocks.map(((start, size)) => pair(start, size)))
-}
-
-test tiles_ten {
-  [(0, 10)]          => true
-  [(2, 3), (5, 7)]   => true
-  []                 => false
-  [(2, 3), (5, 6)]   => false
-  [(2, 3), (5, 8)]   => false
-  [(0, 4), (3, 6)]   => false
-  [(0, 4), (5, 6)]   => false
-  [(0, 10), (0, 10)] => false
-  [(9, 4), (13, 6)]  => false
-}
-
 test "a new soup holds only its ancestor" {
   settings = Settings { size: 640, ancestor: ancestor.genome, seed: 1, mutation: 0, reach: 100 }
   census = Census.of(Soup(settings, :nearest))
