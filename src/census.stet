@@ -119,7 +119,7 @@ fn map_of(soup: Soup) -> List<Int?> {
 // may go on round the circle a second time.
 fn paint(edit map: [Int?], ring: Ring, block: Block, lineage: Int) {
   var cell = (block.start * map_width).ceil_div(ring.size)
-  while cell * ring.size / map_width < block.start + block.size {
+  while cell * ring.size < (block.start + block.size) * map_width {
     map[cell % map_width] = lineage
     cell += 1
   }

@@ -2,7 +2,8 @@
 // by a number, its cell, which no other block has.
 //
 // Nearly all blocks are short. Each short size has a bit tree of its blocks' cells, so that nothing
-// is searched or moved to add or remove one.
+// is searched or moved to add or remove one. A size gets its tree with its first block, since
+// making them all would slow a study of many short runs.
 import sorted { SortedMap }
 import ./bit_tree { BitTree }
 import ./ring { Address, Length }
@@ -12,15 +13,20 @@ const short_sizes = 64
 pub type SizeIndex {
   pub readonly added: ProofOnly<List<Size>>,  // the size of each cell's block, or 0 if it has none
   pub readonly smallest: Length,  // Shorter blocks are never asked for, so they're left out.
-  cells_by_size: List<BitTree>,
+  cell_count: Length,
+  cells_by_size: [BitTree?; short_sizes] = [none; short_sizes],
   counts: [u32; short_sizes] = [0; short_sizes],
   sizes: u64 = 0,  // a bit for each count that isn't 0
   long: LongBlocks = SortedMap(),
 }
-  claim @cells_by_size.size == short_sizes
-  claim every size, cells in @cells_by_size {
-    cells.limit == @added.size and every cell in 0..1 << 30 {
-      cells.has(cell) == (size >= @smallest and cell < @added.size and @added[cell] == size)
+  claim @added.size == @cell_count
+  claim every size in @smallest..short_sizes {
+    if @cells_by_size[size] is some(cells) {
+      cells.limit == @cell_count and every cell in 0..1 << 30 {
+        cells.has(cell) == (cell < @cell_count and @added[cell] == size)
+      }
+    } else {
+      not @added.has(size)
     }
   }
   claim every size in @smallest..short_sizes {
@@ -40,11 +46,7 @@ type LongBlocks = SortedMap<(Size, Address), ()>
 pub fn SizeIndex.new(cell_count: Length, smallest: Length) -> SizeIndex {
   claim result.smallest == smallest and result.added == List.filled(cell_count, 0)
 
-  SizeIndex {
-    added: proof_only(List.filled(cell_count, Size(0))),
-    smallest,
-    cells_by_size: List.filled_by(short_sizes, _ => BitTree(cell_count)),
-  }
+  SizeIndex { added: proof_only(List.filled(cell_count, Size(0))), smallest, cell_count }
 }
 
 pub inline fn SizeIndex.add(edit self, size: Length, cell: Address) {
@@ -55,7 +57,9 @@ pub inline fn SizeIndex.add(edit self, size: Length, cell: Address) {
   if size < @smallest { return }
   if size >= short_sizes { return add_long(edit @long, size, cell) }
 
-  @cells_by_size[size].add(cell)
+  if @cells_by_size[size] is none { @cells_by_size[size] = BitTree(@cell_count) }
+  edit cells = @cells_by_size[size] else panic("its tree has been made")
+  cells.add(cell)
   @counts[size] += 1
   @sizes |= u64(1) << size
 }
@@ -68,7 +72,8 @@ pub inline fn SizeIndex.remove(edit self, size: Size, cell: Address) {
   if size < @smallest { return }
   if size >= short_sizes { return remove_long(edit @long, size, cell) }
 
-  @cells_by_size[size].remove(cell)
+  edit cells = @cells_by_size[size] else panic("a block has this size")
+  cells.remove(cell)
   @counts[size] -= 1
   @sizes &= ~(u64(@counts[size] == 0) << size)
 }
@@ -116,8 +121,8 @@ inline fn SizeIndex.first_of_size(self, size: Size) -> Size {
   claim @added.find_where(other => other == size) == result
 
   spec first = @added.find_where(other => other == size) else 0
-  prove @cells_by_size[size].has(first)
-  @cells_by_size[size].first() else panic("a block has this size")
+  prove @cells_by_size[size] is some(cells) and cells.has(first)
+  @cells_by_size[size]?.first() else panic("a block has this size")
 }
 
 fn SizeIndex.tightest_long(self, size: Size) -> Size? {
