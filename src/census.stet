@@ -19,7 +19,7 @@ pub data Census {
   lineages: List<Lineage>,  // largest first
   distinct_genomes: Int,
   commonest_genomes: List<Genome>,
-  beside_kin: Int,  // creatures of the same lineage as the next one in memory
+  next_to_kin: Int,  // creatures of the same lineage as the next one in memory
   occupied_bytes: Int,
   free_bytes: Int,
   free_blocks: Int,
@@ -40,7 +40,7 @@ pub fn Census.of(soup: Soup) -> Census {
     lineages: count_lineages(soup),
     distinct_genomes: genomes.size,
     commonest_genomes: commonest(genomes),
-    beside_kin: count_beside_kin(soup),
+    next_to_kin: count_next_to_kin(soup),
     occupied_bytes: soup.allocator.occupied,
     free_bytes,
     free_blocks,
@@ -138,7 +138,7 @@ fn commonest(genomes: Map<List<u8>, Int>) -> List<Genome> {
   ranked
 }
 
-fn count_beside_kin(soup: Soup) -> Int {
+fn count_next_to_kin(soup: Soup) -> Int {
   if soup.roster.size() == 1 { return 0 }
 
   var lineages = List<Tagged>()

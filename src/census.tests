@@ -7,7 +7,7 @@ test "a new soup holds only its ancestor" {
   census = Census.of(Soup(settings, :nearest))
   expect census.lineages == [Lineage { founder: 0, creatures: 1, bytes: 28 }]
   expect census.commonest_genomes == [Genome { bytes: ancestor.genome, creatures: 1 }]
-  expect census.beside_kin == 0 and census.free_blocks == 1 and census.free_bytes == 612
+  expect census.next_to_kin == 0 and census.free_blocks == 1 and census.free_bytes == 612
   expect census.map[..4] == [0, 0, 0, none]
 }
 
@@ -38,7 +38,7 @@ test "a census agrees with a count of one byte at a time" (seed: u64, policy: Po
   expect census.occupied_bytes == size - census.free_bytes
 
   next_ones = in_order[1..] + in_order[..1]
-  expect census.beside_kin + Int(in_order.size == 1)  // A lone creature isn't its own neighbour.
+  expect census.next_to_kin + Int(in_order.size == 1)  // A lone creature isn't its own neighbour.
     == List.filled_by(in_order.size, at => Int(in_order[at] == next_ones[at])).sum()
 
   expect census.lineages.sum(lineage => lineage.creatures) == in_order.size

@@ -18,7 +18,7 @@ pub fn lines(seed: u64, run: Run) -> Text {
       census.distinct_genomes,
       totals.founders,
       census.lineages.size,
-      census.beside_kin,
+      census.next_to_kin,
       totals.births,
       totals.deaths,
       totals.borrowed,
@@ -29,7 +29,7 @@ pub fn lines(seed: u64, run: Run) -> Text {
 
     text.add("{seed},{run.policy.name},{at + 1},")
     for count in counts { text.add("{count},") }
-    text.add("{codec.hex(totals.fingerprint.be_bytes())}\n")
+    text.add("{codec.hex(totals.history.be_bytes())}\n")
   }
 
   text

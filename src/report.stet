@@ -51,7 +51,7 @@ fn summary(runs: [Run]) -> Text {
     row("Mean generation", runs, census => mean(census.generations, census.creatures)),
     row("Lineages founded", runs, census => census.totals.founders.with_commas()),
     row("Lineages surviving", runs, census => census.lineages.size.with_commas()),
-    row("Living next to kin", runs, census => percent(census.beside_kin, census.creatures)),
+    row("Living next to kin", runs, census => percent(census.next_to_kin, census.creatures)),
     row("  if they were shuffled", runs, kin_by_chance),
     row("Births", runs, census => census.totals.births.with_commas()),
     row("Deaths", runs, census => census.totals.deaths.with_commas()),
@@ -64,7 +64,7 @@ fn summary(runs: [Run]) -> Text {
     row("Occupied bytes", runs, census => census.occupied_bytes.with_commas()),
     row("Free bytes", runs, census => census.free_bytes.with_commas()),
     row("Free blocks", runs, census => census.free_blocks.with_commas()),
-    row("History", runs, census => codec.hex(census.totals.fingerprint.be_bytes())),
+    row("History", runs, census => codec.hex(census.totals.history.be_bytes())),
   ])
 }
 

@@ -11,7 +11,7 @@ fn sample_run() -> Run {
       founders: 150,
       placements: 4,
       placement_distance: 50,
-      fingerprint: 0xabc,
+      history: 0xabc,
     },
     creatures: 200,
     generations: 1500,
@@ -22,7 +22,7 @@ fn sample_run() -> Run {
     ],
     distinct_genomes: 17,
     commonest_genomes: [Genome { bytes: [0x11, 0x0f], creatures: 120 }],
-    beside_kin: 180,
+    next_to_kin: 180,
     occupied_bytes: 3000,
     free_bytes: 1001,
     free_blocks: 33,

@@ -5,7 +5,7 @@ import ./allocator { Allocator, Policy }
 import ./bit_tree { BitTree }
 import ./copy_loop { CopyLoops }
 import ./creature { Creature, Request, World }
-import ./fingerprint
+import ./history
 import ./free_tree { FreeTree }
 import ./instruction { Register }
 import ./layout
@@ -30,7 +30,7 @@ pub data Totals {
   founders: Int = 1,
   placements: Int = 0,
   placement_distance: i128 = 0,  // the bytes between parent and child, added up
-  fingerprint: u64 = 0,  // a hash of each birth's time, place and genome, and each death's time
+  history: u64 = 0,  // a hash of each birth's time, place and genome, and each death's time
 }
 
 pub type Soup {
@@ -300,9 +300,9 @@ fn Soup.give_birth(edit self) {
 
   @record(@totals.executed)
   @record(body.start)
-  @totals.fingerprint = fingerprint.with_block(@totals.fingerprint, @world.memory, body)
+  @totals.history = history.with_block(@totals.history, @world.memory, body)
 }
 
 inline fn Soup.record(edit self, number: Size) {
-  @totals.fingerprint = fingerprint.with_number(@totals.fingerprint, number)
+  @totals.history = history.with_number(@totals.history, number)
 }

@@ -75,16 +75,14 @@ test "the same seed and policy give the same history, wherever the run pauses" (
 }
 
 test "another seed or policy gives another history" {
-  var fingerprints = Set<u64>()
+  var histories = Set<u64>()
   for seed in [u64(1), 2] {
     for policy in Policy.all {
-      fingerprints.add(
-        ran(seeded(ancestor.genome, 1000, 50, seed), policy, 30_000).totals.fingerprint
-      )
+      histories.add(ran(seeded(ancestor.genome, 1000, 50, seed), policy, 30_000).totals.history)
     }
   }
 
-  expect fingerprints.size == 6
+  expect histories.size == 6
 }
 
 // All that can be said of a creature, however it's stored.
@@ -156,7 +154,7 @@ fn compare_with_plain(
   totals = soup.totals
   expect totals.births == plain.births and totals.deaths == plain.deaths
   expect totals.borrowed == plain.borrowed and totals.placements == plain.distances.size
-  expect totals.placement_distance == plain.distances.sum() and totals.fingerprint == plain.history
+  expect totals.placement_distance == plain.distances.sum() and totals.history == plain.history
   totals
 }
 
@@ -173,7 +171,7 @@ test "the default run matches the plain one" {
   policy = each(Policy.all)
   settings = seeded(ancestor.genome, 131_072, 200)
   totals = compare_with_plain(settings, policy, 50_000_000, stride: 1_000_000)
-  expect totals.fingerprint == histories[Int(policy)]
+  expect totals.history == histories[Int(policy)]
 }
 
 test "a soup that's large enough to be scouted matches the plain one" {

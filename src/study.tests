@@ -6,9 +6,7 @@ fn small_study(seed: u64, seeds: SeedCount, policies: [Policy]) -> Study {
   Study { settings, seeds, policies, instructions: 6000 }
 }
 
-fn history(seed: u64, run: Run) -> Text {
-  "{seed} {run.policy.name} {run.last().totals.fingerprint}"
-}
+fn history(seed: u64, run: Run) -> Text { "{seed} {run.policy.name} {run.last().totals.history}" }
 
 // Makes a study's runs one at a time.
 fn histories_alone(study: Study) -> List<Text> {

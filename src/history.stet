@@ -1,4 +1,4 @@
-// A history's fingerprint is the FNV-1a hash of its events. These add to one without copying.
+// A run's history is kept as the FNV-1a hash of its events. These add to one without copying.
 import fnv
 import ./memory { Memory }
 import ./ring { Block }
