@@ -1,7 +1,7 @@
 // The figures that a study keeps of each run, rounded as the run's own report prints them.
 import ./census { Census }
 import ./experiment { Run }
-import ./report { Tenths }
+import ./rounding { Tenths }
 import ./statistics { Figure }
 
 pub table Measure | title: Str              | unit: Str {
@@ -30,10 +30,10 @@ fn Reading.of(census: Census) -> Reading {
     executed: totals.executed,
     births: totals.births,
     deaths: totals.deaths,
-    genome_size: report.rounded_mean(census.genome_bytes(), census.creatures).units,
+    genome_size: rounding.mean(census.genome_bytes(), census.creatures).units,
     lineages: 10 * census.lineages.size,
     genomes: 10 * census.distinct_genomes,
-    borrowed: report.rounded_percent(totals.borrowed, totals.executed).map(share => 10 * share),
+    borrowed: rounding.percent(totals.borrowed, totals.executed).map(share => 10 * share),
   }
 }
 

@@ -1,5 +1,6 @@
 import ./allocator { Policy }
 import ./ancestor
+import ./report
 import ./soup_settings { Settings }
 
 test "a run's figures are those that its own report prints" (seed: u64, policy: Policy, n: u16) {

@@ -1,9 +1,10 @@
-// Writes up an experiment as text.
+// Writes up one seed's runs as text.
 import codec
 import unicode { Align }
 import ./census { Census }
 import ./experiment { Run }
-import ./planting { Plant }
+import ./report_parts { columns, conditions }
+import ./rounding
 import ./soup { Totals }
 import ./soup_settings { Settings }
 
@@ -26,20 +27,6 @@ pub fn describe(settings: Settings, instructions: Size, runs: [Run]) -> Text {
 
 fn heading(settings: Settings, instructions: Size) -> Text {
   "Seed {settings.seed}, " + conditions(settings, instructions)
-}
-
-// Returns all that's needed to repeat a run, apart from its seed.
-pub fn conditions(settings: Settings, instructions: Size) -> Text {
-  mutation = if settings.mutation == 0 { "off" } else { "1 in {settings.mutation.with_commas()}" }
-  "{instructions.with_commas()} instructions, "
-    + "{settings.size.with_commas()} bytes of soup, mutation {mutation}, "
-    + "reach {settings.reach.with_commas()}\n"
-    + "Ancestor of size {settings.ancestor.size}: {codec.hex(settings.ancestor)}\n"
-    + settings.plants.map(planted_line).join("")
-}
-
-fn planted_line(plant: Plant) -> Text {
-  "Planted at {plant.address}, of size {plant.genome.size}: {codec.hex(plant.genome)}\n"
 }
 
 fn summary(runs: [Run]) -> Text {
@@ -184,21 +171,8 @@ fn mean_distance(census: Census) -> Text {
   Int(bytes).with_commas()
 }
 
-// Lines up a table whose first column is words, and whose others are numbers.
-pub fn columns(rows: [List<Text>]) -> Text {
-  unicode.format_table(rows, [Align.left] + List.filled(rows[0].size - 1, Align.right))
-}
-
-pub type Tenths = Decimal(1)
-
-pub fn rounded_mean(total: Int, count: Int) -> Tenths {
-  Tenths.from_ratio(total, count, :half_up) else panic("a mean is of one creature or more")
-}
-
-pub fn rounded_percent(part: Int, whole: Int) -> Int? { part.mul_div(100, whole, :half_up) }
-
-fn mean(total: Int, count: Int) -> Text { rounded_mean(total, count).text() }
+fn mean(total: Int, count: Int) -> Text { rounding.mean(total, count).text() }
 
 fn percent(part: Int, whole: Int) -> Text {
-  if rounded_percent(part, whole) is some(hundredths) { "{hundredths}%" } else { "-" }
+  if rounding.percent(part, whole) is some(hundredths) { "{hundredths}%" } else { "-" }
 }

@@ -1,7 +1,7 @@
 // Writes up a study as text.
 import ./experiment { census_count }
 import ./measure { Measure, Reading }
-import ./report { columns }
+import ./report_parts { columns, conditions }
 import ./sign_test
 import ./statistics { Figure }
 import ./study { Series, Study }
@@ -25,7 +25,7 @@ pub fn describe(study: Study, all: [Series]) -> Text {
 
 fn heading(study: Study) -> Text {
   "Seeds {study.seed(0)} to {study.seed(study.seeds - 1)}, "
-    + report.conditions(study.settings, study.instructions)
+    + conditions(study.settings, study.instructions)
     + if study.repeats_one_run() { one_run_note } else { "" }
 }
 
