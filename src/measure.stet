@@ -1,4 +1,5 @@
-// The figures that a study keeps of each run, rounded as the run's own report prints them.
+// The four figures that a run's report shows and a study compares. Both take them from here.
+import arrays
 import ./census { Census }
 import ./experiment { Run }
 import ./rounding { Tenths }
@@ -11,15 +12,34 @@ pub table Measure | title: Str              | unit: Str {
   borrowed        | "Borrowed instructions" | "%"
 }
 
+// Works one out, in tenths, and rounded as it's shown. No instructions have no share that's
+// borrowed.
+pub fn Measure.figure(self, census: Census) -> Figure? {
+  totals = census.totals
+  match self {
+    :genome_size => rounding.mean(census.genome_bytes(), census.creatures).units
+    :lineages => 10 * census.lineages.size
+    :genomes => 10 * census.distinct_genomes
+    :borrowed => 10 * try rounding.percent(totals.borrowed, totals.executed)
+  }
+}
+
+pub fn Measure.text(self, figure: Figure) -> Text {
+  match self {
+    :genome_size => Tenths.units(figure).text()
+    :lineages | :genomes | :borrowed => "{(figure / 10).with_commas()}{@unit}"
+  }
+}
+
+// Returns it as a run's report shows it.
+pub fn Measure.cell(self, census: Census) -> Text { @text(@figure(census) else return "-") }
+
 // A census can be as large as its soup, so a study keeps only this much of it.
 pub type Reading {
   pub readonly executed: Size,
   pub readonly births: Int,
   pub readonly deaths: Int,
-  genome_size: Figure,
-  lineages: Figure,
-  genomes: Figure,
-  borrowed: Figure?,
+  figures: [Figure?; 4],  // one for each measure
 }
 
 pub fn readings(run: Run) -> List<Reading> { run.censuses.map(Reading.of) }
@@ -30,26 +50,8 @@ fn Reading.of(census: Census) -> Reading {
     executed: totals.executed,
     births: totals.births,
     deaths: totals.deaths,
-    genome_size: rounding.mean(census.genome_bytes(), census.creatures).units,
-    lineages: 10 * census.lineages.size,
-    genomes: 10 * census.distinct_genomes,
-    borrowed: rounding.percent(totals.borrowed, totals.executed).map(share => 10 * share),
+    figures: arrays.map(Measure.all, measure => measure.figure(census)),
   }
 }
 
-// No instructions have no share that's borrowed.
-pub fn Reading.figure(self, measure: Measure) -> Figure? {
-  match measure {
-    :genome_size => @genome_size
-    :lineages => @lineages
-    :genomes => @genomes
-    :borrowed => @borrowed
-  }
-}
-
-pub fn Measure.text(self, figure: Figure) -> Text {
-  match self {
-    :genome_size => Tenths.units(figure).text()
-    :lineages | :genomes | :borrowed => "{(figure / 10).with_commas()}{@unit}"
-  }
-}
+pub fn Reading.figure(self, measure: Measure) -> Figure? { @figures[Int(measure)] }

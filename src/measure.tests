@@ -3,6 +3,19 @@ import ./ancestor
 import ./report
 import ./soup_settings { Settings }
 
+// The report and a study share their measures, so this works them out in another way.
+fn plainly(measure: Measure, census: Census) -> Text {
+  (totals, creatures) = (census.totals, census.creatures)
+  tenths = (20 * census.genome_bytes() + creatures) / (2 * creatures)
+  match measure {
+    :genome_size => "{tenths / 10}.{tenths % 10}"
+    :lineages => "{census.lineages.size}"
+    :genomes => "{census.distinct_genomes}"
+    :borrowed if totals.executed == 0 => "-"
+    :borrowed => "{(200 * totals.borrowed + totals.executed) / (2 * totals.executed)}%"
+  }
+}
+
 test "a run's figures are those that its own report prints" (seed: u64, policy: Policy, n: u16) {
   settings = Settings { size: 500, ancestor: ancestor.genome, seed, mutation: 10, reach: 100 }
   instructions = n % 8000
@@ -11,7 +24,7 @@ test "a run's figures are those that its own report prints" (seed: u64, policy: 
   for measure in Measure.all {
     line = lines.first_where(line => line.starts_with(measure.title)) else panic("it has a row")
     shown = readings(run)[9].figure(measure).map(figure => measure.text(figure)) else "-"
-    expect line.words().last() == shown
+    expect line.words().last() == shown and shown == plainly(measure, run.last())
   }
 }
 

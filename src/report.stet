@@ -3,6 +3,7 @@ import codec
 import unicode { Align }
 import ./census { Census }
 import ./experiment { Run }
+import ./measure { Measure }
 import ./report_parts { columns, conditions }
 import ./rounding
 import ./soup { Totals }
@@ -33,21 +34,17 @@ fn summary(runs: [Run]) -> Text {
   columns([
     ["At the end"] + runs.map(run => "{run.policy.name}"),
     row("Creatures", runs, census => census.creatures.with_commas()),
-    row("Mean genome size", runs, mean_size),
-    row("Distinct genomes", runs, census => census.distinct_genomes.with_commas()),
+    measured(:genome_size, runs),
+    measured(:genomes, runs),
     row("Mean generation", runs, census => mean(census.generations, census.creatures)),
     row("Lineages founded", runs, census => census.totals.founders.with_commas()),
-    row("Lineages surviving", runs, census => census.lineages.size.with_commas()),
+    measured(:lineages, runs),
     row("Living next to kin", runs, census => percent(census.next_to_kin, census.creatures)),
     row("  if they were shuffled", runs, kin_by_chance),
     row("Births", runs, census => census.totals.births.with_commas()),
     row("Deaths", runs, census => census.totals.deaths.with_commas()),
     row("Mean bytes from parent", runs, mean_distance),
-    row(
-      "Borrowed instructions",
-      runs,
-      census => percent(census.totals.borrowed, census.totals.executed),
-    ),
+    measured(:borrowed, runs),
     row("Occupied bytes", runs, census => census.occupied_bytes.with_commas()),
     row("Free bytes", runs, census => census.free_bytes.with_commas()),
     row("Free blocks", runs, census => census.free_blocks.with_commas()),
@@ -57,6 +54,10 @@ fn summary(runs: [Run]) -> Text {
 
 fn row(title: Str, runs: [Run], cell: fn(Census) -> Text) -> List<Text> {
   ["{title}"] + runs.map(run => cell(run.last()))
+}
+
+fn measured(measure: Measure, runs: [Run]) -> List<Text> {
+  row(measure.title, runs, census => measure.cell(census))
 }
 
 fn timeline(runs: [Run]) -> Text {
@@ -77,8 +78,8 @@ fn trend(run: Run, at: Int) -> List<Text> {
   census = run.censuses[at]
   before = if at == 0 { Totals {} } else { run.censuses[at - 1].totals }
   [
-    mean_size(census),
-    census.lineages.size.with_commas(),
+    Measure.genome_size.cell(census),
+    Measure.lineages.cell(census),
     percent(census.totals.borrowed - before.borrowed, census.totals.executed - before.executed),
   ]
 }
@@ -156,8 +157,6 @@ fn map(run: Run) -> Text {
 
   text
 }
-
-fn mean_size(census: Census) -> Text { mean(census.genome_bytes(), census.creatures) }
 
 // With few lineages left, many creatures would be next to kin wherever they were put.
 fn kin_by_chance(census: Census) -> Text {
