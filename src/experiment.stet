@@ -12,7 +12,8 @@ pub data Run { policy: Policy, censuses: List<Census> } where censuses.size == c
 
 pub fn Run.last(self) -> read Census { @censuses[census_count - 1] }
 
-// The runs share nothing, so each gets a core of its own.
+// The runs share nothing, so each gets a core of its own. Unlike a study's `cores`, `parallel`
+// needs no port, so `uses nothing` covers the whole comparison.
 pub fn compare(settings: Settings, policies: [Policy], instructions: Size) -> List<Run>
     uses nothing {
   parallel.map(policies, policy => run(settings, policy, instructions))

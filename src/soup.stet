@@ -5,8 +5,8 @@ import ./allocator { Allocator, Policy }
 import ./bit_tree { BitTree }
 import ./copy_loop { CopyLoops }
 import ./creature { Creature, Request, World }
-import ./history
 import ./free_tree { FreeTree }
+import ./history
 import ./instruction { Register }
 import ./layout
 import ./memory { Memory }

@@ -1,4 +1,8 @@
 // Runs several seeds in a row, each under several policies.
+//
+// This uses `cores`, where one seed's comparison uses `parallel`. A study may have thousands of
+// runs of uneven length, which `cores` hands out one at a time, and only `cores` lets the runs that
+// have ended be written while the rest go on.
 import cores
 import ./allocator { Policy }
 import ./experiment { Run }
