@@ -1,4 +1,5 @@
 import random
+import ./fixtures { clustered }
 
 test "the next and the previous member are those that a scan finds" (seed: u32) {
   var rng = random.new(seed), members = List<Int>()
@@ -18,10 +19,4 @@ test "the next and the previous member are those that a scan finds" (seed: u32) 
     expect tree.first_from(from) == members.filter(member => member >= from).min()
     expect tree.last_before(from) == members.filter(member => member < from).max()
   }
-}
-
-// Numbers come in clusters at both ends, so that they share words at every level.
-fn clustered(edit rng: random.Rng, limit: Int) -> Int {
-  offset = rng.below(min(limit, [10, 200, 10_000, limit][rng.below(4)]))
-  if rng.below(2) == 0 { offset } else { limit - 1 - offset }
 }

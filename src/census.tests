@@ -1,10 +1,9 @@
 import ./allocator { Policy }
 import ./ancestor
-import ./soup_settings { Settings }
+import ./fixtures { seeded }
 
 test "a new soup holds only its ancestor" {
-  settings = Settings { size: 640, ancestor: ancestor.genome, seed: 1, mutation: 0, reach: 100 }
-  census = Census.of(Soup(settings, :nearest))
+  census = Census.of(Soup(seeded(ancestor.genome, 640), :nearest))
   expect census.lineages == [Lineage { founder: 0, creatures: 1, bytes: 28 }]
   expect census.commonest_genomes == [Genome { bytes: ancestor.genome, creatures: 1 }]
   expect census.next_to_kin == 0 and census.free_blocks == 1 and census.free_bytes == 612
@@ -13,8 +12,7 @@ test "a new soup holds only its ancestor" {
 
 test "a census agrees with a count of one byte at a time" (seed: u64, policy: Policy) {
   size = [1280, 1280, 1001, 61][seed % 4]
-  settings = Settings { size, ancestor: ancestor.genome, seed, mutation: 80, reach: 100 }
-  var soup = Soup(settings, policy)
+  var soup = Soup(seeded(ancestor.genome, size, 80, seed), policy)
   soup.run_until(30_000)
   census = Census.of(soup)
 

@@ -1,5 +1,6 @@
 // These tests run the real main on a simulated machine.
 import server/scenarios { CommandResult, run_command, start_command }
+import ./fixtures { ancestor_hex, host_hex, parasite_hex }
 
 const small = "--size 2000 --instructions 40000"
 
@@ -28,12 +29,7 @@ test "a policy has the same history alone as beside the others" with scenarios {
 }
 
 test "each option changes the history" with scenarios {
-  option = each(
-    "--seed 2",
-    "--mutation 50",
-    "--reach 20",
-    "--ancestor 1121307998d652f04112e4a0a4b8c8426010",
-  )
+  option = each("--seed 2", "--mutation 50", "--reach 20", "--ancestor {host_hex}")
   with_tool(() => {
     expect cells("{small} {option}", "History") != cells(small, "History")
   })
@@ -341,7 +337,7 @@ test "--csv goes by seed, then policy, then census" with scenarios {
 }
 
 test "each run in a study is the run that its seed and policy give alone" with scenarios {
-  plants = each("", "--plant 300:{host} --plant 60:{parasite}")
+  plants = each("", "--plant 300:{host_hex} --plant 60:{parasite_hex}")
   options = "--size 600 --instructions 6000 --mutation 10 {plants}"
   with_tool(() => {
     var alone = List<List<Text>>()
@@ -365,10 +361,10 @@ fn expect_plant_refused(arguments: Str, reason: Str) {
 
 test "a plant of the wrong form is refused" with scenarios {
   arguments = each(
-    "--size 1000 --plant 1500:1121307998d652f04110",
+    "--size 1000 --plant 1500:{parasite_hex}",
     "--plant 1000:60 --size 1000",
     "--plant 60:112",
-    "--plant 1121307998d652f04110",
+    "--plant {parasite_hex}",
     "--plant 60:11 --plant -70:11",
   )
 
@@ -396,10 +392,6 @@ test "plants may touch each other and both ends of the ancestor, up to 80% full"
 test "--list lists only the ancestor" with scenarios {
   expect_output("--list --ancestor 11 --plant 60:f0 --plant 0:f0", "   0  11  mark 1\n")
 }
-
-const host = "1121307998d652f04112e4a0a4b8c8426010"
-const long_host = "11213079980000d652f041000000000012e4a0a4b800c84260000010"
-const parasite = "1121307998d652f04110"
 
 test "a planted parasite outlasts the run only under tightest" with scenarios {
   expected = """
@@ -518,7 +510,7 @@ test "a planted parasite outlasts the run only under tightest" with scenarios {
 
     """
 
-  creatures = "--ancestor {host} --plant 60:{parasite}"
+  creatures = "--ancestor {host_hex} --plant 60:{parasite_hex}"
   expect_output("--size 4000 --instructions 600000 --mutation 0 {creatures}", expected)
 }
 
@@ -596,7 +588,7 @@ test "each plant founds a lineage, and planting isn't a birth" with scenarios {
 
     """
 
-  creatures = "--plant 1500:{long_host} --plant 1000:{host} --plant 28:60"
+  creatures = "--plant 1500:{ancestor_hex} --plant 1000:{host_hex} --plant 28:60"
   expect_output("--size 2000 --instructions 0 --policy nearest {creatures}", expected)
 }
 
@@ -616,8 +608,7 @@ test "plants take turns and die in the order given, whatever their addresses" wi
 
     """
 
-  creatures =
-    "--ancestor {host} --plant 200:{host} --plant 100:{long_host} --plant 60:{parasite} --csv"
+  creatures = "--ancestor {host_hex} --plant 200:{host_hex} --plant 100:{ancestor_hex} --plant 60:{parasite_hex} --csv"
   expect_output("--size 300 --instructions 1200 --mutation 0 --policy lowest {creatures}", expected)
 }
 
@@ -683,7 +674,7 @@ test "a study lists its plants, and starts every run with them" with scenarios {
 
     """
 
-  creatures = "--plant 1200:{host} --plant 1218:{parasite}"
+  creatures = "--plant 1200:{host_hex} --plant 1218:{parasite_hex}"
   expect_output("--size 3000 --seed 7 --seeds 6 --instructions 60000 {creatures}", expected)
 }
 
@@ -703,7 +694,7 @@ test "plants may be smaller than any child" with scenarios {
 
     """
 
-  creatures = "--ancestor 00 --plant 3:a0b0 --plant 400:{host} --plant 1:60 --csv"
+  creatures = "--ancestor 00 --plant 3:a0b0 --plant 400:{host_hex} --plant 1:60 --csv"
   expect_output(
     "--size 500 --instructions 20000 --mutation 40 --policy tightest {creatures}",
     expected,
@@ -772,7 +763,7 @@ test "a study without mutation says that it has one run, and has no p" with scen
 
     """
 
-  creatures = "--ancestor {host} --plant 60:{parasite}"
+  creatures = "--ancestor {host_hex} --plant 60:{parasite_hex}"
   expect_output("--size 4000 --instructions 100000 --mutation 0 {creatures} --seeds 20", expected)
 }
 
@@ -1020,9 +1011,10 @@ test "hosts that are planted from dense to sparse breed and die" with scenarios 
 
     """
 
-  plants = List.filled_by(100, at => "--plant {100 + at * (at + 1) / 2 + 18 * at}:{host}").join(" ")
+  plants =
+    List.filled_by(100, at => "--plant {100 + at * (at + 1) / 2 + 18 * at}:{host_hex}").join(" ")
   options = "--size 20000 --instructions 400000 --mutation 60 --policy lowest --csv"
-  expect_output("{options} --ancestor {host} {plants}", expected)
+  expect_output("{options} --ancestor {host_hex} {plants}", expected)
 }
 
 test "a search finds a mark on the far side of the soup" with scenarios {
@@ -1305,7 +1297,7 @@ test "a long ancestor gives way to short descendants" with scenarios {
 
     """
 
-  padded = host.trim_suffix("10") + "00".repeat(52) + "10"
+  padded = host_hex.trim_suffix("10") + "00".repeat(52) + "10"
   options = "--size 4000 --instructions 400000 --mutation 150 --policy tightest --csv"
   expect_output("{options} --ancestor {padded}", expected)
 }
@@ -1346,7 +1338,8 @@ test "plants that fill the soup to 80% breed and die" with scenarios {
 
     """
 
-  hosts = "--ancestor {host} --plant 182:{host} --plant 150:{host} --plant 25:{host}"
+  hosts =
+    "--ancestor {host_hex} --plant 182:{host_hex} --plant 150:{host_hex} --plant 25:{host_hex}"
   filler = "--plant 43:" + "60".repeat(88)
   expect_output("--size 200 --instructions 20000 --mutation 0 {hosts} {filler} --csv", expected)
 }

@@ -1,7 +1,7 @@
 import ./allocator { Policy }
 import ./ancestor
+import ./fixtures { seeded }
 import ./report
-import ./soup_settings { Settings }
 
 // The report and a study share their measures, so this works them out in another way.
 fn plainly(measure: Measure, census: Census) -> Text {
@@ -17,7 +17,7 @@ fn plainly(measure: Measure, census: Census) -> Text {
 }
 
 test "a run's figures are those that its own report prints" (seed: u64, policy: Policy, n: u16) {
-  settings = Settings { size: 500, ancestor: ancestor.genome, seed, mutation: 10, reach: 100 }
+  settings = seeded(ancestor.genome, 500, 10, seed)
   instructions = n % 8000
   run = experiment.run(settings, policy, instructions)
   lines = report.describe(settings, instructions, [run]).lines()

@@ -1,4 +1,5 @@
 import ./census { Genome, Lineage }
+import ./fixtures { seeded, squeezed }
 
 // A made-up run, whose numbers all differ so that one in the wrong row shows.
 fn sample_run() -> Run {
@@ -32,12 +33,9 @@ fn sample_run() -> Run {
   Run { policy: :lowest, censuses }
 }
 
-// Returns a table's lines, with one space between cells.
-fn squeezed(table: Str) -> List<Text> { table.lines().map(line => line.words().list().join(" ")) }
-
 test "the heading has all that's needed to repeat a run" {
   (mutation, words) = each((0, "off"), (2000, "1 in 2,000"))
-  settings = Settings { size: 4000, ancestor: [0x11, 0x0f], seed: 7, mutation, reach: 9 }
+  settings = seeded([0x11, 0x0f], 4000, mutation, seed: 7, reach: 9)
   expect heading(settings, 1500).lines() == [
     "Seed 7, 1,500 instructions, 4,000 bytes of soup, mutation {words}, reach 9",
     "Ancestor of size 2: 110f",

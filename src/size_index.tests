@@ -1,4 +1,5 @@
 import random
+import ./fixtures { clustered }
 
 test "the tightest fit is the one that a scan finds" (seed: u32) {
   var rng = random.new(seed), blocks = List<(Int, Int)>()
@@ -11,9 +12,7 @@ test "the tightest fit is the one that a scan finds" (seed: u32) {
       (size, cell) = blocks.swap_remove(rng.below(blocks.size))
       index.remove(size, cell)
     } else {
-      // Cells come in clusters at both ends, so that they share words at every level.
-      offset = rng.below(min(cell_count, [10, 200, 10_000, cell_count][rng.below(4)]))
-      cell = if rng.below(2) == 0 { offset } else { cell_count - 1 - offset }
+      cell = clustered(edit rng, cell_count)
       if blocks.any(block => block.1 == cell) { continue }
       size = rng.between(smallest, largest)
       index.add(size, cell)

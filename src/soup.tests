@@ -2,11 +2,8 @@ import random
 import tasks
 import ./ancestor
 import ./creature { Processor }
+import ./fixtures { host, parasite, seeded }
 import ./plain_soup { PlainCreature, PlainSoup }
-
-fn seeded(genome: [u8], size: Length, mutation: Size = 0, seed: u64 = 1) -> Settings {
-  Settings { size, ancestor: genome, seed, mutation, reach: 100 }
-}
 
 fn ran(settings: Settings, policy: Policy, instructions: Size) -> Soup {
   var soup = Soup(settings, policy)
@@ -37,7 +34,6 @@ test "those born before the first death found lineages, and the rest inherit the
 }
 
 test "a creature with no copy loop breeds only beside one that has it" {
-  parasite = ancestor.genome[..5] + ancestor.genome[7..11] + [0x10]
   expect ran(seeded(parasite, 1000), :nearest, 1000).totals.births == 0
 
   var soup = Soup(seeded(parasite, 1000), :nearest)
@@ -185,7 +181,7 @@ test "a soup of damaged ancestors matches the plain one" (seed: u64, policy: Pol
   var rng = random.new(seed), genome = copy ancestor.genome
   for _ in 0..rng.below(4) { genome[rng.below(genome.size)] = u8(rng.below(256)) }
   size = rng.between(35, 300)
-  settings = Settings { size, ancestor: genome, seed, mutation: rng.below(60), reach }
+  settings = seeded(genome, size, rng.below(60), seed, reach)
   _ = compare_with_plain(settings, policy, 3000)
 }
 
@@ -193,11 +189,8 @@ test "a soup of random bytes matches the plain one" (seed: u64, policy: Policy, 
   var rng = random.new(seed)
   genome = rng.bytes(rng.between(1, 100))
   size = (genome.size * 5).ceil_div(4) + rng.below(2 * genome.size)
-  _ = compare_with_plain(Settings { size, ancestor: genome, seed, mutation: 3, reach }, policy, 500)
+  _ = compare_with_plain(seeded(genome, size, 3, seed, reach), policy, 500)
 }
-
-const host: List<u8> = planting.parse_genome("1121307998d652f04112e4a0a4b8c8426010") else []
-const parasite_of_host: List<u8> = host[..9] + [0x10]
 
 test "the planted all have a turn in the first round, in the order given" {
   counter: List<u8> = List.filled(turn_length, 0xa0)  // increment a
@@ -212,10 +205,10 @@ test "the planted all have a turn in the first round, in the order given" {
 }
 
 test "a planted parasite breeds beside its host, and the soup matches the plain one" {
-  plants: List<Plant> = [Plant { address: 60, genome: parasite_of_host }]
+  plants: List<Plant> = [Plant { address: 60, genome: parasite }]
   settings = Settings { ..seeded(host, 1000), plants }
   policy = each(Policy.all)
-  expect ran(settings, policy, 1000).genomes().count(genome => genome == parasite_of_host) > 1
+  expect ran(settings, policy, 1000).genomes().count(genome => genome == parasite) > 1
   expect compare_with_plain(settings, policy, 30_000).deaths > 100
 }
 
@@ -223,7 +216,7 @@ test "a planted parasite breeds beside its host, and the soup matches the plain 
 fn with_random_plants(take settings: Settings, edit rng: random.Rng) -> Settings {
   var plants = List<Plant>()
   for _ in 0..rng.below(40) {
-    genome = [host, parasite_of_host, rng.bytes(rng.between(1, 12))][rng.below(3)]
+    genome = [host, parasite, rng.bytes(rng.between(1, 12))][rng.below(3)]
     beside = plants.last()?.end() else settings.ancestor.size
     address = [rng.below(settings.size), beside, settings.size - genome.size][rng.below(3)]
     plants.push(Plant { address, genome })
@@ -258,8 +251,8 @@ fn with_far_sight(size: Length, reach: Size, edit rng: random.Rng) -> Settings {
     plants.push(Plant { address: size * (part + 1) / parts - genome.size - rng.below(100), genome })
   }
 
-  ancestor = any_searcher(edit rng)
-  Settings { size, ancestor, plants, seed: u64(rng.below(1000)), mutation: 20, reach }
+  first = any_searcher(edit rng)
+  Settings { ..seeded(first, size, 20, u64(rng.below(1000)), reach), plants }
 }
 
 // A test's processor time is counted in steps, so the verdict is the same on any machine. The limit
@@ -283,6 +276,6 @@ test "a soup whose marks are indexed matches the plain one" (seed: u32, policy: 
 
 test "an evolving soup whose marks are indexed matches the plain one" {
   set_time_limit(120s)
-  settings = Settings { ..seeded(ancestor.genome, 5000, 40), reach: 5000 }
+  settings = seeded(ancestor.genome, 5000, 40, reach: 5000)
   expect compare_with_plain(settings, each(Policy.all), 200_000, stride: 5000).deaths > 200
 }

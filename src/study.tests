@@ -1,8 +1,9 @@
 import random
 import ./ancestor
+import ./fixtures { seeded }
 
 fn small_study(seed: u64, seeds: SeedCount, policies: [Policy]) -> Study {
-  settings = Settings { size: 600, ancestor: ancestor.genome, seed, mutation: 10, reach: 50 }
+  settings = seeded(ancestor.genome, 600, 10, seed, reach: 50)
   Study { settings, seeds, policies, instructions: 6000 }
 }
 

@@ -2,6 +2,7 @@ import random
 import ./allocator { Policy }
 import ./ancestor
 import ./csv_report
+import ./fixtures { seeded, squeezed }
 import ./planting { Plant }
 import ./soup_settings { Settings }
 
@@ -10,15 +11,9 @@ fn any_study(seed: u32) -> Study {
   var rng = random.new(seed), policies = List<Policy>()
   while policies.is_empty() { policies = Policy.all.filter(_ => rng.below(3) > 0) }
 
-  settings = Settings {
-    size: rng.between(150, 500),
-    ancestor: ancestor.genome,
-    plants: List.filled_by(rng.below(3), at => Plant { address: 40 * (at + 1), genome: [0x60] }),
-    seed,
-    mutation: [0, 0, 5, 50][rng.below(4)],
-    reach: 100,
-  }
-
+  size = rng.between(150, 500)
+  plants = List.filled_by(rng.below(3), at => Plant { address: 40 * (at + 1), genome: [0x60] })
+  settings = Settings { ..seeded(ancestor.genome, size, [0, 0, 5, 50][rng.below(4)], seed), plants }
   Study { settings, seeds: rng.between(1, 7), policies, instructions: rng.below(4000) }
 }
 
@@ -75,7 +70,5 @@ test "a study's runs with no late birth or no death are those that its --csv sho
 
   parts = describe(study, study.series()).split_text("\n\n").map(part => "{part}")
   expect parts.count(part => part.starts_with("Runs with")) == Int(total > 0)
-  if total > 0 {
-    expect parts[1].lines().map(line => line.words().list().join(" ")) == expected
-  }
+  if total > 0 { expect squeezed(parts[1]) == expected }
 }
