@@ -50,25 +50,49 @@ test placed {
   "..P#...#..", :tightest, 2          => 4
 }
 
-// Makes one placement in both allocators, and expects the same block.
-fn allocate_in_both(
-  edit memory: Allocator,
-  edit plain: PlainAllocator,
-  policy: Policy,
-  size: Length,
-  parent: Block,
-) -> Block? {
-  expected = plain.choose(policy, size, parent)
-  expect memory.has_room_for(size) == (expected is not none)
-  expect memory.allocate(policy, size, parent) == expected
-  if expected is some(block) { plain.set(block, true) }
+// The real allocator beside the plain one. Each call is made in both, which have to agree.
+data Twins { memory: Allocator, plain: PlainAllocator }
+
+fn Twins.new(total: Length, first: Block, smallest: Length) -> Twins {
+  var plain = PlainAllocator(total)
+  plain.set(first, true)
+  Twins { memory: Allocator(Ring { size: total }, first, smallest), plain }
+}
+
+fn Twins.allocate(edit self, policy: Policy, size: Length, parent: Block) -> Block? {
+  expected = @plain.choose(policy, size, parent)
+  expect @memory.has_room_for(size) == (expected is not none)
+  expect @memory.allocate(policy, size, parent) == expected
+  if expected is some(block) { @plain.set(block, true) }
+  @expect_same_space()
   expected
 }
 
-fn expect_same_space(memory: Allocator, plain: PlainAllocator) {
-  expect free_blocks(memory) == plain.free_blocks() and memory.occupied == plain.occupied()
-  expect free_blocks(memory).sum(block => block.size) + memory.occupied == memory.ring.size
+fn Twins.occupy(edit self, block: Block) {
+  @memory.occupy(block)
+  @plain.set(block, true)
+  @expect_same_space()
 }
+
+fn Twins.release(edit self, block: Block) {
+  @memory.release(block)
+  @plain.set(block, false)
+  @expect_same_space()
+}
+
+fn Twins.expect_same_space(self) {
+  free = free_blocks(@memory)
+  expect free == @plain.free_blocks() and @memory.occupied == @plain.occupied()
+  expect free.sum(block => block.size) + @memory.occupied == @memory.ring.size
+}
+
+// Returns a least size for blocks, and the size of a memory that has room for one or more.
+fn any_sizes(edit rng: random.Rng, extra_size: u8) -> (Length, Length) {
+  smallest = [1, 1, 2, 5, 8][rng.below(5)]
+  (smallest, smallest + Int(extra_size))
+}
+
+fn any_policy(edit rng: random.Rng) -> Policy { Policy.all[rng.below(Policy.all.size)] }
 
 test "every request in every memory of up to 7 bytes matches a plain scan" {
   total = each(1..=7)
@@ -79,9 +103,8 @@ test "every request in every memory of up to 7 bytes matches a plain scan" {
     for start in 0..total {
       if not is_taken[start] { continue }
       for size in 1..=total {
-        var memory = pictured(picture), plain = PlainAllocator { is_taken }
-        _ = allocate_in_both(edit memory, edit plain, policy, size, Block { start, size: 1 })
-        expect_same_space(memory, plain)
+        var twins = Twins { memory: pictured(picture), plain: PlainAllocator { is_taken } }
+        _ = twins.allocate(policy, size, Block { start, size: 1 })
       }
     }
   }
@@ -89,60 +112,44 @@ test "every request in every memory of up to 7 bytes matches a plain scan" {
 
 test "a long run of births and deaths matches a plain scan" (seed: u32, extra_size: u8) {
   var rng = random.new(seed)
-  smallest = [1, 1, 2, 5, 8][rng.below(5)]
-  total = smallest + Int(extra_size)
+  (smallest, total) = any_sizes(edit rng, extra_size)
   first = Block { start: rng.below(total), size: rng.between(smallest, min(total, smallest + 8)) }
-  var memory = Allocator(Ring { size: total }, first, smallest), plain = PlainAllocator(total)
-  var listed = ListAllocator(total, first), blocks: List<Block> = [first]
-  plain.set(first, true)
-
+  var twins = Twins(total, first, smallest), listed = ListAllocator(total, first)
+  var blocks: List<Block> = [first]
   for _ in 0..200 {
     chosen = rng.below(blocks.size)
     if blocks.size > 1 and rng.below(5) < 2 {
       block = blocks.swap_remove(chosen)
-      memory.release(block)
+      twins.release(block)
       listed.release(block)
-      plain.set(block, false)
     } else {
-      policy = Policy.all[rng.below(Policy.all.size)]
-      size = smallest + rng.below(9)
-      child = allocate_in_both(edit memory, edit plain, policy, size, blocks[chosen])
+      (policy, size) = (any_policy(edit rng), smallest + rng.below(9))
+      child = twins.allocate(policy, size, blocks[chosen])
       expect listed.allocate(policy, size, blocks[chosen]) == child
       if child is some(block) { blocks.push(block) }
     }
 
-    expect_same_space(memory, plain)
-    expect listed.free_blocks() == plain.free_blocks() and listed.occupied == plain.occupied()
+    expect listed.free_blocks() == twins.plain.free_blocks()
+      and listed.occupied == twins.plain.occupied()
   }
 }
 
 test "blocks that are occupied where the caller likes are like any others" (seed: u32, extra: u8) {
   var rng = random.new(seed)
-  smallest = [1, 1, 2, 5, 8][rng.below(5)]
-  total = smallest + Int(extra)
+  (smallest, total) = any_sizes(edit rng, extra)
   first = Block { start: 0, size: smallest }
-  var memory = Allocator(Ring { size: total }, first, smallest), plain = PlainAllocator(total)
-  var blocks = List<Block>()
-  plain.set(first, true)
-
+  var twins = Twins(total, first, smallest), blocks = List<Block>()
   for _ in 0..100 {
     block = Block { start: rng.below(total), size: smallest + rng.below(9) }
     end = block.start + block.size
-    if end <= total and not plain.is_taken[block.start..end].has(true) {
-      memory.occupy(block)
-      plain.set(block, true)
+    if end <= total and not twins.plain.is_taken[block.start..end].has(true) {
+      twins.occupy(block)
       blocks.push(block)
     } else if not blocks.is_empty() and rng.below(2) == 0 {
-      dead = blocks.swap_remove(rng.below(blocks.size))
-      memory.release(dead)
-      plain.set(dead, false)
-    } else {
-      policy = Policy.all[rng.below(Policy.all.size)]
-      child = allocate_in_both(edit memory, edit plain, policy, block.size, first)
-      if child is some(newborn) { blocks.push(newborn) }
+      twins.release(blocks.swap_remove(rng.below(blocks.size)))
+    } else if twins.allocate(any_policy(edit rng), block.size, first) is some(child) {
+      blocks.push(child)
     }
-
-    expect_same_space(memory, plain)
   }
 }
 
