@@ -15,72 +15,6 @@ fn Soup.genomes(self) -> List<List<u8>> {
   @roster.residents().map(resident => @world.memory.read(resident.creature.body()))
 }
 
-test "without mutation, the ancestor fills the soup with exact copies" {
-  soup = ran(seeded(ancestor.genome, 1000), each(Policy.all), 30_000)
-  expect soup.totals.executed == 30_000 and soup.totals.borrowed == 0
-  expect soup.totals.deaths > 50 and soup.roster.size() >= 14
-  expect soup.genomes().all(genome => genome == ancestor.genome)
-  expect soup.allocator.occupied <= 800
-}
-
-test "those born before the first death found lineages, and the rest inherit theirs" {
-  var soup = Soup(seeded(ancestor.genome, 1000), :nearest)
-  while soup.totals.deaths == 0 { soup.run_until(soup.totals.executed + 1) }
-  founders = soup.totals.births + 1
-
-  soup.run_until(30_000)
-  expect soup.totals.founders == founders
-  expect soup.portraits().all(one => one.lineage < founders and one.generation > 4)
-}
-
-test "a creature with no copy loop breeds only beside one that has it" {
-  expect ran(seeded(parasite, 1000), :nearest, 1000).totals.births == 0
-
-  var soup = Soup(seeded(parasite, 1000), :nearest)
-  for offset, byte in ancestor.genome { soup.world.memory.set(950 + offset, byte) }
-  soup.run_until(100)
-  expect soup.genomes() == [parasite, parasite] and soup.totals.borrowed > 50
-}
-
-// The history is the same without them, so only the speed would show that they'd been lost.
-test "the ancestor copies in large steps" {
-  soup = ran(seeded(ancestor.genome, 1000), :nearest, turn_length)
-  expect soup.roster.turn_holder().creature.copies_for(turn_length)
-}
-
-test "a child that could never fit is refused, and nobody dies for it" {
-  policy = each(Policy.all)
-  expect ran(seeded(ancestor.genome, 69), policy, 2000).totals.placements == 0
-  expect ran(seeded(ancestor.genome, 69), policy, 2000).totals.deaths == 0
-  expect ran(seeded(ancestor.genome, 70), policy, 2000).totals.births > 0
-}
-
-test "the same seed and policy give the same history, wherever the run pauses" (
-  seed: u64,
-  policy: Policy,
-  pauses: List<u8>,
-) {
-  settings = seeded(ancestor.genome, 600, 30, seed)
-  var paused = Soup(settings, policy)
-  for steps in pauses { paused.run_until(paused.totals.executed + steps) }
-  paused.run_until(paused.totals.executed + 5000)
-
-  straight = ran(settings, policy, paused.totals.executed)
-  expect paused.totals == straight.totals and paused.portraits() == straight.portraits()
-  expect paused.world.memory == straight.world.memory
-}
-
-test "another seed or policy gives another history" {
-  var histories = Set<u64>()
-  for seed in [u64(1), 2] {
-    for policy in Policy.all {
-      histories.add(ran(seeded(ancestor.genome, 1000, 50, seed), policy, 30_000).totals.history)
-    }
-  }
-
-  expect histories.size == 6
-}
-
 // All that can be said of a creature, however it's stored.
 data Portrait {
   body: Block,
@@ -154,6 +88,119 @@ fn compare_with_plain(
   totals
 }
 
+// Plants hosts, parasites and crumbs wherever they fit. Many touch another, or the last address.
+fn with_random_plants(take settings: Settings, edit rng: random.Rng) -> Settings {
+  var plants = List<Plant>()
+  for _ in 0..rng.below(40) {
+    genome = [host, parasite, rng.bytes(rng.between(1, 12))][rng.below(3)]
+    beside = plants.last()?.end() else settings.ancestor.size
+    address = [rng.below(settings.size), beside, settings.size - genome.size][rng.below(3)]
+    plants.push(Plant { address, genome })
+    if planting.first_overlap(plants, settings.ancestor.size, settings.size) is not none
+        or settings.ancestor.size + planting.total_size(plants) > capacity(settings.size) {
+      _ = plants.pop()
+    }
+  }
+
+  Settings { ..settings, plants }
+}
+
+// Returns a genome that searches in every way, often for marks that are far away or nowhere.
+fn any_searcher(edit rng: random.Rng) -> List<u8> {
+  var genome = if rng.below(2) == 0 { copy host } else { [0x60] }
+  for _ in 0..rng.between(1, 12) { genome.insert(0, u8(rng.between(0x20, 0x5f))) }
+  genome
+}
+
+// Plants a mark or a searcher in each of a few equal parts of the soup.
+fn with_far_sight(size: Length, reach: Size, edit rng: random.Rng) -> Settings {
+  parts = rng.between(1, 8)
+  var plants = List<Plant>()
+  for part in 1..parts {
+    genome = if rng.below(2) == 0 { any_searcher(edit rng) } else { [u8(rng.between(0x10, 0x1f))] }
+    plants.push(Plant { address: size * (part + 1) / parts - genome.size - rng.below(100), genome })
+  }
+
+  first = any_searcher(edit rng)
+  Settings { ..seeded(first, size, 20, u64(rng.below(1000)), reach), plants }
+}
+
+// The rules, one at a time.
+
+test "without mutation, the ancestor fills the soup with exact copies" {
+  soup = ran(seeded(ancestor.genome, 1000), each(Policy.all), 30_000)
+  expect soup.totals.executed == 30_000 and soup.totals.borrowed == 0
+  expect soup.totals.deaths > 50 and soup.roster.size() >= 14
+  expect soup.genomes().all(genome => genome == ancestor.genome)
+  expect soup.allocator.occupied <= 800
+}
+
+test "those born before the first death found lineages, and the rest inherit theirs" {
+  var soup = Soup(seeded(ancestor.genome, 1000), :nearest)
+  while soup.totals.deaths == 0 { soup.run_until(soup.totals.executed + 1) }
+  founders = soup.totals.births + 1
+
+  soup.run_until(30_000)
+  expect soup.totals.founders == founders
+  expect soup.portraits().all(one => one.lineage < founders and one.generation > 4)
+}
+
+test "a creature with no copy loop breeds only beside one that has it" {
+  expect ran(seeded(parasite, 1000), :nearest, 1000).totals.births == 0
+
+  var soup = Soup(seeded(parasite, 1000), :nearest)
+  for offset, byte in ancestor.genome { soup.world.memory.set(950 + offset, byte) }
+  soup.run_until(100)
+  expect soup.genomes() == [parasite, parasite] and soup.totals.borrowed > 50
+}
+
+test "a child that could never fit is refused, and nobody dies for it" {
+  policy = each(Policy.all)
+  expect ran(seeded(ancestor.genome, 69), policy, 2000).totals.placements == 0
+  expect ran(seeded(ancestor.genome, 69), policy, 2000).totals.deaths == 0
+  expect ran(seeded(ancestor.genome, 70), policy, 2000).totals.births > 0
+}
+
+test "the same seed and policy give the same history, wherever the run pauses" (
+  seed: u64,
+  policy: Policy,
+  pauses: List<u8>,
+) {
+  settings = seeded(ancestor.genome, 600, 30, seed)
+  var paused = Soup(settings, policy)
+  for steps in pauses { paused.run_until(paused.totals.executed + steps) }
+  paused.run_until(paused.totals.executed + 5000)
+
+  straight = ran(settings, policy, paused.totals.executed)
+  expect paused.totals == straight.totals and paused.portraits() == straight.portraits()
+  expect paused.world.memory == straight.world.memory
+}
+
+test "another seed or policy gives another history" {
+  var histories = Set<u64>()
+  for seed in [u64(1), 2] {
+    for policy in Policy.all {
+      histories.add(ran(seeded(ancestor.genome, 1000, 50, seed), policy, 30_000).totals.history)
+    }
+  }
+
+  expect histories.size == 6
+}
+
+test "the planted all have a turn in the first round, in the order given" {
+  counter: List<u8> = List.filled(turn_length, 0xa0)  // increment a
+  plants = [900, 100, 500].map(address => Plant { address, genome: counter })
+  turns = each(0..=4)
+  soup = ran(Settings { ..seeded(counter, 1000), plants }, :nearest, turns * turn_length)
+  expect soup.portraits().map(one => (one.body.start, one.lineage, one.generation))
+    == [(0, 0, 0), (900, 1, 0), (100, 2, 0), (500, 3, 0)]
+  expect soup.portraits().map(one => Int(one.processor.registers[0]))
+    == List.filled_by(4, age => if age < turns { turn_length } else { 0 })
+  expect soup.totals == Totals { executed: turns * turn_length, planted: 3, founders: 4 }
+}
+
+// Whole soups, against the plain one.
+
 test "an evolving soup matches the plain one" {
   set_time_limit(120s)
   totals = compare_with_plain(seeded(ancestor.genome, 901, 60), each(Policy.all), 60_000)
@@ -192,18 +239,6 @@ test "a soup of random bytes matches the plain one" (seed: u64, policy: Policy, 
   _ = compare_with_plain(seeded(genome, size, 3, seed, reach), policy, 500)
 }
 
-test "the planted all have a turn in the first round, in the order given" {
-  counter: List<u8> = List.filled(turn_length, 0xa0)  // increment a
-  plants = [900, 100, 500].map(address => Plant { address, genome: counter })
-  turns = each(0..=4)
-  soup = ran(Settings { ..seeded(counter, 1000), plants }, :nearest, turns * turn_length)
-  expect soup.portraits().map(one => (one.body.start, one.lineage, one.generation))
-    == [(0, 0, 0), (900, 1, 0), (100, 2, 0), (500, 3, 0)]
-  expect soup.portraits().map(one => Int(one.processor.registers[0]))
-    == List.filled_by(4, age => if age < turns { turn_length } else { 0 })
-  expect soup.totals == Totals { executed: turns * turn_length, planted: 3, founders: 4 }
-}
-
 test "a planted parasite breeds beside its host, and the soup matches the plain one" {
   plants: List<Plant> = [Plant { address: 60, genome: parasite }]
   settings = Settings { ..seeded(host, 1000), plants }
@@ -212,59 +247,10 @@ test "a planted parasite breeds beside its host, and the soup matches the plain 
   expect compare_with_plain(settings, policy, 30_000).deaths > 100
 }
 
-// Plants hosts, parasites and crumbs wherever they fit. Many touch another, or the last address.
-fn with_random_plants(take settings: Settings, edit rng: random.Rng) -> Settings {
-  var plants = List<Plant>()
-  for _ in 0..rng.below(40) {
-    genome = [host, parasite, rng.bytes(rng.between(1, 12))][rng.below(3)]
-    beside = plants.last()?.end() else settings.ancestor.size
-    address = [rng.below(settings.size), beside, settings.size - genome.size][rng.below(3)]
-    plants.push(Plant { address, genome })
-    if planting.first_overlap(plants, settings.ancestor.size, settings.size) is not none
-        or settings.ancestor.size + planting.total_size(plants) > capacity(settings.size) {
-      _ = plants.pop()
-    }
-  }
-
-  Settings { ..settings, plants }
-}
-
 test "a soup with random plants matches the plain one" (seed: u64, policy: Policy) {
   var rng = random.new(seed)
   bare = seeded(host, rng.between(23, 400), rng.below(60), seed)
   _ = compare_with_plain(with_random_plants(bare, edit rng), policy, 3000)
-}
-
-// Returns a genome that searches in every way, often for marks that are far away or nowhere.
-fn any_searcher(edit rng: random.Rng) -> List<u8> {
-  var genome = if rng.below(2) == 0 { copy host } else { [0x60] }
-  for _ in 0..rng.between(1, 12) { genome.insert(0, u8(rng.between(0x20, 0x5f))) }
-  genome
-}
-
-// Plants a mark or a searcher in each of a few equal parts of the soup.
-fn with_far_sight(size: Length, reach: Size, edit rng: random.Rng) -> Settings {
-  parts = rng.between(1, 8)
-  var plants = List<Plant>()
-  for part in 1..parts {
-    genome = if rng.below(2) == 0 { any_searcher(edit rng) } else { [u8(rng.between(0x10, 0x1f))] }
-    plants.push(Plant { address: size * (part + 1) / parts - genome.size - rng.below(100), genome })
-  }
-
-  first = any_searcher(edit rng)
-  Settings { ..seeded(first, size, 20, u64(rng.below(1000)), reach), plants }
-}
-
-// A test's processor time is counted in steps, so the verdict is the same on any machine. The limit
-// allows each instruction to read a few thousand bytes.
-test "no reach or genome makes a run slow" (seed: u32, policy: Policy) {
-  var rng = random.new(seed)
-  reach = [100, 4096, 4097, 50_000, 1 << 20, Size.max_items()][rng.below(6)]
-  settings = with_far_sight(1 << 20, reach, edit rng)
-  _ = tasks.isolated(
-    limits: tasks.Limits { cpu: :total(100ms) },
-    () => ran(settings, policy, 3000).totals,
-  )
 }
 
 test "a soup whose marks are indexed matches the plain one" (seed: u32, policy: Policy) {
@@ -278,4 +264,24 @@ test "an evolving soup whose marks are indexed matches the plain one" {
   set_time_limit(120s)
   settings = seeded(ancestor.genome, 5000, 40, reach: 5000)
   expect compare_with_plain(settings, each(Policy.all), 200_000, stride: 5000).deaths > 200
+}
+
+// Speed.
+
+// The history is the same without them, so only the speed would show that they'd been lost.
+test "the ancestor copies in large steps" {
+  soup = ran(seeded(ancestor.genome, 1000), :nearest, turn_length)
+  expect soup.roster.turn_holder().creature.copies_for(turn_length)
+}
+
+// A test's processor time is counted in steps, so the verdict is the same on any machine. The limit
+// allows each instruction to read a few thousand bytes.
+test "no reach or genome makes a run slow" (seed: u32, policy: Policy) {
+  var rng = random.new(seed)
+  reach = [100, 4096, 4097, 50_000, 1 << 20, Size.max_items()][rng.below(6)]
+  settings = with_far_sight(1 << 20, reach, edit rng)
+  _ = tasks.isolated(
+    limits: tasks.Limits { cpu: :total(100ms) },
+    () => ran(settings, policy, 3000).totals,
+  )
 }
