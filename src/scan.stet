@@ -53,26 +53,30 @@ inline fn ahead(bytes: [u8], from: Address, byte: u8, reach: Size) -> Address? {
   proved require from < bytes.size <= ring.max_size
   claim result == first_ahead(bytes, from, byte, reach)
 
-  for searched in 0..bytes.size - from - window by window {
+  if from + reach + window >= bytes.size { return ahead_across_zero(bytes, from, byte, reach) }
+  for searched in 0..reach by window {
     steps = steps_ahead(bytes, from + searched, byte)
-    if searched + steps > reach { return none }
-    if steps <= window { return from + searched + steps }
+    if steps <= window {
+      return if searched + steps <= reach { from + searched + steps } else { none }
+    }
   }
 
-  ahead_across_zero(bytes, from, byte, reach)
+  none
 }
 
 inline fn behind(bytes: [u8], from: Address, byte: u8, reach: Size) -> Address? {
   proved require from < bytes.size <= ring.max_size
   claim result == first_behind(bytes, from, byte, reach)
 
-  for searched in 0..from + 1 - window by window {
+  if from < reach + window { return behind_across_zero(bytes, from, byte, reach) }
+  for searched in 0..reach by window {
     steps = steps_behind(bytes, from - searched, byte)
-    if searched + steps > reach { return none }
-    if steps <= window { return from - searched - steps }
+    if steps <= window {
+      return if searched + steps <= reach { from - searched - steps } else { none }
+    }
   }
 
-  behind_across_zero(bytes, from, byte, reach)
+  none
 }
 
 // It looks both ways at once, so that it reads no further than the closest.
@@ -95,7 +99,7 @@ inline fn either_way(bytes: [u8], from: Address, byte: u8, reach: Size) -> Addre
   either_way_across_zero(bytes, from, byte, reach)
 }
 
-// The rest are for a scan whose next window would cross address 0. They start again.
+// The rest are for a scan whose windows could cross address 0.
 
 inline fn ahead_across_zero(bytes: [u8], from: Address, byte: u8, reach: Size) -> Address? {
   proved require from < bytes.size <= ring.max_size
