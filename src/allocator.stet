@@ -107,7 +107,6 @@ pub simd fn Allocator.allocate(edit self, policy: Policy, size: Length, parent: 
   }
 
   block = Block { start: place.start, size }
-  prove @is_place_for(place, policy, size, parent) and @layout() == (old self).layout()
   @cut(place.gap, block)
   block
 }

@@ -46,15 +46,6 @@ proof fn is_listed(index: MarkIndex, bytes: [u8], mark: u8) {
   claim every at, byte in bytes { byte != mark or index.pages[label(mark)].has(at / page_size) }
 }
 
-pub proof fn only_marks_matter(index: MarkIndex, before: [u8], after: [u8]) {
-  require index.describes(before), after.size == before.size
-  require index.is_idle() or every at, byte in after {
-    byte == before[at] or not (is_mark(byte) or is_mark(before[at]))
-  }
-
-  claim index.describes(after)
-}
-
 // Returns the index of a blank memory, for searches of up to this reach.
 pub fn MarkIndex.new(size: Size, reach: Size) -> MarkIndex {
   require size <= ring.max_size
@@ -109,7 +100,6 @@ fn MarkIndex.relist_each(
     invariant @is_stale_only_in(bytes, before, start + k, start + count)
 
     (page, gone) = ((start + k) / page_size, lost[k])
-    prove gone == before[start + k] and byte == bytes[start + k]
     if is_mark(gone) and first_on_page(bytes, gone, page * page_size) is none {
       @pages[label(gone)].remove(page)
     }
@@ -149,7 +139,6 @@ pub inline fn MarkIndex.erase_marks(edit self, edit bytes: [u8], block: Block) {
 
   if @is_idle() { return }
   for offset in 0..block.size {
-    invariant @describes(bytes)
     invariant every at, byte in bytes {
       if wrap(at - block.start, bytes.size) < offset {
         not is_mark(byte)

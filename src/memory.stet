@@ -98,14 +98,11 @@ pub inline fn Memory.clear(edit self, block: Block) {
   }
 
   @marks.erase_marks(edit @bytes, block)
-  spec unmarked = @bytes
   if block.size <= window and block.start + window <= @bytes.size {
     clear_in_one_window(edit @bytes, block)
   } else {
     clear_in_pieces(edit @bytes, block)
   }
-
-  proof mark_index.only_marks_matter(@marks, unmarked, @bytes)
 }
 
 // Most blocks fit in a window, which is cleared with no branch on their size.

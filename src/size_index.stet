@@ -120,8 +120,6 @@ inline fn SizeIndex.first_of_size(self, size: Size) -> Size {
   proved require @smallest <= size < short_sizes and @added.has(size)
   claim @added.find_where(other => other == size) == result
 
-  spec first = @added.find_where(other => other == size) else 0
-  prove @cells_by_size[size] is some(cells) and cells.has(first)
   @cells_by_size[size]?.first() else panic("a block has this size")
 }
 

@@ -114,7 +114,6 @@ fn Soup.plant(edit self, plant: Plant) {
   claim never panics
 
   proof turn_is_among_living(@roster)
-  proof unfold all_held(@roster.living(), @allocator.held)
   body = plant.body()
   @allocator.occupy(body)
   @world.memory.write(body.start, plant.genome)
