@@ -2,9 +2,9 @@
 
 How much does the place where a child is born affect evolution? This command lets you find out by
 experiment. It puts a small self-copying program, a **creature**, into a circular memory, the **soup**.
-Creatures take turns to run, ask for room for a child, and copy their bytes into it, now and then with
-a mistake. When the soup is full, the oldest die. A creature can run its neighbours' code, so it
-matters who is born beside whom.
+Creatures take turns to run, round after round. Each asks for a block of free bytes for a child, and
+copies itself there, now and then with a mistake, or **mutation**. When the soup is full, the oldest
+die. A creature can run its neighbours' code, so it matters who is born beside whom.
 
 The command runs the same random seed under three **policies** for placing children, and compares what
 survives.
@@ -168,7 +168,7 @@ seeds.
 - **Death.** While a request would fill more than 80% of the soup, or no free block is large enough,
   the oldest creature dies, even if it's the one that asked. Its body and unborn child are wiped.
 - **Mutation.** One write in `--mutation` goes wrong. With equal chances, one bit flips, the byte
-  becomes any other, or the source register slips 1 to 4 bytes ahead, or 1 to 4 behind.
+  becomes any other, or the address that it copies from slips 1 to 4 bytes ahead, or 1 to 4 behind.
 
 ### Instructions
 Every byte is an instruction. Its first hex digit is the operation. The second is a label L, or two
