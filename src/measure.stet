@@ -1,5 +1,4 @@
 // The four figures that a run's report shows and a study compares. Both take them from here.
-import arrays
 import ./census { Census }
 import ./experiment { Run }
 import ./rounding { Tenths }
@@ -45,13 +44,11 @@ pub type Reading {
 pub fn readings(run: Run) -> List<Reading> { run.censuses.map(Reading.of) }
 
 fn Reading.of(census: Census) -> Reading {
+  var figures: [Figure?; 4] = [none; 4]
+  for at, measure in Measure.all { figures[at] = measure.figure(census) }
+
   totals = census.totals
-  Reading {
-    executed: totals.executed,
-    births: totals.births,
-    deaths: totals.deaths,
-    figures: arrays.map(Measure.all, measure => measure.figure(census)),
-  }
+  Reading { executed: totals.executed, births: totals.births, deaths: totals.deaths, figures }
 }
 
 pub fn Reading.figure(self, measure: Measure) -> Figure? { @figures[Int(measure)] }
